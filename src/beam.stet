@@ -1,0 +1,60 @@
+// The cone of light that a lamp throws. It's all in whole numbers, so the answers are exact.
+import ./units { BeamAngle, Point, Position }
+
+const scale = 1_000_000_000
+
+type Fraction = Int where 0 <= it <= scale
+
+// As the audience sees it.
+pub type Side = left | right
+
+// `narrowness` is the squared cosine of the angle from the cone's axis to its edge, times `scale`.
+pub type Beam { pub readonly source: Position, target: Position, narrowness: Fraction }
+
+// The beam of a lamp at `source` that's aimed at a point on the floor.
+pub fn Beam.new(source: Position, aim: Point, angle: BeamAngle) -> Beam {
+  cosine = (F64(angle) / 2.0).to_radians().cos()
+
+  // Rounding up errs toward a narrower cone.
+  narrowness =
+    (cosine * cosine * F64(scale)).ceil().to_int(0, scale) else panic("a cosine is at most 1")
+  Beam { source, target: Position { x: aim.x, y: aim.y, z: 0 }, narrowness }
+}
+
+// The dot product of the vectors from `origin` to `a` and to `b`.
+fn dot(origin: Position, a: Position, b: Position) -> Int {
+  (a.x - origin.x) * (b.x - origin.x)
+    + (a.y - origin.y) * (b.y - origin.y)
+    + (a.z - origin.z) * (b.z - origin.z)
+}
+
+// Whether this place is inside the cone. The places that are, at one height, make a pool of light.
+pub fn Beam.reaches(self, place: Position) -> Bool {
+  along = i128(dot(@source, @target, place))
+  axis_squared = i128(dot(@source, @target, @target))
+  along > 0 and scale * along * along >= @narrowness * axis_squared * dot(@source, place, place)
+}
+
+// Whether the lamp is placed to light this side of the face of an actor who looks at the audience.
+// One that's nearly straight ahead, nearly overhead or well behind lights neither side.
+pub fn Beam.comes_from(self, side: Side, face: Position) -> Bool {
+  aside = match side {
+    :left => face.x - @source.x
+    :right => @source.x - face.x
+  }
+
+  ahead = face.y - @source.y
+  above = @source.z - face.z
+  aside > 0 and 4 * aside >= ahead and 4 * aside >= above and aside >= -2 * ahead
+}
+
+pub fn Beam.lights(self, side: Side, face: Position) -> Bool {
+  claim if result { @reaches(face) }
+
+  // A lamp never stands in for a missing one on the other side.
+  claim if result {
+    if side is :left { @source.x < face.x } else { @source.x > face.x }
+  }
+
+  @comes_from(side, face) and @reaches(face)
+}
