@@ -1,0 +1,168 @@
+// All that the designer has drawn. The dimmers' loads and the areas' light are worked out from it.
+import ./beam { Beam }
+import ./units { BeamAngle, Coordinate, Length, Percent, Point, Position, Rectangle, Watts }
+
+// `dimmers` has the rating of each dimmer, from number 1 up.
+pub data Stage {
+  title: Text,
+  width: Length,
+  depth: Length,
+  face_height: Length,
+  dimmers: List<Watts>,
+}
+
+pub type Direction = across | upstage
+
+pub data Bar { name: Text, center: Point, length: Length, height: Length, runs: Direction }
+
+pub data Area { name: Text, center: Point, width: Length, depth: Length }
+
+// `bar` is an index in the plot's bars, and `offset` is from that bar's center, toward the right or
+// the back. `levels` has one for each of the plot's scenes. An empty `filter` is open white.
+pub data Lamp {
+  number: Size,
+  kind: Text,
+  watts: Watts,
+  angle: BeamAngle,
+  filter: Text,
+  bar: Size,
+  offset: Coordinate,
+  aim: Point,
+  levels: List<Percent>,
+}
+
+pub table Refusal | message: Str {
+  no_bar          | "A lamp needs a bar to hang on."
+  off_bar         | "That would leave a lamp past the end of its bar."
+  bar_in_use      | "Take the lamps off this bar first."
+  last_scene      | "A show needs at least one scene."
+}
+
+pub type Plot {
+  pub stage: Stage,
+  pub areas: List<Area>,
+  pub readonly bars: List<Bar>,
+  pub readonly scenes: List<Text>,
+  pub readonly lamps: List<Lamp>,
+}
+  claim @scenes.size > 0, "there has to be a scene"
+  claim every lamp in @lamps { lamp.levels.size == @scenes.size },
+    "a lamp needs a level for each scene"
+  claim every lamp in @lamps { lamp.bar < @bars.size and @bars[lamp.bar].has(lamp.offset) },
+    "a lamp isn't on a bar"
+  claim every i in 1..@lamps.size { @lamps[i - 1].number < @lamps[i].number },
+    "the lamps' numbers have to rise"
+  claim every lamp in @lamps { lamp.number > 0 }, "the lamps' numbers start at 1"
+
+pub fn Bar.has(self, offset: Coordinate) -> Bool { -@length <= 2 * offset <= @length }
+
+pub fn Bar.position(self, offset: Coordinate) -> Position {
+  match @runs {
+    :across => Position { x: @center.x + offset, y: @center.y, z: @height }
+    :upstage => Position { x: @center.x, y: @center.y + offset, z: @height }
+  }
+}
+
+pub fn Bar.outline(self) -> Rectangle {
+  (start, end) = (@position(-@length / 2), @position(@length / 2))
+  Rectangle { left: start.x, right: end.x, front: start.y, back: end.y }
+}
+
+// An odd size is rounded outward.
+pub fn Area.outline(self) -> Rectangle {
+  (half_width, half_depth) = ((@width + 1) / 2, (@depth + 1) / 2)
+  Rectangle {
+    left: @center.x - half_width,
+    right: @center.x + half_width,
+    front: @center.y - half_depth,
+    back: @center.y + half_depth,
+  }
+}
+
+pub fn Stage.outline(self) -> Rectangle {
+  Rectangle { left: -@width / 2, right: @width / 2, front: 0, back: @depth }
+}
+
+pub fn Lamp.is_used(self) -> Bool { @levels.any(level => level > 0) }
+
+pub fn Plot.new() -> Plot {
+  stage = Stage {
+    title: "Untitled",
+    width: 800,
+    depth: 600,
+    face_height: 160,
+    dimmers: List.filled(6, 2400),
+  }
+
+  Plot { stage, areas: [], bars: [], scenes: ["Scene 1"], lamps: [] }
+}
+
+pub fn Plot.position(self, lamp: Lamp) -> Position { @bars[lamp.bar].position(lamp.offset) }
+
+pub fn Plot.beam(self, lamp: Lamp) -> Beam { Beam.new(@position(lamp), lamp.aim, lamp.angle) }
+
+fn check_place(bars: [Bar], lamp: Lamp) {
+  if lamp.bar >= bars.size { fail Refusal.no_bar }
+  if not bars[lamp.bar].has(lamp.offset) { fail Refusal.off_bar }
+}
+
+// Gives the lamp the lowest free number, so that no other lamp's changes, and returns its index.
+pub fn Plot.hang(edit self, lamp: Lamp) -> Size {
+  require lamp.levels.size == @scenes.size
+
+  check_place(@bars, lamp)
+  var index: Size = 0
+  while index < @lamps.size and @lamps[index].number == index + 1 {
+    invariant index == 0 or @lamps[index - 1].number == index
+
+    index += 1
+  }
+
+  @lamps.insert(index, Lamp { ..lamp, number: index + 1 })
+  index
+}
+
+// The lamp keeps its number.
+pub fn Plot.set_lamp(edit self, index: Size, lamp: Lamp) {
+  require lamp.levels.size == @scenes.size
+
+  check_place(@bars, lamp)
+  @lamps[index] = Lamp { ..lamp, number: @lamps[index].number }
+}
+
+pub fn Plot.remove_lamp(edit self, index: Size) { _ = @lamps.remove(index) }
+
+pub fn Plot.add_bar(edit self, take bar: Bar) { @bars.push(bar) }
+
+// The bar's lamps move with it, and keep their aiming points.
+pub fn Plot.set_bar(edit self, index: Size, take bar: Bar) {
+  if @lamps.any(lamp => lamp.bar == index and not bar.has(lamp.offset)) { fail Refusal.off_bar }
+  @bars[index] = bar
+}
+
+pub fn Plot.remove_bar(edit self, index: Size) {
+  if @lamps.any(lamp => lamp.bar == index) { fail Refusal.bar_in_use }
+  _ = @bars.remove(index)
+  @lamps =
+    @lamps.map(lamp => Lamp { ..lamp, bar: if lamp.bar > index { lamp.bar - 1 } else { lamp.bar } })
+}
+
+pub fn Plot.set_level(edit self, lamp: Size, scene: Size, level: Percent) {
+  @lamps[lamp].levels[scene] = level
+}
+
+// Adds a scene after this one, with the same levels.
+pub fn Plot.copy_scene(edit self, scene: Size, name: Str) {
+  require scene < @scenes.size
+
+  @scenes.insert(scene + 1, name)
+  for edit lamp in @lamps { lamp.levels.insert(scene + 1, lamp.levels[scene]) }
+}
+
+pub fn Plot.rename_scene(edit self, scene: Size, name: Str) { @scenes[scene] = name }
+
+pub fn Plot.remove_scene(edit self, scene: Size) {
+  if @scenes.size == 1 { fail Refusal.last_scene }
+  _ = @scenes.remove(scene)
+  for edit lamp in @lamps { _ = lamp.levels.remove(scene) }
+}

@@ -1,0 +1,45 @@
+import ./sample { sample }
+
+test "lamps keep their numbers, and a new one fills the first gap" {
+  var show = sample()
+  show.remove_lamp(2)
+  expect show.lamps.map(lamp => lamp.number) == [1, 2, 4, 5, 6, 7]
+  first = show.hang(show.lamps[0])
+  second = show.hang(show.lamps[0])
+  expect (first, second) == (2, 7)
+  expect show.lamps.map(lamp => lamp.number) == [1, 2, 3, 4, 5, 6, 7, 8]
+}
+
+test "a lamp can hang at the end of its bar, and no further" {
+  var show = sample()
+  expect show.hang(Lamp { ..show.lamps[0], bar: 2 }) fails :no_bar
+  expect show.set_lamp(0, Lamp { ..show.lamps[0], offset: -501 }) fails :off_bar
+  expect show.set_bar(0, Bar { ..show.bars[0], length: 899 }) fails :off_bar
+  expect show == sample()
+  show.set_lamp(0, Lamp { ..show.lamps[0], offset: -500 })
+  expect show.position(show.lamps[0]) == Position { x: -500, y: -200, z: 550 }
+}
+
+test "lamps go with their bar when it's turned" {
+  var show = sample()
+  show.set_bar(0, Bar { ..show.bars[0], runs: :upstage })
+  expect show.position(show.lamps[1]) == Position { x: 0, y: -100, z: 550 }
+}
+
+test "only an empty bar is removed, and the other lamps stay where they were" {
+  var show = sample()
+  expect show.remove_bar(0) fails :bar_in_use
+  for _ in 0..4 { show.remove_lamp(0) }
+  before = show.lamps.map(lamp => show.position(lamp))
+  show.remove_bar(0)
+  expect show.lamps.map(lamp => show.position(lamp)) == before
+}
+
+test "levels stay with their scenes" {
+  var show = sample()
+  show.copy_scene(1, "Dusk")
+  show.remove_scene(0)
+  expect show.scenes == ["Sunset", "Dusk", "Midnight"] and show.lamps[2].levels == [40, 40, 60]
+  var empty = Plot.new()
+  expect empty.remove_scene(0) fails :last_scene
+}
