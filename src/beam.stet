@@ -1,5 +1,5 @@
 // The cone of light that a lamp throws. It's all in whole numbers, so the answers are exact.
-import ./units { BeamAngle, Point, Position }
+import ./units { BeamAngle, Length, Point, Position, Rectangle }
 
 const scale = 1_000_000_000
 
@@ -57,4 +57,13 @@ pub fn Beam.lights(self, side: Side, face: Position) -> Bool {
   }
 
   @comes_from(side, face) and @reaches(face)
+}
+
+// Whether the beam lights this side of a face anywhere in the rectangle. A cone has no dents, so
+// it's enough to try the corners.
+pub fn Beam.covers(self, side: Side, outline: Rectangle, face_height: Length) -> Bool {
+  @lights(side, Position { x: outline.left, y: outline.front, z: face_height })
+    and @lights(side, Position { x: outline.right, y: outline.front, z: face_height })
+    and @lights(side, Position { x: outline.left, y: outline.back, z: face_height })
+    and @lights(side, Position { x: outline.right, y: outline.back, z: face_height })
 }
