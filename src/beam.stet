@@ -1,4 +1,6 @@
 // The cone of light that a lamp throws. It's all in whole numbers, so the answers are exact.
+part proofs/beam
+
 import ./units { BeamAngle, Length, Point, Position, Rectangle }
 
 const scale = 1_000_000_000
@@ -28,11 +30,21 @@ fn dot(origin: Position, a: Position, b: Position) -> Int {
     + (a.z - origin.z) * (b.z - origin.z)
 }
 
+// Compares the squared cosine between the axis and a ray with the cone's, without dividing.
+fn is_near_axis(along: Int, axis_squared: Int, ray_squared: Int, narrowness: Fraction) -> Bool {
+  claim result == is_within_angle(along, ray_squared, narrowness * axis_squared)
+
+  along > 0 and i128(scale) * along * along >= i128(narrowness) * axis_squared * ray_squared
+}
+
 // Whether this place is inside the cone. The places that are, at one height, make a pool of light.
 pub fn Beam.reaches(self, place: Position) -> Bool {
-  along = i128(dot(@source, @target, place))
-  axis_squared = i128(dot(@source, @target, @target))
-  along > 0 and scale * along * along >= @narrowness * axis_squared * dot(@source, place, place)
+  is_near_axis(
+    dot(@source, @target, place),
+    dot(@source, @target, @target),
+    dot(@source, place, place),
+    @narrowness,
+  )
 }
 
 // Whether the lamp is placed to light this side of the face of an actor who looks at the audience.

@@ -1,6 +1,6 @@
 // How much of an acting area has light on an actor's face, from each side.
-import ./beam { Beam, Side }
-import ./units { Length, Rectangle }
+import ./beam { Beam, Side, corners_are_enough }
+import ./units { Length, Position, Rectangle }
 
 // An area is cut into 10 by 10 tiles, so each is one percent of it.
 const tiles_across = 10
@@ -32,6 +32,11 @@ fn measure_tile(beams: [Beam], outline: Rectangle, face_height: Length) -> Tile 
 }
 
 pub fn measure(beams: [Beam], area: Rectangle, face_height: Length) -> Coverage {
+  claim result.tiles.size == tile_count
+  claim every index in 0..tile_count {
+    result.tiles[index] == measure_tile(beams, tile_outline(area, index), face_height)
+  }
+
   var tiles = List<Tile>()
   for index in 0..tile_count {
     tiles.push(measure_tile(beams, tile_outline(area, index), face_height))
@@ -67,4 +72,60 @@ pub fn Coverage.verdict(self) -> Verdict {
     (true, false) => :lacks_right
     (false, false) => :lacks_both
   }
+}
+
+// Which of the ten strips between `start` and `end` holds `at`.
+spec fn strip_of(start: Int, end: Int, at: Int) -> Int {
+  require start <= at <= end
+  claim 0 <= result < tiles_across
+  claim (end - start) * result / tiles_across
+    <= at - start
+    <= (end - start) * (result + 1) / tiles_across
+
+  if at == end { tiles_across - 1 } else { (at - start) * tiles_across / (end - start) }
+}
+
+// Wherever an actor stands in an area that's called lit from a side, a beam from that side reaches
+// her face.
+pub proof fn no_face_is_dark(
+  beams: [Beam],
+  area: Rectangle,
+  face_height: Length,
+  side: Side,
+  face: Position,
+) {
+  require area.has(face.x, face.y), face.z == face_height
+  claim if measure(beams, area, face_height).is_lit_from(side) {
+    any beam in beams { beam.lights(side, face) }
+  }
+
+  column = strip_of(area.left, area.right, face.x)
+  row = strip_of(area.front, area.back, face.y)
+  index = row * tiles_across + column
+  prove index % tiles_across == column and index / tiles_across == row
+  outline = tile_outline(area, index)
+  prove outline.has(face.x, face.y)
+  prove every beam in beams {
+    if beam.covers(side, outline, face_height) { beam.lights(side, face) }
+  } by {
+    corners_are_enough(beam, side, outline, face_height, face)
+  }
+}
+
+// An area that one beam covers is never reported as lacking light from that side.
+pub proof fn no_false_alarm(
+  beams: [Beam],
+  beam: Beam,
+  area: Rectangle,
+  face_height: Length,
+  side: Side,
+) {
+  require beams.has(beam), area.left <= area.right, area.front <= area.back
+  require every face: Position {
+    if area.has(face.x, face.y) and face.z == face_height { beam.lights(side, face) }
+  }
+
+  claim measure(beams, area, face_height).is_lit_from(side)
+
+  prove every index in 0..tile_count { beam.covers(side, tile_outline(area, index), face_height) }
 }
