@@ -83,8 +83,6 @@ pub fn Stage.outline(self) -> Rectangle {
   Rectangle { left: -@width / 2, right: @width / 2, front: 0, back: @depth }
 }
 
-pub fn Lamp.is_used(self) -> Bool { @levels.any(level => level > 0) }
-
 pub fn Plot.new() -> Plot {
   stage = Stage {
     title: "Untitled",

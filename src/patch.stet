@@ -1,0 +1,107 @@
+// Which lamps are plugged into which dimmers. No Patch can break the two rules for sharing one.
+import ./units { Percent, Watts }
+
+// All that a dimmer needs to know of a lamp. There's a level for each scene.
+pub data Load { watts: Watts, levels: List<Percent> }
+
+// `dimmer` is an index in the patch's ratings.
+pub data Plug { load: Load, dimmer: Size? }
+
+// There's a plug for each lamp, in the plot's order.
+pub type Patch { pub readonly ratings: List<Watts>, pub readonly plugs: List<Plug> }
+  // No dimmer carries more watts than its rating.
+  claim every dimmer in 0..@ratings.size { watts_on(@plugs, dimmer) <= @ratings[dimmer] }
+
+  // Lamps share a dimmer only if their levels match in every scene.
+  claim every one in @plugs {
+    every other in @plugs {
+      if one.dimmer is not none and one.dimmer == other.dimmer {
+        one.load.levels == other.load.levels
+      }
+    }
+  }
+
+  // No lamp is on a dimmer that the theater doesn't have.
+  claim every plug in @plugs {
+    if plug.dimmer is some(dimmer) { dimmer < @ratings.size }
+  }
+
+spec fn watts_on(plugs: [Plug], dimmer: Int) -> Int {
+  plugs.sum(plug => if plug.dimmer == dimmer { plug.load.watts } else { 0 })
+}
+
+pub fn Load.is_used(self) -> Bool { @levels.any(level => level > 0) }
+
+// Whether the lamp is on in some scene, and has no dimmer.
+pub fn Plug.is_left_out(self) -> Bool { @dimmer is none and @load.is_used() }
+
+pub fn Patch.watts(self, dimmer: Size) -> Int {
+  claim result == watts_on(@plugs, dimmer)
+
+  @plugs.sum(plug => if plug.dimmer == dimmer { plug.load.watts } else { 0 })
+}
+
+pub fn Patch.has_room(self, dimmer: Size, load: Load) -> Bool {
+  @watts(dimmer) + load.watts <= @ratings[dimmer]
+}
+
+// Whether adding this load to the dimmer would break one of the two rules.
+spec fn is_barred(ratings: [Watts], plugs: [Plug], dimmer: Int, load: Load) -> Bool {
+  require 0 <= dimmer < ratings.size
+
+  watts_on(plugs, dimmer) + load.watts > ratings[dimmer]
+    or any other in plugs { other.dimmer == dimmer and other.load.levels != load.levels }
+}
+
+// Plugs in a lamp that's been left out, if the rules allow it.
+fn Patch.try_plug(edit self, lamp: Size, dimmer: Size) -> Bool {
+  proved require lamp < @plugs.size and @plugs[lamp].is_left_out()
+
+  load = @plugs[lamp].load
+  if @plugs.any(other => other.dimmer == dimmer and other.load.levels != load.levels) {
+    return false
+  }
+
+  if not @has_room(dimmer, load) { return false }
+  @plugs[lamp].dimmer = dimmer
+  true
+}
+
+// Shares the lamps out among dimmers of these ratings.
+pub fn share_out(loads: [Load], ratings: [Watts]) -> Patch {
+  claim result.ratings == ratings and result.plugs.size == loads.size
+  claim every lamp in 0..loads.size { result.plugs[lamp].load == loads[lamp] }
+
+  // A lamp is only left out if no dimmer could take it as well as what it has.
+  claim every plug in result.plugs {
+    if plug.is_left_out() {
+      every dimmer in 0..ratings.size { is_barred(ratings, result.plugs, dimmer, plug.load) }
+    }
+  }
+
+  var patch = Patch { ratings, plugs: loads.map(load => Plug { load, dimmer: none }) }
+  for lamp in 0..loads.size {
+    invariant patch.ratings == ratings and patch.plugs.size == loads.size
+    invariant every i in 0..loads.size { patch.plugs[i].load == loads[i] }
+    invariant every i in 0..lamp {
+      if patch.plugs[i].is_left_out() {
+        every dimmer in 0..ratings.size { is_barred(ratings, patch.plugs, dimmer, loads[i]) }
+      }
+    }
+
+    if patch.plugs[lamp].is_left_out() { patch.plug_anywhere(lamp) }
+  }
+
+  patch
+}
+
+fn Patch.plug_anywhere(edit self, lamp: Size) {
+  proved require lamp < @plugs.size and @plugs[lamp].is_left_out()
+
+  for dimmer in 0..@ratings.size {
+    invariant self == old self
+    invariant every tried in 0..dimmer { is_barred(@ratings, @plugs, tried, @plugs[lamp].load) }
+
+    if @try_plug(lamp, dimmer) { return }
+  }
+}
