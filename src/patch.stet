@@ -1,4 +1,5 @@
 // Which lamps are plugged into which dimmers. No Patch can break the two rules for sharing one.
+import ./packing
 import ./units { Percent, Watts }
 
 // All that a dimmer needs to know of a lamp. There's a level for each scene.
@@ -80,6 +81,16 @@ pub fn share_out(loads: [Load], ratings: [Watts]) -> Patch {
   }
 
   var patch = Patch { ratings, plugs: loads.map(load => Plug { load, dimmer: none }) }
+  for lamp, proposed in packing.propose(loads, ratings) {
+    invariant patch.ratings == ratings and patch.plugs.size == loads.size
+    invariant every i in 0..loads.size { patch.plugs[i].load == loads[i] }
+
+    if proposed is some(dimmer) and patch.plugs[lamp].is_left_out() {
+      _ = patch.try_plug(lamp, dimmer)
+    }
+  }
+
+  // A search that was cut short may have missed some room.
   for lamp in 0..loads.size {
     invariant patch.ratings == ratings and patch.plugs.size == loads.size
     invariant every i in 0..loads.size { patch.plugs[i].load == loads[i] }
