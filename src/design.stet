@@ -1,0 +1,86 @@
+// A plot together with its patch, and the light that the two give in each scene.
+import ./beam { Beam, Side }
+import ./coverage { Coverage }
+import ./patch { Load, Patch, share_out }
+import ./plot { Area, Plot }
+import ./units { Position }
+
+pub type Design { pub readonly plot: Plot, pub readonly patch: Patch }
+  // The patch is never out of date, so its rules hold of the plot's own lamps and dimmers.
+  claim @patch.ratings == @plot.stage.dimmers and @patch.plugs.size == @plot.lamps.size
+  claim every i in 0..@plot.lamps.size {
+    @patch.plugs[i].load.watts == @plot.lamps[i].watts
+      and @patch.plugs[i].load.levels == @plot.lamps[i].levels
+  }
+
+fn loads_of(plot: Plot) -> List<Load> {
+  plot.lamps.map(lamp => Load { watts: lamp.watts, levels: lamp.levels })
+}
+
+pub fn Design.new(take plot: Plot) -> Design {
+  patch = share_out(loads_of(plot), plot.stage.dimmers)
+  Design { plot, patch }
+}
+
+// Like `new`, but skips the search after a change that the dimmers can't notice, such as aiming.
+pub fn Design.revised(self, take plot: Plot) -> Design {
+  is_same =
+    plot.stage.dimmers == @patch.ratings and loads_of(plot) == @patch.plugs.map(plug => plug.load)
+  if is_same { Design { plot, patch: @patch } } else { Design.new(plot) }
+}
+
+// With no scene, every lamp is on, as when they're being focused.
+pub fn Design.is_on(self, lamp: Size, scene: Size?) -> Bool {
+  // A lamp that can't come on in a scene is never counted there.
+  claim if result and scene is some(playing) {
+    @plot.lamps[lamp].levels[playing] != 0 and not @patch.plugs[lamp].is_left_out()
+  }
+
+  shown = scene else return true
+  @plot.lamps[lamp].levels[shown] > 0 and @patch.plugs[lamp].dimmer is not none
+}
+
+fn Design.beams(self, scene: Size?) -> List<Beam> {
+  require if scene is some(shown) { shown < @plot.scenes.size }
+
+  claim every beam in result {
+    any i in 0..@plot.lamps.size { @is_on(i, scene) and beam == @plot.beam(@plot.lamps[i]) }
+  }
+
+  var beams = List<Beam>()
+  for index, lamp in @plot.lamps {
+    if @is_on(index, scene) { beams.push(@plot.beam(lamp)) }
+  }
+
+  beams
+}
+
+pub fn Design.coverage(self, area: Area, scene: Size?) -> Coverage {
+  require if scene is some(shown) { shown < @plot.scenes.size }
+
+  // If the area is called lit from a side, then wherever an actor stands in it, a lamp that's on
+  // lights that side of her face, at the chosen height.
+  claim every side: Side, face: Position {
+    if result.is_lit_from(side)
+        and area.outline().has(face.x, face.y)
+        and face.z == @plot.stage.face_height {
+      any i in 0..@plot.lamps.size {
+        @is_on(i, scene) and @plot.beam(@plot.lamps[i]).lights(side, face)
+      }
+    }
+  }
+
+  (beams, outline, height) = (@beams(scene), area.outline(), @plot.stage.face_height)
+  measured = coverage.measure(beams, outline, height)
+  prove every side: Side, face: Position {
+    if measured.is_lit_from(side) and outline.has(face.x, face.y) and face.z == height {
+      any beam in beams { beam.lights(side, face) }
+    }
+  } by {
+    if outline.has(face.x, face.y) and face.z == height {
+      coverage.no_face_is_dark(beams, outline, height, side, face)
+    }
+  }
+
+  measured
+}
