@@ -86,7 +86,12 @@ pub fn Pools.write(self, edit frame: Frame, start: Cell, text: Str, style: Style
   for char in text.chars {
     if 0 <= column < @columns {
       [upper, lower] = @cells[start.row * @columns + column]
-      background = if @has_color { blend(upper.color, lower.color) } else { :usual }
+      background = if @has_color and not style.reverse {
+        blend(upper.color, lower.color)
+      } else {
+        :usual
+      }
+
       frame.put(column, start.row, "{char}", Style { ..style, background })
     }
 

@@ -1,5 +1,5 @@
 // A small show to try the program on. It has two faults to mend: one lamp has no dimmer, and the
-// door has no light from the right.
+// door lacks light from the right.
 import ./plot { Area, Bar, Lamp, Plot }
 import ./units { BeamAngle, Coordinate, Percent, Point, Watts }
 

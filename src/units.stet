@@ -26,3 +26,21 @@ pub data Position { x: Extent, y: Extent, z: Extent }
 pub data Rectangle { left: Extent, right: Extent, front: Extent, back: Extent }
 
 pub fn Rectangle.has(self, x: Int, y: Int) -> Bool { @left <= x <= @right and @front <= y <= @back }
+
+type Meters = Decimal(2)
+
+pub fn meters(centimeters: Int) -> Text { Meters.units(centimeters).text() }
+
+// A place on the plan, in words.
+pub fn describe_place(x: Int, y: Int) -> Text {
+  across = if x == 0 {
+    "center"
+  } else {
+    "{meters(x.abs())} {if x < 0 { "left" } else { "right" }}"
+  }
+
+  "{across}, {meters(y.abs())} {if y < 0 { "out" } else { "up" }}"
+}
+
+expect describe_place(-5, 300) == "0.05 left, 3.00 up"
+expect describe_place(0, -250) == "center, 2.50 out"

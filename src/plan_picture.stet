@@ -1,0 +1,133 @@
+// Draws the stage from above, with its light, areas, bars and lamps.
+import extra/tui { Color, Frame, Style }
+import ./app { App }
+import ./coverage { Verdict }
+import ./filters
+import ./pools { Light, Pools, is_on_rim }
+import ./units { Rectangle }
+import ./viewport { Cell, Viewport }
+
+const white = Color.rgb(255, 255, 255)
+const gray = Color.rgb(160, 160, 170)
+
+data Picture { viewport: Viewport, pools: Pools }
+
+pub table verdict_color(verdict: Verdict) -> Color {
+  :lit                        => :green
+  :lacks_left or :lacks_right => :yellow
+  :lacks_both                 => :red
+}
+
+// A mark points to the side that a face gets no light from.
+table gap_mark(from_left: Bool, from_right: Bool) -> Str {
+  true  | true  => ""
+  false | true  => "‹"
+  true  | false => "›"
+  false | false => "×"
+}
+
+pub fn draw(edit frame: Frame, app: App, viewport: Viewport) {
+  stage = app.plot().stage
+  height = if app.shows_floor { 0 } else { stage.face_height }
+  pools = Pools.new(lights(app), stage.outline(), height, viewport, frame, app.has_color)
+  pools.paint(edit frame)
+
+  picture = Picture { viewport, pools }
+  picture.draw_box(edit frame, stage.outline(), Style { color: gray, dim: true })
+  if app.kind is :lamp and app.selection(:lamp) is some(lamp) {
+    picture.draw_other_pool(edit frame, app, lamp)
+  }
+
+  for bar in 0..app.count(:bar) { picture.draw_bar(edit frame, app, bar) }
+  for area in 0..app.count(:area) { picture.draw_area(edit frame, app, area) }
+  for lamp in 0..app.count(:lamp) { picture.draw_lamp(edit frame, app, lamp) }
+
+  // Again, so that no other lamp hides it.
+  if app.selection(:lamp) is some(lamp) { picture.draw_lamp(edit frame, app, lamp) }
+}
+
+fn lights(app: App) -> List<Light> {
+  var all = List<Light>()
+  for index, lamp in app.plot().lamps {
+    if not app.design.is_on(index, app.scene) { continue }
+    level: Int = match app.scene {
+      some(scene) => lamp.levels[scene]
+      none if app.is_selected(:lamp, index) => 200  // so that it stands out while it's aimed
+      none => 80
+    }
+
+    // Squaring deepens the colors, since pale ones would all look gray.
+    var tint = filters.tint(lamp.filter)
+    for edit channel in tint { channel = channel * channel * level / (255 * 100) }
+    all.push(Light { beam: app.plot().beam(lamp), tint })
+  }
+
+  all
+}
+
+fn Picture.fill(self, edit frame: Frame, outline: Rectangle, mark: Str, style: Style) {
+  (first, last) = @viewport.corners(outline)
+  for row in first.row..=last.row {
+    @pools.write(
+      edit frame,
+      Cell { ..first, row },
+      mark.repeat(last.column - first.column + 1),
+      style,
+    )
+  }
+}
+
+fn Picture.draw_box(self, edit frame: Frame, outline: Rectangle, style: Style) {
+  (first, last) = @viewport.corners(outline)
+  edge = "─".repeat(max(last.column - first.column - 1, 0))
+  @pools.write(edit frame, first, "┌{edge}┐", style)
+  @pools.write(edit frame, Cell { ..first, row: last.row }, "└{edge}┘", style)
+  for row in first.row + 1..last.row {
+    @pools.write(edit frame, Cell { ..first, row }, "│", style)
+    @pools.write(edit frame, Cell { ..last, row }, "│", style)
+  }
+}
+
+// Outlines the lamp's pool on the floor if the faces' light is shown, and the other way round.
+fn Picture.draw_other_pool(self, edit frame: Frame, app: App, lamp: Size) {
+  beam = app.plot().beam(app.plot().lamps[lamp])
+  height = if app.shows_floor { app.plot().stage.face_height } else { 0 }
+  for row in 0..frame.rows {
+    for column in 0..frame.columns {
+      cell = Cell { column, row }
+      if is_on_rim(beam, height, @viewport, cell) {
+        @pools.write(edit frame, cell, "·", Style { color: white })
+      }
+    }
+  }
+}
+
+fn Picture.draw_area(self, edit frame: Frame, app: App, index: Size) {
+  area = app.plot().areas[index]
+  measured = app.design.coverage(area, app.scene)
+  style = Style { color: verdict_color(measured.verdict()) }
+  for tile in measured.tiles {
+    @fill(edit frame, tile.outline, gap_mark(tile.from_left, tile.from_right), style)
+  }
+
+  @draw_box(edit frame, area.outline(), style)
+  (first, last) = @viewport.corners(area.outline())
+  name = tui.truncate(area.name, max(last.column - first.column - 1, 2))
+  name_style = Style { color: white, bold: true, reverse: app.is_selected(:area, index) }
+  @pools.write(edit frame, Cell { ..first, column: first.column + 1 }, name, name_style)
+}
+
+fn Picture.draw_bar(self, edit frame: Frame, app: App, index: Size) {
+  bar = app.plot().bars[index]
+  style = Style { color: gray, reverse: app.is_selected(:bar, index) }
+  @fill(edit frame, bar.outline(), if bar.runs is :across { "═" } else { "║" }, style)
+}
+
+fn Picture.draw_lamp(self, edit frame: Frame, app: App, index: Size) {
+  lamp = app.plot().lamps[index]
+  color = if app.design.patch.plugs[index].is_left_out() { Color.red } else { white }
+  style = Style { color, bold: true, reverse: app.is_selected(:lamp, index) }
+  position = app.plot().position(lamp)
+  @pools.write(edit frame, @viewport.cell(lamp.aim.x, lamp.aim.y), "+{lamp.number}", style)
+  @pools.write(edit frame, @viewport.cell(position.x, position.y), "{lamp.number}", style)
+}

@@ -1,0 +1,115 @@
+// The main screen: the plan, with the selected thing and the areas' light beside it.
+import extra/term_ui as ui
+import extra/tui { Style }
+import ./app { App }
+import ./filters
+import ./plan_picture
+import ./units { describe_place, meters }
+import ./viewport { Viewport, bounds }
+import ./widgets { alarm, heading, is_typed, key_list, muted }
+
+const sidebar_width = 27
+
+pub fn show(edit app: App) {
+  ui.row(height: :fill, gap: 1, () => {
+    ui.with_size((columns, rows) => plan(edit app, columns, rows))
+    ui.column(width: :fixed(sidebar_width), gap: 1, () => {
+      ui.column(() => details(app))
+      ui.column(() => area_list(app))
+    })
+  })
+
+  handle_keys(edit app)
+  key_list([
+    ("l", "lamps"),
+    ("b", "bars"),
+    ("a", "areas"),
+    ("Tab", "next"),
+    ("f", "floor/faces"),
+    ("[]", "scene"),
+  ])
+}
+
+fn plan(edit app: App, columns: Size, rows: Size) {
+  viewport = Viewport.fit(bounds(app.plot()), columns, rows)
+  ui.canvas((edit frame) => plan_picture.draw(edit frame, app, viewport))
+}
+
+fn handle_keys(edit app: App) {
+  if is_typed('l') { app.kind = :lamp }
+  if is_typed('b') { app.kind = :bar }
+  if is_typed('a') { app.kind = :area }
+  if ui.is_pressed(:tab) { app.select_next(1) }
+  if ui.is_pressed(:tab, mods: :shift) { app.select_next(-1) }
+  if is_typed('f') { app.shows_floor = not app.shows_floor }
+  if is_typed('[') { app.show_next_scene(-1) }
+  if is_typed(']') { app.show_next_scene(1) }
+}
+
+fn details(app: App) {
+  plot = app.plot()
+  ui.label(
+    if app.scene is some(scene) { "Scene: {plot.scenes[scene]}" } else { "All lamps on" },
+    style: heading,
+  )
+  ui.label(
+    if app.shows_floor {
+      "Pools on the floor"
+    } else {
+      "Pools on faces, at {meters(plot.stage.face_height)} m"
+    }
+  )
+  ui.label("")
+  index =
+    app.selection(app.kind) else return ui.text("No {app.kind.name}s yet. Press n to add one.")
+  match app.kind {
+    :lamp => lamp_details(app, index)
+    :bar => {
+      bar = plot.bars[index]
+      ui.label("Bar: {bar.name}", style: heading)
+      ui.label("{meters(bar.length)} m long, {meters(bar.height)} m high")
+      ui.label("At {describe_place(bar.center.x, bar.center.y)}")
+    }
+    :area => {
+      area = plot.areas[index]
+      ui.label("Area: {area.name}", style: heading)
+      ui.label("{meters(area.width)} m by {meters(area.depth)} m")
+      ui.label("At {describe_place(area.center.x, area.center.y)}")
+    }
+  }
+}
+
+fn lamp_details(app: App, index: Size) {
+  lamp = app.plot().lamps[index]
+  position = app.plot().position(lamp)
+  plug = app.design.patch.plugs[index]
+  ui.label("Lamp {lamp.number}, on {app.plot().bars[lamp.bar].name}", style: heading)
+  ui.label("{lamp.kind}, {lamp.watts} W, {lamp.angle}°")
+  ui.label(filters.describe(lamp.filter))
+  ui.label("At  {describe_place(position.x, position.y)}")
+  ui.label("Aim {describe_place(lamp.aim.x, lamp.aim.y)}")
+  match plug.dimmer {
+    some(dimmer) => ui.label(
+      "Dimmer {dimmer + 1}"
+        + if app.scene is some(scene) { ", at {lamp.levels[scene]}%" } else { "" }
+    )
+    none if plug.is_left_out() => ui.label("No dimmer!", style: alarm)
+    none => ui.label("Off in every scene", style: muted)
+  }
+}
+
+// The areas that lack light come first, in case there's no room for all of them.
+fn area_list(app: App) {
+  if app.plot().areas.is_empty() { return }
+  ui.label("Faces lit from   left right", style: heading)
+  rows = app.plot().areas.map(area => (area.name, app.design.coverage(area, app.scene)))
+  for (name, measured) in rows.sorted_by(row => row.1.verdict() is :lit) {
+    ui.row(style: Style { color: plan_picture.verdict_color(measured.verdict()) }, () => {
+      ui.label(name, width: :fill)
+      ui.label("{measured.percent(:left)}%", align: :right, width: :fixed(5))
+      ui.label("{measured.percent(:right)}%", align: :right, width: :fixed(6))
+    })
+  }
+
+  ui.text("‹ › mark a side with no\nlight, and × both sides.", style: muted)
+}

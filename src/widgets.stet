@@ -1,0 +1,22 @@
+// What the screens have in common.
+import extra/term_ui as ui
+import extra/tui { Run, Style }
+
+pub const heading = Style { bold: true }
+pub const muted = Style { dim: true }
+pub const alarm = Style { color: :red, bold: true }
+
+pub fn is_typed(char: Char) -> Bool { ui.is_pressed(:char(char)) }
+
+// Lists keys and what they do, on as many rows as that takes.
+pub fn key_list(keys: [(Str, Str)]) {
+  var runs = List<Run>()
+  for (key, action) in keys {
+    runs.push(Run { text: key, style: Style { color: :cyan, bold: true } })
+
+    // No-break spaces keep each entry on one row.
+    runs.push(Run { text: " {action}".replace(" ", "\u{a0}") + "  " })
+  }
+
+  ui.styled_text(runs)
+}
