@@ -1,11 +1,14 @@
 // The state of the interface. This module knows nothing about keys or the screen.
 import ./design { Design }
-import ./plot { Plot }
+import ./plot { Plot, Refusal }
 
 pub type Kind = lamp | bar | area
 
 pub data App {
   design: Frozen<Design>,
+  // The designs that undo and redo lead to, with the nearest last.
+  past: List<Frozen<Design>> = [],
+  future: List<Frozen<Design>> = [],
   // The scene whose light the plan shows, or none for all of the lamps.
   scene: Size? = none,
   // What the plan's keys work on.
@@ -14,6 +17,8 @@ pub data App {
   selected: [Size; 3] = [0, 0, 0],
   shows_floor: Bool = false,
   has_color: Bool = true,
+  // Shown until the next key.
+  notice: Text = "",
 }
 
 pub fn App.new(take plot: Plot) -> App {
@@ -39,9 +44,11 @@ pub fn App.is_selected(self, kind: Kind, index: Size) -> Bool {
   @kind == kind and @selection(kind) == index
 }
 
+// Selecting a lamp selects its bar too, which is where the next one will be hung.
 pub fn App.select(edit self, kind: Kind, index: Size) {
   @kind = kind
   @selected[Int(kind)] = index
+  if kind is :lamp { @selected[Int(Kind.bar)] = @plot().lamps[index].bar }
 }
 
 pub fn App.select_next(edit self, step: Int) {
@@ -54,4 +61,45 @@ pub fn App.show_next_scene(edit self, step: Int) {
   count = @plot().scenes.size
   next = ((@scene else count) + step).floor_mod(count + 1)
   @scene = if next < count { next } else { none }
+}
+
+// Makes this the current plot, as one step for undo.
+pub fn App.commit(edit self, take plot: Plot) {
+  if plot == @plot() { return }
+  @past.push(@design)
+  @future.clear()
+  @switch_to(Frozen.of(@design.revised(plot)))
+}
+
+// A change that's refused leaves the plot as it was, and says why.
+pub fn App.change(edit self, make: fn(edit Plot) fails Refusal) {
+  var draft = copy @plot()
+  make(edit draft) catch refusal {
+    @notice = refusal.message
+    return
+  }
+
+  @commit(draft)
+}
+
+pub fn App.undo(edit self) {
+  earlier = @past.pop() else return @notice.add("There's nothing to undo.")
+  @future.push(@design)
+  @switch_to(earlier)
+}
+
+pub fn App.redo(edit self) {
+  later = @future.pop() else return @notice.add("There's nothing to redo.")
+  @past.push(@design)
+  @switch_to(later)
+}
+
+// The new design may not have what was selected or shown.
+fn App.switch_to(edit self, take design: Frozen<Design>) {
+  @design = design
+  for kind in Kind.all {
+    @selected[Int(kind)] = min(@selected[Int(kind)], max(@count(kind) - 1, 0))
+  }
+
+  if @scene is some(scene) { @scene = min(scene, @plot().scenes.size - 1) }
 }

@@ -4,6 +4,11 @@ import ./app { App }
 import ./plot { Plot }
 import ./view
 
+pub const up = "\x1b[A"
+pub const down = "\x1b[B"
+pub const right = "\x1b[C"
+pub const left = "\x1b[D"
+
 pub data Desk { app: App, session: ui.Session, screen: Text = "" }
 
 pub fn Desk.new(plot: Plot, size: (Int, Int) = (80, 24)) -> Desk {

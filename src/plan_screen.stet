@@ -1,14 +1,29 @@
 // The main screen: the plan, with the selected thing and the areas' light beside it.
 import extra/term_ui as ui
 import extra/tui { Style }
-import ./app { App }
+import ./app { App, Kind }
+import ./edits
 import ./filters
 import ./plan_picture
+import ./plot { Lamp, Refusal }
 import ./units { describe_place, meters }
 import ./viewport { Viewport, bounds }
 import ./widgets { alarm, heading, is_typed, key_list, muted }
 
 const sidebar_width = 27
+
+// How far a key moves something, without Shift and with it.
+const step = 25
+const fine_step = 5
+
+const arrows: [(tui.Key, Int, Int); 4] = [
+  (:left, -1, 0),
+  (:right, 1, 0),
+  (:up, 0, 1),
+  (:down, 0, -1),
+]
+
+const slides: [(Char, Int); 4] = [(',', -step), ('.', step), ('<', -fine_step), ('>', fine_step)]
 
 pub fn show(edit app: App) {
   ui.row(height: :fill, gap: 1, () => {
@@ -19,15 +34,41 @@ pub fn show(edit app: App) {
     })
   })
 
-  handle_keys(edit app)
-  key_list([
+  view_keys(edit app)
+  if is_typed('n') { add(edit app) }
+  if app.selection(app.kind) is some(index) {
+    edit_keys(edit app, app.kind, index)
+    if app.kind is :lamp { lamp_keys(edit app, index) }
+  }
+
+  key_list(key_help(app.kind))
+}
+
+fn key_help(kind: Kind) -> List<(Str, Str)> {
+  own: List<(Str, Str)> = match kind {
+    :lamp => [
+      ("n", "new lamp"),
+      ("←↑↓→", "aim"),
+      ("t", "aim at area"),
+      (",.", "slide"),
+      ("m", "next bar"),
+      ("+-", "beam"),
+      ("c", "color"),
+      ("d", "copy"),
+    ]
+    :bar => [("n", "new bar"), ("←↑↓→", "move"), ("+-", "length")]
+    :area => [("n", "new area"), ("←↑↓→", "move"), ("+-", "size")]
+  }
+
+  own + [
+    ("x", "remove"),
+    ("Tab", "next"),
     ("l", "lamps"),
     ("b", "bars"),
     ("a", "areas"),
-    ("Tab", "next"),
-    ("f", "floor/faces"),
+    ("f", "floor"),
     ("[]", "scene"),
-  ])
+  ]
 }
 
 fn plan(edit app: App, columns: Size, rows: Size) {
@@ -35,7 +76,7 @@ fn plan(edit app: App, columns: Size, rows: Size) {
   ui.canvas((edit frame) => plan_picture.draw(edit frame, app, viewport))
 }
 
-fn handle_keys(edit app: App) {
+fn view_keys(edit app: App) {
   if is_typed('l') { app.kind = :lamp }
   if is_typed('b') { app.kind = :bar }
   if is_typed('a') { app.kind = :area }
@@ -44,6 +85,72 @@ fn handle_keys(edit app: App) {
   if is_typed('f') { app.shows_floor = not app.shows_floor }
   if is_typed('[') { app.show_next_scene(-1) }
   if is_typed(']') { app.show_next_scene(1) }
+}
+
+fn add(edit app: App) {
+  (kind, bar, scene) = (app.kind, app.selection(:bar), app.scene)
+  var added: Size? = none
+  app.change((edit plot) => {
+    added = match kind {
+      :lamp => edits.add_lamp(edit plot, bar else fail Refusal.no_bar, scene)
+      :bar => edits.add_bar(edit plot)
+      :area => edits.add_area(edit plot)
+    }
+  })
+
+  if added is some(index) { app.select(kind, index) }
+}
+
+fn edit_keys(edit app: App, kind: Kind, index: Size) {
+  for (key, right, back) in arrows {
+    for (mods, distance) in [(tui.Mods.plain, step), (tui.Mods.shift, fine_step)] {
+      if ui.is_pressed(key, mods) {
+        app.change(
+          (edit plot) => edits.nudge(edit plot, kind, index, right * distance, back * distance)
+        )
+      }
+    }
+  }
+
+  if is_typed('+') or is_typed('=') {
+    app.change((edit plot) => edits.grow(edit plot, kind, index, 1))
+  }
+
+  if is_typed('-') {
+    app.change((edit plot) => edits.grow(edit plot, kind, index, -1))
+  }
+
+  if is_typed('x') or ui.is_pressed(:delete) {
+    app.change((edit plot) => edits.remove(edit plot, kind, index))
+  }
+}
+
+fn lamp_keys(edit app: App, index: Size) {
+  for (char, distance) in slides {
+    if is_typed(char) {
+      app.change((edit plot) => edits.slide(edit plot, index, distance))
+    }
+  }
+
+  if is_typed('t') {
+    app.change((edit plot) => edits.aim_at_area(edit plot, index))
+  }
+
+  if is_typed('m') {
+    app.change((edit plot) => edits.move_to_next_bar(edit plot, index))
+    app.select(:lamp, index)
+  }
+
+  if is_typed('c') {
+    lamp = Lamp { ..app.plot().lamps[index], filter: filters.next(app.plot().lamps[index].filter) }
+    app.change((edit plot) => plot.set_lamp(index, lamp))
+  }
+
+  if is_typed('d') {
+    var copied = index
+    app.change((edit plot) => copied = edits.copy_lamp(edit plot, index))
+    app.select(:lamp, copied)
+  }
 }
 
 fn details(app: App) {

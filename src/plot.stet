@@ -35,6 +35,9 @@ pub table Refusal | message: Str {
   no_bar          | "A lamp needs a bar to hang on."
   off_bar         | "That would leave a lamp past the end of its bar."
   bar_in_use      | "Take the lamps off this bar first."
+  out_of_range    | "That's as far as it goes."
+  no_area         | "There's no area to aim at. Press a, and then n."
+  below_faces     | "This lamp has to be higher than the faces to aim at them."
   last_scene      | "A show needs at least one scene."
 }
 

@@ -1,0 +1,63 @@
+import ./helpers { after, left, up }
+import ./sample { sample }
+
+test "an area is lit from an empty stage with keys alone" {
+  var desk = after(Plot.new(), "nannln{",".repeat(14)}t")
+  expect desk.shows("Area 2 100% 0%")
+  desk.press("d{".".repeat(14)}t")
+  expect desk.shows("Area 2 100% 100%")
+  expect desk.app.design.patch.plugs.map(plug => plug.dimmer) == [0, 0]
+
+  // Pressing t again goes on to the other area.
+  desk.press("t")
+  expect not desk.shows("Area 2 100% 100%")
+  desk.press("t")
+  expect desk.shows("Area 2 100% 100%")
+}
+
+test "the arrows move the aim, a bar or an area, and less with Shift" {
+  expect after(sample(), "{up}{left}\x1b[1;2C").app.plot().lamps[0].aim == point(-145, 325)
+  expect after(sample(), "b{up}").app.plot().bars[0].center == point(0, -175)
+  expect after(sample(), "a{left}").app.plot().areas[0].center == point(-225, 175)
+}
+
+test "each key changes what it says" {
+  expect after(sample(), "++-").shows("575 W, 32°")
+  expect after(sample(), "b+").shows("10.50 m long")
+  expect after(sample(), "a-").shows("1.80 m by 1.30 m")
+  expect after(sample(), "c").shows("L152 Pale Gold")
+  expect after(sample(), ",,,,>").shows("At 4.95 left, 2.00 out")
+  expect after(sample(), "mn").shows("Lamp 8, on Middle")
+}
+
+test "t puts the middle of the beam on a face, and not on the feet" {
+  plot = after(sample(), "t{"-".repeat(14)}").app.plot()
+  beam = plot.beam(plot.lamps[0])
+  expect beam.reaches(units.Position { x: -200, y: 175, z: 160 })
+  expect not beam.reaches(units.Position { x: -200, y: 175, z: 0 })
+}
+
+test "a new lamp is on in the scene that's shown" {
+  expect after(sample(), "n").app.plot().lamps[7].levels == [100, 100, 100]
+  expect after(sample(), "]]n").app.plot().lamps[7].levels == [0, 100, 0]
+}
+
+test "a refusal says why, until the next key" {
+  var desk = after(sample(), "bx")
+  expect desk.shows("Take the lamps off this bar first.") and desk.app.plot() == sample()
+  desk.press("l")
+  expect not desk.shows("Take the lamps off")
+  expect after(Plot.new(), "ln").shows("A lamp needs a bar")
+  expect after(Plot.new(), "nlnt").shows("There's no area to aim at")
+}
+
+test "undo brings back all that was removed, and a new change ends redo" {
+  var desk = after(sample(), "xxxxxxxbxxaxxx")
+  expect Kind.all.all(kind => desk.app.count(kind) == 0)
+  desk.press("u".repeat(12))
+  expect desk.app.plot() == sample()
+  desk.press("UU")
+  expect desk.app.count(:lamp) == 5
+  desk.press("nU")
+  expect desk.shows("There's nothing to redo.")
+}
