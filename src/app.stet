@@ -1,5 +1,6 @@
 // The state of the interface. This module knows nothing about keys or the screen.
 import ./design { Design }
+import ./dragging { Drag }
 import ./plot { Plot, Refusal }
 
 pub type Kind = lamp | bar | area
@@ -15,6 +16,7 @@ pub data App {
   kind: Kind,
   // An index for each Kind, which is 0 if there are none of that kind.
   selected: [Size; 3] = [0, 0, 0],
+  drag: Drag? = none,
   shows_floor: Bool = false,
   has_color: Bool = true,
   // Shown until the next key.
@@ -86,6 +88,12 @@ pub fn App.undo(edit self) {
   earlier = @past.pop() else return @notice.add("There's nothing to undo.")
   @future.push(@design)
   @switch_to(earlier)
+}
+
+// Undoes the last change, and doesn't keep it for redo.
+pub fn App.take_back(edit self) {
+  @undo()
+  @future.clear()
 }
 
 pub fn App.redo(edit self) {

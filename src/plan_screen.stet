@@ -2,6 +2,7 @@
 import extra/term_ui as ui
 import extra/tui { Style }
 import ./app { App, Kind }
+import ./dragging
 import ./edits
 import ./filters
 import ./plan_picture
@@ -72,8 +73,13 @@ fn key_help(kind: Kind) -> List<(Str, Str)> {
 }
 
 fn plan(edit app: App, columns: Size, rows: Size) {
-  viewport = Viewport.fit(bounds(app.plot()), columns, rows)
+  viewport = app.drag?.viewport else Viewport.fit(bounds(app.plot()), columns, rows)
   ui.canvas((edit frame) => plan_picture.draw(edit frame, app, viewport))
+  ui.on_event(event => {
+    :mouse(mouse) = event else return false
+    dragging.handle_mouse(edit app, viewport, mouse)
+    true
+  })
 }
 
 fn view_keys(edit app: App) {

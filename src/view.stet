@@ -9,6 +9,7 @@ import ./widgets { heading, is_typed, key_list }
 pub fn show(edit app: App) {
   ui.intercept_keys(_ => {
     app.notice.clear()
+    app.drag = none
     false
   })
 

@@ -1,0 +1,90 @@
+// Picks things up from the plan with the mouse. A whole drag is one step for undo.
+import extra/tui { MouseEvent }
+import ./app { App, Kind }
+import ./design { Design }
+import ./edits
+import ./units { Rectangle }
+import ./viewport { Cell, Viewport }
+
+table Handle | kind: Kind {
+  aim        | :lamp
+  lamp       | :lamp
+  bar        | :bar
+  area       | :area
+}
+
+// The viewport stays as it was at the start, or the plan would rescale under the pointer.
+pub type Drag {
+  pub readonly viewport: Viewport,
+  start: Cell,
+  handle: Handle,
+  index: Size,
+  original: Frozen<Design>,
+}
+
+// Whether the pointer is on a mark of this width, or in the cell before it.
+fn is_on_mark(pointer: Cell, mark: Cell, width: Size) -> Bool {
+  pointer.row == mark.row and mark.column - 1 <= pointer.column < mark.column + width
+}
+
+fn is_within(pointer: Cell, viewport: Viewport, outline: Rectangle) -> Bool {
+  (first, last) = viewport.corners(outline)
+  first.row <= pointer.row <= last.row and first.column <= pointer.column <= last.column
+}
+
+// Finds what's drawn on top at this cell.
+fn pick(app: App, viewport: Viewport, pointer: Cell) -> (Handle, Size)? {
+  plot = app.plot()
+  var order: List<Size> = List.filled_by(plot.lamps.size, index => index)
+  if app.selection(:lamp) is some(selected) { order.push(selected) }
+  for index in order.reversed() {
+    lamp = plot.lamps[index]
+    (position, digits) = (plot.position(lamp), "{lamp.number}".size)
+    if is_on_mark(pointer, viewport.cell(position.x, position.y), digits) { return (:lamp, index) }
+    if is_on_mark(pointer, viewport.cell(lamp.aim.x, lamp.aim.y), digits + 1) {
+      return (:aim, index)
+    }
+  }
+
+  if plot.areas.find_last_where(area => is_within(pointer, viewport, area.outline()))
+      is some(index) {
+    return (:area, index)
+  }
+
+  (:bar, try plot.bars.find_last_where(bar => is_within(pointer, viewport, bar.outline())))
+}
+
+fn Drag.move_to(self, edit app: App, pointer: Cell) {
+  (from, to) = (@viewport.pixel(@start, 0), @viewport.pixel(pointer, 0))
+  (right, back) = (to.0 - from.0, to.1 - from.1)
+  var plot = copy @original.plot
+  {
+    if @handle is :lamp {
+      is_across = plot.bars[plot.lamps[@index].bar].runs is :across
+      edits.slide(edit plot, @index, if is_across { right } else { back })
+    } else {
+      edits.nudge(edit plot, @handle.kind, @index, right, back)
+    }
+  } catch refusal {
+    app.notice = refusal.message
+    return
+  }
+
+  if app.plot() != @original.plot { app.take_back() }
+  app.commit(plot)
+}
+
+pub fn handle_mouse(edit app: App, viewport: Viewport, event: MouseEvent) {
+  pointer = Cell { column: event.column, row: event.row }
+  match event.act {
+    :press(:left) => {
+      (app.drag, app.notice) = (none, "")
+      (handle, index) = pick(app, viewport, pointer) else return
+      app.select(handle.kind, index)
+      app.drag = Drag { viewport, start: pointer, handle, index, original: app.design }
+    }
+    :drag(:left) => if app.drag is some(drag) { drag.move_to(edit app, pointer) }
+    :release(_) => app.drag = none
+    else => {}
+  }
+}

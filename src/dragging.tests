@@ -1,0 +1,60 @@
+import ./helpers { Desk }
+import ./sample { sample }
+
+// Where this text starts on the screen.
+fn find(desk: Desk, text: Str) -> Cell {
+  for row, line in desk.screen.lines() {
+    if line.cut_text(text) is (before, some(_)) { return Cell { column: before.char_count(), row } }
+  }
+
+  panic("it isn't on the screen")
+}
+
+fn press(cell: Cell) -> Text { "\x1b[<0;{cell.column + 1};{cell.row + 1}M" }
+
+fn drag(cell: Cell, right: Int, down: Int) -> Text {
+  "\x1b[<32;{cell.column + 1 + right};{cell.row + 1 + down}M"
+}
+
+const release = "\x1b[<0;1;1m"
+
+test "an aiming point follows the pointer, and one undo puts it back" {
+  var desk = Desk.new(sample())
+  start = find(desk, "+4")
+  desk.press(
+    press(start)
+      + drag(start, -3, 0)
+      + drag(start, 0, 0)
+      + drag(start, -1, 0)
+      + drag(start, -9, -3)
+      + release
+  )
+  expect desk.shows("Lamp 4,")
+    and find(desk, "+4") == Cell { column: start.column - 9, row: start.row - 3 }
+  desk.press("u")
+  expect desk.app.plot() == sample() and desk.app.past.is_empty()
+}
+
+test "a lamp that's dragged stays on its bar" {
+  var desk = Desk.new(sample())
+  start = find(desk, "3═")
+  desk.press(press(start) + drag(start, 50, -4) + release)
+  expect desk.shows("At 5.00 right, 2.00 out")
+    and desk.app.plot().lamps[2].aim == sample().lamps[2].aim
+}
+
+test "areas and bars can be dragged, and a click only selects" {
+  var desk = Desk.new(sample())
+  (area, bar) = (find(desk, "┌Desk"), find(desk, "═══2"))
+  desk.press(press(area) + release)
+  expect desk.shows("Area: Desk") and desk.app.past.is_empty()
+  desk.press(press(area) + drag(area, -2, 0) + release + press(bar) + drag(bar, 0, -1) + release)
+  expect desk.app.plot().areas[1].center.x < 200 and desk.app.plot().bars[0].center.y > -200
+}
+
+test "a key ends a drag, since it may remove what's being dragged" {
+  var desk = Desk.new(sample())
+  start = find(desk, "+7")
+  desk.press(press(start) + "x" + drag(start, 1, 1) + release)
+  expect desk.app.plot().lamps == sample().lamps[..6]
+}
