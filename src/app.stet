@@ -1,15 +1,22 @@
 // The state of the interface. This module knows nothing about keys or the screen.
 import ./design { Design }
 import ./dragging { Drag }
+import ./form { Form, Subject }
 import ./plot { Plot, Refusal }
 
 pub type Kind = lamp | bar | area
+
+pub table Screen | key: Char | title: Str {
+  plan           | '1'       | "Plan"
+  levels         | '2'       | "Levels"
+}
 
 pub data App {
   design: Frozen<Design>,
   // The designs that undo and redo lead to, with the nearest last.
   past: List<Frozen<Design>> = [],
   future: List<Frozen<Design>> = [],
+  screen: Screen = :plan,
   // The scene whose light the plan shows, or none for all of the lamps.
   scene: Size? = none,
   // What the plan's keys work on.
@@ -17,6 +24,7 @@ pub data App {
   // An index for each Kind, which is 0 if there are none of that kind.
   selected: [Size; 3] = [0, 0, 0],
   drag: Drag? = none,
+  form: Form? = none,
   shows_floor: Bool = false,
   has_color: Bool = true,
   // Shown until the next key.
@@ -64,6 +72,8 @@ pub fn App.show_next_scene(edit self, step: Int) {
   next = ((@scene else count) + step).floor_mod(count + 1)
   @scene = if next < count { next } else { none }
 }
+
+pub fn App.open_form(edit self, subject: Subject) { @form = Form.new(@plot(), subject) }
 
 // Makes this the current plot, as one step for undo.
 pub fn App.commit(edit self, take plot: Plot) {

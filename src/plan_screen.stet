@@ -42,34 +42,15 @@ pub fn show(edit app: App) {
     if app.kind is :lamp { lamp_keys(edit app, index) }
   }
 
-  key_list(key_help(app.kind))
+  // Each list has to fit in 80 columns, or the plan would be rescaled when the kind changes.
+  key_list(keys_for(app.kind))
+  key_list("Enter edit|x remove|Tab next|l lamps|b bars|a areas|f floor|[] scene")
 }
 
-fn key_help(kind: Kind) -> List<(Str, Str)> {
-  own: List<(Str, Str)> = match kind {
-    :lamp => [
-      ("n", "new lamp"),
-      ("←↑↓→", "aim"),
-      ("t", "aim at area"),
-      (",.", "slide"),
-      ("m", "next bar"),
-      ("+-", "beam"),
-      ("c", "color"),
-      ("d", "copy"),
-    ]
-    :bar => [("n", "new bar"), ("←↑↓→", "move"), ("+-", "length")]
-    :area => [("n", "new area"), ("←↑↓→", "move"), ("+-", "size")]
-  }
-
-  own + [
-    ("x", "remove"),
-    ("Tab", "next"),
-    ("l", "lamps"),
-    ("b", "bars"),
-    ("a", "areas"),
-    ("f", "floor"),
-    ("[]", "scene"),
-  ]
+table keys_for(kind: Kind) -> Str {
+  :lamp => "n new|←↑↓→ aim|t aim at area|,. slide|m next bar|+- beam|c color|d copy"
+  :bar  => "n new|←↑↓→ move|+- length"
+  :area => "n new|←↑↓→ move|+- size"
 }
 
 fn plan(edit app: App, columns: Size, rows: Size) {
@@ -108,6 +89,14 @@ fn add(edit app: App) {
 }
 
 fn edit_keys(edit app: App, kind: Kind, index: Size) {
+  if ui.is_pressed(:enter) {
+    app.open_form(match kind {
+      :lamp => :lamp(index)
+      :bar => :bar(index)
+      :area => :area(index)
+    })
+  }
+
   for (key, right, back) in arrows {
     for (mods, distance) in [(tui.Mods.plain, step), (tui.Mods.shift, fine_step)] {
       if ui.is_pressed(key, mods) {

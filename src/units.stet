@@ -31,6 +31,8 @@ type Meters = Decimal(2)
 
 pub fn meters(centimeters: Int) -> Text { Meters.units(centimeters).text() }
 
+pub fn read_meters(text: Str) -> Coordinate? { Coordinate.of((try Meters.read(text)).units) }
+
 // A place on the plan, in words.
 pub fn describe_place(x: Int, y: Int) -> Text {
   across = if x == 0 {

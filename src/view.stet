@@ -1,9 +1,11 @@
 // The frame around the screens, and the keys that work on all of them.
 import extra/term_ui as ui
 import extra/tui
-import ./app { App }
+import ./app { App, Screen }
+import ./form_dialog
+import ./levels_screen
 import ./plan_screen
-import ./widgets { heading, is_typed, key_list }
+import ./widgets { alarm, heading, is_typed, key_list }
 
 // This runs again after every key or timer, so it changes the state only inside a handler.
 pub fn show(edit app: App) {
@@ -13,14 +15,39 @@ pub fn show(edit app: App) {
     false
   })
 
-  ui.label(app.plot().stage.title, style: heading)
-  plan_screen.show(edit app)
+  top_row(edit app)
+  ui.component(app.screen.name, () => match app.screen {
+    :plan => plan_screen.show(edit app)
+    :levels => levels_screen.show(edit app)
+  })
+
+  if is_typed('s') { app.open_form(:stage) }
   if is_typed('u') { app.undo() }
   if is_typed('U') { app.redo() }
   if is_typed('q') { ui.quit() }
   if app.notice.is_empty() {
-    key_list([("u", "undo"), ("U", "redo"), ("q", "quit")])
+    key_list("s stage and dimmers|u undo|U redo|q quit")
   } else {
     ui.text(app.notice, style: tui.Style { color: :yellow, bold: true })
   }
+
+  form_dialog.show(edit app)
+}
+
+fn top_row(edit app: App) {
+  ui.row(() => {
+    for screen in Screen.all {
+      ui.row(() => {
+        ui.label(" {screen.key} {screen.title} ", tui.Style { reverse: app.screen == screen })
+        if is_typed(screen.key) or ui.is_clicked() { app.screen = screen }
+      })
+    }
+
+    left_out = app.design.patch.plugs.count(plug => plug.is_left_out())
+    if left_out > 0 {
+      ui.label("No dimmer for {left_out.with_noun("lamp", "lamps")}", alarm, :right, :fill)
+    } else {
+      ui.label(app.plot().stage.title, heading, :right, :fill)
+    }
+  })
 }

@@ -8,10 +8,11 @@ pub const alarm = Style { color: :red, bold: true }
 
 pub fn is_typed(char: Char) -> Bool { ui.is_pressed(:char(char)) }
 
-// Lists keys and what they do, on as many rows as that takes.
-pub fn key_list(keys: [(Str, Str)]) {
+// Lists keys and what they do, such as "u undo|q quit", on as many rows as that takes.
+pub fn key_list(keys: Str) {
   var runs = List<Run>()
-  for (key, action) in keys {
+  for entry in keys.split('|') {
+    (key, some(action)) = entry.cut(' ') else panic("a key has a description")
     runs.push(Run { text: key, style: Style { color: :cyan, bold: true } })
 
     // No-break spaces keep each entry on one row.

@@ -1,0 +1,32 @@
+import ./helpers { after, down, right }
+import ./plot { Plot }
+import ./sample { sample }
+
+test "the table has each lamp's dimmer and levels" {
+  desk = after(sample(), "2")
+  expect desk.shows("1 Profile L103 3 [80] 100 off") and desk.shows("7 PAR L119 none! off off 100")
+}
+
+test "levels are set by keys, and stop at off and full" {
+  expect after(sample(), "2{down}--{right}+{right}-").app.plot().lamps[1].levels == [70, 100, 0]
+  expect after(sample(), "2o{right}\r\x1533\r{right}f").app.plot().lamps[0].levels == [0, 33, 100]
+  expect after(sample(), "2\r\x15101\r").shows("Level needs a whole number from 0 to 100")
+}
+
+test "a lamp that's turned off everywhere gives up its dimmer" {
+  desk = after(sample(), "2{down.repeat(5)}{right}o")
+  expect desk.shows("6 PAR L158 unused") and not desk.shows("none!")
+}
+
+test "scenes are added, named and removed" {
+  var desk = after(sample(), "2nr\x15Noon\r")
+  expect desk.app.plot().scenes == ["Morning", "Noon", "Sunset", "Midnight"]
+  desk.press("xxxx")
+  expect desk.app.plot().scenes == ["Morning"] and desk.shows("A show needs at least one scene.")
+}
+
+test "the table turns to the page with the current scene" {
+  desk = after(sample(), "2{"n".repeat(each(1..12))}-")
+  expect desk.shows("[75]")
+  expect after(Plot.new(), "2nf{down}\ru").shows("Scene 1 of 1")
+}
