@@ -1,8 +1,10 @@
 // A table of each lamp's level in each scene, which decides who can share a dimmer.
 import extra/term_ui as ui
 import extra/tui { Style }
+import ./advice
 import ./app { App }
 import ./edits
+import ./plot { Lamp }
 import ./widgets { alarm, is_typed, key_list, muted }
 
 const lamp_width = 20
@@ -15,7 +17,11 @@ pub fn show(edit app: App) {
   ui.label("Scene {scene + 1} of {app.plot().scenes.size}: {app.plot().scenes[scene]}")
   ui.with_size((columns, _) => level_table(edit app, scene, columns))
   scene_keys(edit app, scene)
-  if app.selection(:lamp) is some(lamp) { level_keys(edit app, lamp, scene) }
+  if app.selection(:lamp) is some(lamp) {
+    level_keys(edit app, lamp, scene)
+    if app.design.patch.plugs[lamp].is_left_out() { offer_advice(edit app, lamp) }
+  }
+
   key_list("←↑↓→ move|+- level|f full|o off|Enter type a level")
   key_list("n new scene|r rename scene|x remove scene")
 }
@@ -60,6 +66,18 @@ fn dimmer_cell(app: App, lamp: Size) {
     some(dimmer) => ui.label("{dimmer + 1}", align: :right)
     none if plug.is_left_out() => ui.label("none!", alarm, :right)
     none => ui.label("unused", muted, :right)
+  }
+}
+
+fn offer_advice(edit app: App, lamp: Size) {
+  ui.text(advice.explain(app.design, lamp), alarm)
+  partner = advice.partner(app.design, lamp) else return
+  key_list("m match those levels")
+  if is_typed('m') {
+    app.change((edit plot) => plot.set_lamp(lamp, Lamp {
+      ..plot.lamps[lamp],
+      levels: plot.lamps[partner].levels,
+    }))
   }
 }
 

@@ -1,0 +1,43 @@
+// What the designer can do about a lamp that has no dimmer.
+import ./design { Design }
+import ./units { Percent }
+
+fn distance(one: [Percent], other: [Percent]) -> Int {
+  var total = 0
+  for scene, level in one { total += (level - other[scene]).abs() }
+  total
+}
+
+// The lamp with the closest levels, among those whose dimmer has the watts for this one too.
+pub fn partner(design: Design, lamp: Size) -> Size? {
+  load = design.patch.plugs[lamp].load
+  has_room =
+    List.filled_by(design.patch.ratings.size, dimmer => design.patch.has_room(dimmer, load))
+  var candidates = List<Size>()
+  for other, plug in design.patch.plugs {
+    if plug.dimmer is some(dimmer) and has_room[dimmer] { candidates.push(other) }
+  }
+
+  try candidates.min_by(other => distance(load.levels, design.plot.lamps[other].levels))
+}
+
+pub fn explain(design: Design, index: Size) -> Text {
+  lamp = design.plot.lamps[index]
+  problem = "Lamp {lamp.number} has no dimmer."
+  if design.patch.ratings.all(rating => rating < lamp.watts) {
+    return "{problem} None is rated for its {lamp.watts} W."
+  }
+
+  other = design.plot.lamps[
+    partner(design, index) else return "{problem} None has {lamp.watts} W to spare."
+  ]
+
+  var changes = List<Text>()
+  for scene, name in design.plot.scenes {
+    if lamp.levels[scene] != other.levels[scene] {
+      changes.push("{other.levels[scene]}% in {name}")
+    }
+  }
+
+  "{problem} It could share lamp {other.number}'s, at {changes.join(", ")}."
+}
