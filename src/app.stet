@@ -9,6 +9,9 @@ pub type Kind = lamp | bar | area
 pub table Screen | key: Char | title: Str {
   plan           | '1'       | "Plan"
   levels         | '2'       | "Levels"
+  hanging        | '3'       | "Hanging"
+  filters        | '4'       | "Filters"
+  dimmers        | '5'       | "Dimmers"
 }
 
 pub data App {

@@ -56,12 +56,7 @@ pub fn Coverage.percent(self, side: Side) -> Size { @tiles.count(tile => tile.is
 
 pub fn Coverage.is_lit_from(self, side: Side) -> Bool { @tiles.all(tile => tile.is_lit(side)) }
 
-pub table Verdict | words: Str {
-  lit             | "lit"
-  lacks_left      | "lacks left"
-  lacks_right     | "lacks right"
-  lacks_both      | "lacks both"
-}
+pub type Verdict = lit | lacks_left | lacks_right | lacks_both
 
 pub fn Coverage.verdict(self) -> Verdict {
   claim (result is :lit) == @tiles.all(tile => tile.from_left and tile.from_right)

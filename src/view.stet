@@ -5,7 +5,9 @@ import ./app { App, Screen }
 import ./form_dialog
 import ./levels_screen
 import ./plan_screen
-import ./widgets { alarm, heading, is_typed, key_list }
+import ./sheet_screen
+import ./sheets
+import ./widgets { alarm, heading, is_typed, key_list, warning }
 
 // This runs again after every key or timer, so it changes the state only inside a handler.
 pub fn show(edit app: App) {
@@ -19,6 +21,9 @@ pub fn show(edit app: App) {
   ui.component(app.screen.name, () => match app.screen {
     :plan => plan_screen.show(edit app)
     :levels => levels_screen.show(edit app)
+    :hanging => sheet_screen.show(sheets.hanging_plan(app.design))
+    :filters => sheet_screen.show(sheets.filter_list(app.design))
+    :dimmers => sheet_screen.show(sheets.dimmer_sheet(app.design))
   })
 
   if is_typed('s') { app.open_form(:stage) }
@@ -28,7 +33,7 @@ pub fn show(edit app: App) {
   if app.notice.is_empty() {
     key_list("s stage and dimmers|u undo|U redo|q quit")
   } else {
-    ui.text(app.notice, style: tui.Style { color: :yellow, bold: true })
+    ui.text(app.notice, warning)
   }
 
   form_dialog.show(edit app)

@@ -4,6 +4,7 @@ import extra/tui { Run, Style }
 
 pub const heading = Style { bold: true }
 pub const muted = Style { dim: true }
+pub const warning = Style { color: :yellow }
 pub const alarm = Style { color: :red, bold: true }
 
 pub fn is_typed(char: Char) -> Bool { ui.is_pressed(:char(char)) }

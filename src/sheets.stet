@@ -1,0 +1,154 @@
+// What the three sheets of paperwork say. The screen and the printout both show these.
+import ./advice
+import ./design { Design }
+import ./filters
+import ./plot { Bar, Lamp }
+import ./units { describe_place, meters }
+
+// Lamps that are closer than this on a bar would hit each other.
+const lamp_clearance = 30
+
+// As many as fit across a page.
+const faders_per_table = 12
+
+pub data Table { caption: Text = "", headings: List<Text>, rows: List<List<Text>> }
+pub data Sheet { title: Text, warnings: List<Text> = [], tables: List<Table> = [] }
+
+fn indexes(count: Size) -> List<Size> { List.filled_by(count, index => index) }
+
+fn numbers(lamps: [Lamp]) -> Text { lamps.map(lamp => "{lamp.number}").join(", ") }
+
+pub fn hanging_plan(design: Design) -> Sheet {
+  plot = design.plot
+  var sheet = Sheet { title: "Hanging plan", warnings: dark_areas(design) }
+  for bar_index, bar in plot.bars {
+    hung = indexes(plot.lamps.size)
+      .filter(index => plot.lamps[index].bar == bar_index)
+      .sorted_by(index => plot.lamps[index].offset)
+    for at in 1..hung.size {
+      (one, next) = (plot.lamps[hung[at - 1]], plot.lamps[hung[at]])
+      gap = next.offset - one.offset
+      if gap < lamp_clearance {
+        sheet.warnings.push("Lamps {one.number} and {next.number} are only {meters(gap)} m apart.")
+      }
+    }
+
+    sheet.tables.push(Table {
+      caption: "{bar.name}: {meters(bar.length)} m long, {meters(bar.height)} m high, middle at {describe_place(bar.center.x, bar.center.y)}",
+      headings: ["Lamp", "From middle", "Kind", "Beam", "Filter", "Dimmer", "Aim on the floor"],
+      rows: hung.map(index => hanging_row(design, bar, index)),
+    })
+  }
+
+  sheet
+}
+
+fn dark_areas(design: Design) -> List<Text> {
+  design.plot.areas.filter_map(area => {
+    measured = design.coverage(area, none)
+    if measured.verdict() is :lit { return none }
+    "With all lamps on, {area.name} is {measured.percent(:left)}% lit from the left and {measured.percent(:right)}% from the right."
+  })
+}
+
+fn hanging_row(design: Design, bar: Bar, index: Size) -> List<Text> {
+  (lamp, plug) = (design.plot.lamps[index], design.patch.plugs[index])
+  way = match (bar.runs, lamp.offset.sign()) {
+    (_, 0) => ""
+    (:across, -1) => " left"
+    (:across, _) => " right"
+    (:upstage, -1) => " down"
+    (:upstage, _) => " up"
+  }
+
+  dimmer: Text = match plug.dimmer {
+    some(found) => "{found + 1}"
+    none if plug.is_left_out() => "NONE"
+    none => "unused"
+  }
+
+  [
+    "{lamp.number}",
+    meters(lamp.offset.abs()) + way,
+    "{lamp.kind} {lamp.watts} W",
+    "{lamp.angle}°",
+    if lamp.filter.is_empty() { "open" } else { lamp.filter },
+    dimmer,
+    describe_place(lamp.aim.x, lamp.aim.y),
+  ]
+}
+
+// Each kind of lamp has its own size of frame, so its pieces are counted apart.
+pub fn filter_list(design: Design) -> Sheet {
+  var groups = Map<(Text, Text, Int), List<Lamp>>()
+  for lamp in design.plot.lamps {
+    groups.get_or_insert((lamp.filter, lamp.kind, lamp.watts), []).push(lamp)
+  }
+
+  var rows = List<List<Text>>()
+  for key in groups.keys().sorted() {
+    (filter, kind, watts) = key
+    pieces = if filter.is_empty() { "-" } else { "{groups[key].size}" }
+    rows.push([filters.describe(filter), pieces, "{kind} {watts} W", numbers(groups[key])])
+  }
+
+  Sheet {
+    title: "Color filter list",
+    tables: [Table { headings: ["Filter", "Pieces", "Cut for", "Lamps"], rows }],
+  }
+}
+
+fn lamps_on(design: Design, dimmer: Size) -> List<Lamp> {
+  indexes(design.plot.lamps.size)
+    .filter(index => design.patch.plugs[index].dimmer == dimmer)
+    .map(index => design.plot.lamps[index])
+}
+
+pub fn dimmer_sheet(design: Design) -> Sheet {
+  var sheet = Sheet { title: "Dimmer sheet" }
+  for index, plug in design.patch.plugs {
+    if plug.is_left_out() {
+      sheet.warnings.push(advice.explain(design, index))
+    } else if plug.dimmer is none {
+      sheet.warnings.push(
+        "Lamp {design.plot.lamps[index].number} is off in every scene, so it has no dimmer."
+      )
+    }
+  }
+
+  var loads = Table { headings: ["Dimmer", "Rating", "Load", "Lamps"], rows: [] }
+  var faders = List<(Size, Lamp)>()
+  for dimmer, rating in design.patch.ratings {
+    lamps = lamps_on(design, dimmer)
+    loads.rows.push([
+      "{dimmer + 1}",
+      "{rating} W",
+      "{design.patch.watts(dimmer)} W",
+      if lamps.is_empty() { "spare" } else { numbers(lamps) },
+    ])
+    if lamps.first() is some(lamp) { faders.push((dimmer, lamp)) }
+  }
+
+  sheet.tables.push(loads)
+  for page in faders.chunks(faders_per_table) {
+    sheet.tables.push(level_table(design.plot.scenes, page))
+  }
+
+  sheet
+}
+
+// Each fader is a dimmer and one of its lamps, which all have the same levels.
+fn level_table(scenes: [Text], faders: [(Size, Lamp)]) -> Table {
+  var levels = Table {
+    caption: "Each dimmer's level, in percent",
+    headings: ["Scene"],
+    rows: scenes.map(name => [name]),
+  }
+
+  for (dimmer, lamp) in faders {
+    levels.headings.push("{dimmer + 1}")
+    for scene, level in lamp.levels { levels.rows[scene].push("{level}") }
+  }
+
+  levels
+}

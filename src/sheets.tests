@@ -1,0 +1,58 @@
+import ./helpers { after }
+import ./sample { sample }
+
+fn rows(part: Table) -> List<Text> { part.rows.map(row => row.join("|")) }
+
+test "the dimmer sheet has each load and level, and names the lamp that's left out" {
+  sheet = dimmer_sheet(Design.new(sample()))
+  expect rows(sheet.tables[0])
+    == ["1|2400 W|650 W|5", "2|2400 W|1000 W|6", "3|1200 W|1150 W|1, 2", "4|1200 W|1150 W|3, 4"]
+  expect rows(sheet.tables[1]) == ["Morning|70|0|80|80", "Sunset|70|90|100|40", "Midnight|0|0|0|60"]
+  expect sheet.warnings.size == 1 and sheet.warnings[0].starts_with("Lamp 7 has no dimmer.")
+}
+
+test "spare dimmers and unused lamps are listed" {
+  var plot = sample()
+  for _ in 0..5 { plot.remove_lamp(0) }
+  plot.set_level(0, 1, 0)
+  sheet = dimmer_sheet(Design.new(plot))
+  expect rows(sheet.tables[0])[1..3] == ["2|2400 W|0 W|spare", "3|1200 W|1000 W|7"]
+  expect sheet.tables[1].headings == ["Scene", "3"]
+  expect sheet.warnings == ["Lamp 6 is off in every scene, so it has no dimmer."]
+}
+
+test "filters are counted by color and by the lamp that they're cut for" {
+  var plot = sample()
+  plot.set_lamp(4, Lamp { ..plot.lamps[4], filter: "L103" })
+  plot.set_lamp(5, Lamp { ..plot.lamps[5], filter: "" })
+  plot.set_lamp(6, Lamp { ..plot.lamps[6], filter: "R80" })
+  expect rows(filter_list(Design.new(plot)).tables[0]) == [
+    "Open white|-|PAR 1000 W|6",
+    "L103 Straw|1|Fresnel 650 W|5",
+    "L103 Straw|2|Profile 575 W|1, 3",
+    "L117 Steel Blue|2|Profile 575 W|2, 4",
+    "R80|1|PAR 1000 W|7",
+  ]
+}
+
+test "the hanging plan goes along each bar, and warns of dark areas and crowded lamps" {
+  var plot = sample()
+  plot.set_lamp(4, Lamp { ..plot.lamps[4], offset: -350 })
+  sheet = hanging_plan(Design.new(plot))
+  expect sheet.tables[1].caption == "Middle: 8.00 m long, 5.50 m high, middle at center, 0.25 up"
+  expect rows(sheet.tables[1]) == [
+    "6|3.75 left|PAR 1000 W|24°|L158|2|2.75 left, 5.00 up",
+    "5|3.50 left|Fresnel 650 W|36°|L152|1|1.25 right, 5.75 up",
+    "7|3.75 right|PAR 1000 W|24°|L119|NONE|2.50 right, 4.50 up",
+  ]
+  expect sheet.warnings == [
+    "With all lamps on, Door is 100% lit from the left and 10% from the right.",
+    "Lamps 6 and 5 are only 0.25 m apart.",
+  ]
+}
+
+test "each sheet has a screen" {
+  expect after(sample(), "3").shows("1 4.50 left Profile 575 W 30° L103 3 1.25 left, 3.00 up")
+  expect after(sample(), "4").shows("L103 Straw 2 Profile 575 W 1, 3")
+  expect after(sample(), "5").shows("3 1200 W 1150 W 1, 2")
+}
