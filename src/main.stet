@@ -1,27 +1,77 @@
-// lightplot
+// lightplot FOLDER
 //
-// Shows a screen on the terminal until the user quits.
+// Runs the screens on the terminal, and keeps the plot saved in FOLDER.
 import cli
 import io
+import json
 import screen_io { ScreenIo }
 import terminal
 import extra/term_ui as ui
 import ./app { App }
+import ./plot { Plot }
 import ./sample { sample }
 import ./view
+import ./widgets { alarm }
 
-// Plans the lighting for a small stage.
-data Options is cli.Cli {}
+// Plans the lighting for a small stage. The show is kept in FOLDER, which is made if it's new.
+data Options {
+  folder: cli.File,
+  sample: Bool,  // start a new show from a sample, and not an empty stage
+}
+
+Options is cli.Cli { folder as "FOLDER" }
 
 // How long the program has to finish after a signal such as SIGTERM.
 const time_to_stop = 5s
+const save_delay = 500ms
+
+type Failure { message: LogLine }
+
+// `saved` is the plot that the file is known to hold.
+type State { app: App, saved: Plot?, save_problem: Text = "" }
+
+fn load(folder: Path) -> Plot? {
+  bytes = io.read("{folder}/plot.json") catch e {
+    if e.reason is :missing { return none }
+    fail Failure { message: "can't read the plot: {e}" }
+  }
+
+  json.decode_saved<Plot>(bytes) catch e {
+    fail Failure { message: "plot.json isn't a valid plot: {e}" }
+  }
+}
+
+fn save_changes(folder: Path, edit state: State) {
+  if state.saved == state.app.plot() { return }
+
+  // A save that fails may or may not have replaced the file.
+  state.saved = none
+  io.save("{folder}/plot.json", state.app.plot().to_json())
+  state.saved = state.app.plot()
+}
+
+// After a failure, the work goes on and the save is tried again.
+fn autosave(folder: Path, edit state: State) {
+  if state.saved != state.app.plot() and ui.every("save", save_delay) {
+    state.save_problem.clear()
+    save_changes(folder, edit state) catch e { state.save_problem = "Not saved: {e}" }
+  }
+
+  if not state.save_problem.is_empty() { ui.text(state.save_problem, alarm) }
+}
 
 // Takes over the terminal, runs the view until it ends, and then puts the terminal back.
-fn run_on_screen(edit app: App) -> ui.Ending {
+fn run_on_screen(folder: Path, edit state: State) -> ui.Ending {
   (ending, received) = terminal.full_screen(time_to_stop, screen => with ScreenIo = screen.io() {
-    ui.run(edit app, (edit draft, edit provider) => with ui.View = edit provider {
-      view.show(edit draft)
-    })
+    state.app.has_color = ScreenIo.palette() is :ansi256 | :true_color
+    ui.run(
+      edit state,
+      ui.Options { uses_alt: false },
+      (edit draft, edit provider) => with ui.View = edit provider {
+        view.show(edit draft.app)
+        autosave(folder, edit draft)
+      },
+    )
   })
 
   // If a signal stopped the program, it exits by that signal once main has returned.
@@ -29,14 +79,41 @@ fn run_on_screen(edit app: App) -> ui.Ending {
   ending
 }
 
-fn main() -> u8 {
-  _ = cli.read<Options>("lightplot") catch e { return cli.report(e) }
-  var app = App.new(sample())
-  ending = run_on_screen(edit app) catch e {
-    return io.report(1, "lightplot: can't use the terminal: {e}")
+fn run(folder: Path, wants_sample: Bool) -> ui.Ending {
+  _lock = {
+    io.make_folders(folder)
+    io.lock("{folder}/", 0s)
+  } catch e {
+    if e.reason is :busy { fail Failure { message: "that show is already open" } }
+    fail Failure { message: "can't use the folder: {e}" }
   }
 
-  // Save the user's work however it ended, but act on what they chose only after a quit.
+  saved = load(folder)
+  plot = saved else if wants_sample { sample() } else { Plot.new() }
+  var state = State { app: App.new(plot), saved }
+  var ending = ui.Ending.interrupted, terminal_failure: Failure? = none
+  {
+    ending = run_on_screen(folder, edit state)
+  } catch e {
+    terminal_failure = Failure { message: "can't use the terminal: {e}" }
+  }
+
+  // The work is saved however the screen ended.
+  save_changes(folder, edit state) catch e {
+    Console.print(state.app.plot().to_json())
+    fail Failure { message: "can't save the plot, so it's printed above: {e}" }
+  }
+
+  if terminal_failure is some(failure) { fail failure }
+  ending
+}
+
+fn main() -> u8 {
+  options = cli.read<Options>("lightplot") catch e { return cli.report(e) }
+  ending = run(options.folder.path(), options.sample) catch failure {
+    return io.report(1, "lightplot: {failure.message}")
+  }
+
   match ending {
     :quit => 0
     :interrupted => 130  // as a shell reports Ctrl-C

@@ -1,38 +1,113 @@
-// These tests run the real main on a fake terminal. Time is simulated, so waiting takes no time.
-import sockets { FakeSignals }
-import system { FakeEnv, FakeLog, FakeStdin, FakeStdout }
-import unix { FakeTerminal }
+// These tests run the real main on a simulated machine.
+import extra/tui
+import server/scenarios { HostProcess, becomes_true, read_file, run_command, start_command }
 
-with Env = FakeEnv.new(),
-  Log = FakeLog.new(),
-  Signals = FakeSignals.new(),
-  Stdin = FakeStdin { input: [], stays_open: true },
-  Stdout, Console = FakeStdout.new(),
-  Terminal = FakeTerminal.new()
+fn with_machine(scene: fn()) { scenarios.run(main, autostart: false, scene) }
 
-test "q quits, and the terminal is put back" {
-  // If the q were lost, the program would rightly keep running.
-  run_as_written()
-  Stdin.after(1s, "f")
-  Stdin.after(2s, "q")
-  expect main() == 0 and Terminal.mode is :normal
-  expect Stdout.out.contains("the floor")
+fn screen(process: HostProcess) -> Text {
+  var pane = tui.Pane.new(80, 24, 0)
+  _ = pane.push(process.terminal_output().bytes)
+  pane.frame(0).text()
 }
 
-test "Ctrl-C isn't a success" {
-  run_as_written()
-  Stdin.after(1s, "\x03")
-  expect main() == 130
+// Types the keys, and waits for the screen to show the text.
+fn press(process: HostProcess, keys: Str, expected: Str) {
+  process.type_text(keys)
+  expect becomes_true(2s, () => screen(process).contains(expected))
 }
 
-test "the terminal is put back after SIGTERM" {
-  run_as_written()  // If the signal were lost, the program would rightly keep running.
-  Signals.after(1s, :term)
-  _ = main()
-  expect Terminal.mode is :normal and Signals.exit_signal == :term
+fn open_sample() -> HostProcess {
+  process = start_command("show --sample", has_terminal: true)
+  press(process, "", "Pools on faces")
+  process
 }
 
-test "it says so if there's no terminal" {
-  Terminal.attached = false
-  expect main() == 1 and Log.lines.any(line => line.contains("can't use the terminal"))
+fn saved_lamp_count() -> Size? {
+  (try json.try_decode<Plot>(try read_file("show/plot.json"))).lamps.size
+}
+
+test "the last change is saved at q, Ctrl-C or a signal, and --sample doesn't replace it"
+    with scenarios {
+  (key, exit_code) = each(("q", 0), ("\x03", 130), ("", 143))
+  with_machine(() => {
+    process = open_sample()
+    press(process, "x", "Lamp 2,")
+    if key.is_empty() { process.signal(:term) } else { process.type_text(key) }
+    expect process.wait_for_exit(10s) == exit_code and saved_lamp_count() == 6
+    press(open_sample(), "", "Lamp 2,")
+  })
+}
+
+test "a power cut leaves the plot as it was before a change or after it" with scenarios {
+  delay = 100ms * each(0..15)
+  with_machine(() => {
+    process = open_sample()
+    scenarios.wait(1s)
+    scenarios.set_disk_fault(:slow(50ms), optional: true)
+    process.type_text("x")
+    scenarios.wait(delay)
+    scenarios.power_loss()
+    expect saved_lamp_count() == 6 or (delay < 1400ms and saved_lamp_count() == 7)
+  })
+}
+
+test "a second copy can't open the same show" with scenarios {
+  with_machine(() => {
+    first = open_sample()
+    press(first, "x", "Lamp 2,")
+    second = run_command("show", has_terminal: true)
+    expect second.exit_code == 1 and second.stderr.contains("that show is already open")
+    first.type_text("q")
+    expect first.wait_for_exit(10s) == 0 and saved_lamp_count() == 6
+  })
+}
+
+test "a file that isn't a valid plot is left alone" with scenarios {
+  good = json.encode(sample())
+  (from, to) = each(
+    (`{"stage"`, "shopping"),
+    (`"bar":1`, `"bar":2`),
+    (`"offset":450`, `"offset":501`),
+    ("[0,90,0]", "[0,90]"),
+    ("[0,90,0]", "[0,101,0]"),
+    (`"number":2`, `"number":1`),
+    (`"watts":650`, `"watts":-650`),
+    (`"title"`, `"newer":1,"title"`),
+  )
+  with_machine(() => {
+    scenarios.write_file("show/plot.json", good.replace(from, to))
+    outcome = run_command("show", has_terminal: true)
+    expect outcome.exit_code == 1 and outcome.stderr.contains("isn't a valid plot")
+    expect read_file("show/plot.json") == good.replace(from, to)
+  })
+}
+
+test "a save that fails is shown, and tried again" with scenarios {
+  with_machine(() => {
+    process = open_sample()
+    scenarios.set_disk_fault(:full)
+    press(process, "x", "Not saved")
+    scenarios.set_disk_fault(:ok)
+    expect becomes_true(
+      2s,
+      () => saved_lamp_count() == 6 and not screen(process).contains("Not saved"),
+    )
+  })
+}
+
+test "a plot that can't be saved at the end is printed" with scenarios {
+  with_machine(() => {
+    process = open_sample()
+    scenarios.set_disk_fault(:full)
+    process.type_text("xq")
+    expect process.wait_for_exit(10s) == 1
+    expect process.terminal_output().contains(`"title": "The Late Guest"`)
+  })
+}
+
+test "it says so if there's no terminal" with scenarios {
+  with_machine(() => {
+    outcome = run_command("show")
+    expect outcome.exit_code == 1 and outcome.stderr.contains("can't use the terminal")
+  })
 }

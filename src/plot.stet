@@ -1,4 +1,5 @@
 // All that the designer has drawn. The dimmers' loads and the areas' light are worked out from it.
+import json { Json }
 import ./beam { Beam }
 import ./units { BeamAngle, Coordinate, Length, Percent, Point, Position, Rectangle, Watts }
 
@@ -57,6 +58,8 @@ pub type Plot {
     "the lamps' numbers have to rise"
   claim every lamp in @lamps { lamp.number > 0 }, "the lamps' numbers start at 1"
 
+pub Plot is Json { is_saved = true }
+
 pub fn Bar.has(self, offset: Coordinate) -> Bool { -@length <= 2 * offset <= @length }
 
 pub fn Bar.position(self, offset: Coordinate) -> Position {
@@ -97,6 +100,8 @@ pub fn Plot.new() -> Plot {
 
   Plot { stage, areas: [], bars: [], scenes: ["Scene 1"], lamps: [] }
 }
+
+pub fn Plot.to_json(self) -> Text { json.pretty(json.encode(self)) + "\n" }
 
 pub fn Plot.position(self, lamp: Lamp) -> Position { @bars[lamp.bar].position(lamp.offset) }
 

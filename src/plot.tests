@@ -43,3 +43,5 @@ test "levels stay with their scenes" {
   var empty = Plot.new()
   expect empty.remove_scene(0) fails :last_scene
 }
+
+expect json.decode_saved<Plot>(sample().to_json()) == sample()
