@@ -9,9 +9,10 @@ import terminal
 import extra/term_ui as ui
 import ./app { App }
 import ./plot { Plot }
+import ./printout
 import ./sample { sample }
 import ./view
-import ./widgets { alarm }
+import ./widgets { alarm, is_typed }
 
 // Plans the lighting for a small stage. The show is kept in FOLDER, which is made if it's new.
 data Options {
@@ -60,6 +61,12 @@ fn autosave(folder: Path, edit state: State) {
   if not state.save_problem.is_empty() { ui.text(state.save_problem, alarm) }
 }
 
+fn print_paperwork(folder: Path, edit app: App) {
+  path: Path = "{folder}/paperwork.html"
+  app.notice = "Open {path.display()} in a browser to print the three sheets."
+  io.save(path, printout.page(app.design)) catch e { app.notice = "Not printed: {e}" }
+}
+
 // Takes over the terminal, runs the view until it ends, and then puts the terminal back.
 fn run_on_screen(folder: Path, edit state: State) -> ui.Ending {
   (ending, received) = terminal.full_screen(time_to_stop, screen => with ScreenIo = screen.io() {
@@ -69,6 +76,7 @@ fn run_on_screen(folder: Path, edit state: State) -> ui.Ending {
       ui.Options { uses_alt: false },
       (edit draft, edit provider) => with ui.View = edit provider {
         view.show(edit draft.app)
+        if is_typed('p') { print_paperwork(folder, edit draft.app) }
         autosave(folder, edit draft)
       },
     )

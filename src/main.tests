@@ -111,3 +111,14 @@ test "it says so if there's no terminal" with scenarios {
     expect outcome.exit_code == 1 and outcome.stderr.contains("can't use the terminal")
   })
 }
+
+test "p writes the paperwork for the plot as it is now, or says that it couldn't" with scenarios {
+  with_machine(() => {
+    process = open_sample()
+    press(process, "xp", "Open show/paperwork.html")
+    expect read_file("show/paperwork.html") is some(html)
+      and html.contains("<td>575 W</td><td>2</td>")
+    scenarios.set_disk_fault(:full)
+    press(process, "p", "Not printed")
+  })
+}

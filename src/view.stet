@@ -31,7 +31,7 @@ pub fn show(edit app: App) {
   if is_typed('U') { app.redo() }
   if is_typed('q') { ui.quit() }
   if app.notice.is_empty() {
-    key_list("s stage and dimmers|u undo|U redo|q quit")
+    key_list("s stage and dimmers|p print|u undo|U redo|q quit")
   } else {
     ui.text(app.notice, warning)
   }
