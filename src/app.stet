@@ -29,6 +29,7 @@ pub data App {
   drag: Drag? = none,
   form: Form? = none,
   shows_floor: Bool = false,
+  shows_help: Bool = false,
   has_color: Bool = true,
   // Shown until the next key.
   notice: Text = "",

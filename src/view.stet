@@ -3,6 +3,7 @@ import extra/term_ui as ui
 import extra/tui
 import ./app { App, Screen }
 import ./form_dialog
+import ./help_dialog
 import ./levels_screen
 import ./plan_screen
 import ./sheet_screen
@@ -29,14 +30,16 @@ pub fn show(edit app: App) {
   if is_typed('s') { app.open_form(:stage) }
   if is_typed('u') { app.undo() }
   if is_typed('U') { app.redo() }
+  if is_typed('?') { app.shows_help = true }
   if is_typed('q') { ui.quit() }
   if app.notice.is_empty() {
-    key_list("s stage and dimmers|p print|u undo|U redo|q quit")
+    key_list("s stage and dimmers|p print|u undo|U redo|? help|q quit")
   } else {
     ui.text(app.notice, warning)
   }
 
   form_dialog.show(edit app)
+  if app.shows_help { help_dialog.show(edit app) }
 }
 
 fn top_row(edit app: App) {

@@ -1,7 +1,55 @@
-import ./helpers { Desk }
+import random
+import ./helpers { Desk, after, down, left, right, up }
+import ./plot { Plot }
+import ./printout
 import ./sample { sample }
 
 test "a screen of any size can be drawn" {
   (columns, rows) = (each(0, 1, 28, 29, 33, 250), each(0, 1, 4, 7, 70))
-  expect Desk.new(sample(), (columns, rows)).screen.lines().size <= rows
+  var desk = Desk.new(sample(), (columns, rows))
+  for key in "12345?".chars {
+    desk.press("{key}")
+    expect desk.screen.lines().size <= rows
+  }
+}
+
+test "the help takes the keys until it's closed" {
+  var desk = after(sample(), "?x")
+  expect desk.shows("Lamp 3 on its bar") and desk.app.plot() == sample()
+  desk.press("\x1bx")
+  expect not desk.shows("Lamp 3 on its bar") and desk.app.count(:lamp) == 6
+}
+
+fn random_input(edit rng: random.Rng) -> Text {
+  letters = "111222345nnnxxlbadtmcfor+-,.<>[]uuUs?"
+  special = [up, down, left, right, "\t", "\r", "\x1b", "\x1b", "\x7f"]
+  match rng.below(6) {
+    0 => "\x1b[<{32 * rng.below(2)};{1 + rng.below(50)};{1 + rng.below(16)}M"
+    1 | 2 => special[rng.below(special.size)]
+    else => "{Char(letters[rng.below(letters.size)])}"
+  }
+}
+
+test "whatever is typed or dragged can be undone and redone" (seed: u64, is_empty: Bool) {
+  start = if is_empty { Plot.new() } else { sample() }
+  var rng = random.new(seed), desk = Desk.new(start, (50, 16))
+  for _ in 0..60 { desk.press(random_input(edit rng)) }
+
+  (end, steps) = (copy desk.app.plot(), desk.app.past.size)
+  for _ in 0..steps { desk.app.undo() }
+  expect desk.app.plot() == start
+  for _ in 0..steps { desk.app.redo() }
+  expect desk.app.plot() == end
+}
+
+test "the largest and smallest measures can be drawn" {
+  (length, place) = (each("0.01", "1000"), each("-1000", "0", "1000"))
+  (size, spot) = ("\t\x15{length}", "\t\x15{place}")
+  var desk = after(
+    Plot.new(),
+    "s{size}{size}{size}\rn\r{size}{size}\t{spot}{spot}\ran\r{size}{size}{spot}{spot}\r",
+  )
+  desk.press("ln\r\t\t\x15179\t\t{spot}{spot}\r{up}{left}+tf")
+  expect desk.app.form is none and desk.shows("Lamp 1, on Bar 1")
+  expect printout.page(desk.app.design).contains("<td>179°</td>")
 }
