@@ -1,0 +1,80 @@
+#!/usr/bin/env python3
+# Opens a plot far larger than a community theater's in the built program, changes a level and
+# prints. It then checks the printed dimmer sheet against the saved plot.
+import fcntl, json, os, pty, random, re, select, struct, subprocess, sys, termios, time
+
+LAMPS, DIMMERS, GROUPS = map(int, sys.argv[1:] or (500, 96, 60))
+SCENES = 200
+
+
+def make_plot():
+    rng = random.Random(1)
+    place = lambda: {"x": rng.randint(-1000, 1000), "y": rng.randint(0, 1500)}
+    groups = [[rng.choice([0, 50, 100]) for _ in range(SCENES)] for _ in range(GROUPS)]
+    ratings = [rng.choice([1200, 2400, 3000]) for _ in range(DIMMERS)]
+    return {
+        "stage": {"title": "Large", "width": 2000, "depth": 1500, "face_height": 160, "dimmers": ratings},
+        "areas": [{"name": f"A{n}", "center": place(), "width": 300, "depth": 300} for n in range(30)],
+        "bars": [
+            {"name": f"B{n}", "center": {"x": 0, "y": 150 * n - 300}, "length": 2000, "height": 700, "runs": "across"}
+            for n in range(10)
+        ],
+        "scenes": [f"S{n}" for n in range(SCENES)],
+        "lamps": [
+            {
+                "number": n + 1, "kind": "Profile", "watts": rng.choice([500, 575, 650, 1000]), "angle": 26,
+                "filter": "L103", "bar": n % 10, "offset": n * 2000 // LAMPS - 1000, "aim": place(),
+                "levels": rng.choice(groups),
+            }
+            for n in range(LAMPS)
+        ],
+    }
+
+
+def press(keys, expected):
+    start, output = time.time(), b""
+    os.write(terminal, keys.encode())
+    while expected.encode() not in output:
+        assert select.select([terminal], [], [], 60)[0], f"it didn't show {expected!r}"
+        output += os.read(terminal, 1 << 16)
+    print(f"{keys!r} took {time.time() - start:.2f} s")
+
+
+os.mkdir("show")
+with open("show/plot.json", "w") as file:
+    json.dump(make_plot(), file)
+
+terminal, child_side = pty.openpty()
+fcntl.ioctl(terminal, termios.TIOCSWINSZ, struct.pack("HHHH", 50, 160, 0, 0))
+modes = termios.tcgetattr(child_side)
+child = subprocess.Popen(
+    [os.environ["PROGRAM"], "show"], stdin=child_side, stdout=child_side, env={"TERM": "xterm-256color"}
+)
+try:
+    press("", "quit")
+    press("f", "Pools on the floor")
+    press("c", "Pale Gold")
+    press("2", "rename")
+    press("\r\x1533\r", "33]")
+    press("3", "scroll")
+    press("5", "Dimmer sheet")
+    press("p", "paperwork.html")
+    press("q", "\x1b[?1049l")
+    assert child.wait(60) == 0
+finally:
+    child.kill()
+assert termios.tcgetattr(child_side) == modes, "the terminal wasn't put back"
+
+plot = json.load(open("show/plot.json"))
+paper = open("show/paperwork.html", encoding="utf-8").read()
+lamps = {lamp["number"]: lamp for lamp in plot["lamps"]}
+assert lamps[1]["levels"][0] == 33
+
+listed = [int(number) for number in re.findall(r"Lamp (\d+) has no dimmer", paper)]
+for dimmer, rating, load, names in re.findall(r"<td>(\d+)</td><td>(\d+) W</td><td>(\d+) W</td><td>([\d, ]+)<", paper):
+    numbers = [int(number) for number in names.split(", ")]
+    assert int(rating) == plot["stage"]["dimmers"][int(dimmer) - 1]
+    assert sum(lamps[number]["watts"] for number in numbers) == int(load) <= int(rating)
+    assert all(lamps[number]["levels"] == lamps[numbers[0]]["levels"] for number in numbers)
+    listed += numbers
+assert sorted(listed) == sorted(lamps), "each lamp is on one dimmer, or is named as having none"
