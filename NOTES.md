@@ -11,3 +11,16 @@
 4. No lamp that I use goes missing: it's on one dimmer, or I'm told that it has none, and then no dimmer could have taken it.
 5. Every lamp hangs on a bar that exists, within its length, and has a level in every scene.
 6. My saved plot is never lost to a crash, a second copy of the program or a file that can't be read.
+
+## Other rules that a user would notice
+- Distances are meters, to the centimeter, and at most 1,000. Left and right are the audience's. The stage and the areas are rectangles, and a bar runs across the stage or up it.
+- A beam is a cone with a hard edge, and its aiming point is on the floor. Nothing casts a shadow, and any level above 0% counts as light.
+- An area is measured in 100 tiles, and a tile counts only if one beam covers all of it. So two pools that barely meet can be reported as leaving a gap.
+- "All lamps on" counts every lamp, even one with no dimmer, and the hanging plan's warnings about areas go by that view.
+- The program chooses the dimmers. Changing a lamp's watts or levels, the number of lamps or the rack may move other lamps to other dimmers, so print again afterward. Aiming and moving never do.
+- A lamp that's off in every scene gets no dimmer.
+- A new lamp hangs on the bar that was last selected, by itself or by one of its lamps. It takes the lowest free number, and is at full in the scene that's shown, or in all of them under "All lamps on". A new scene starts as a copy of the current one.
+- A bar can't be removed, or shortened, from under its lamps. Lamps within 30 cm on one bar get a warning on the hanging plan.
+- Any filter code can be typed. Thirteen of Lee's are known by name and color, and the others are drawn white.
+- A change is saved within about half a second, so a crash can lose that much. If the last save fails, the plot is printed on the terminal. Undo lasts until the program ends.
+- The program owns plot.json while the show is open, and its next save replaces an edit made by hand.
