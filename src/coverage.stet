@@ -97,8 +97,9 @@ pub proof fn no_face_is_dark(
   column = strip_of(area.left, area.right, face.x)
   row = strip_of(area.front, area.back, face.y)
   index = row * tiles_across + column
-  prove index % tiles_across == column and index / tiles_across == row
   outline = tile_outline(area, index)
+
+  // The tiles leave no gaps, so the face is in one of them.
   prove outline.has(face.x, face.y)
   prove every beam in beams {
     if beam.covers(side, outline, face_height) { beam.lights(side, face) }

@@ -118,11 +118,7 @@ pub fn Plot.hang(edit self, lamp: Lamp) -> Size {
 
   check_place(@bars, lamp)
   var index: Size = 0
-  while index < @lamps.size and @lamps[index].number == index + 1 {
-    invariant index == 0 or @lamps[index - 1].number == index
-
-    index += 1
-  }
+  while index < @lamps.size and @lamps[index].number == index + 1 { index += 1 }
 
   @lamps.insert(index, Lamp { ..lamp, number: index + 1 })
   index

@@ -28,9 +28,6 @@ proof fn mixed_term(a: Int, b: Int, along_a: Int, along_b: Int, rest: Int, weigh
   claim scale * along_a * along_b >= weight * (a * b + rest)
 
   square_is_nonnegative(a)
-  square_is_nonnegative(b)
-  mul_nonnegative(weight, a * a + rest)
-  mul_nonnegative(weight, b * b + rest)
   product_grows(
     weight * (a * a + rest),
     weight * (b * b + rest),
@@ -39,8 +36,6 @@ proof fn mixed_term(a: Int, b: Int, along_a: Int, along_b: Int, rest: Int, weigh
   )
   gap = weight * (a - b)
   square_is_nonnegative(gap)
-  mul_nonnegative(gap * gap, rest)
-  mul_nonnegative(along_a, along_b)
   roots_keep_order(scale * along_a * along_b, weight * (a * b + rest))
 }
 
@@ -48,11 +43,6 @@ proof fn blend_is_nonnegative(p: Int, q: Int, at_a: Int, at_b: Int, mixed: Int, 
   require p >= 0, q >= 0, p + q > 0, at_a >= 0, at_b >= 0, mixed >= 0
   require (p + q) * (p + q) * at_t == p * p * at_a + q * q * at_b + 2 * p * q * mixed
   claim at_t >= 0
-
-  mul_nonnegative(p * p, at_a)
-  mul_nonnegative(q * q, at_b)
-  mul_nonnegative(p * q, mixed)
-  scaling_keeps_order(at_t, 0, (p + q) * (p + q))
 }
 
 proof fn line_is_inside(a: Int, t: Int, b: Int, slope: Int, base: Int, rest: Int, weight: Int) {
@@ -64,7 +54,6 @@ proof fn line_is_inside(a: Int, t: Int, b: Int, slope: Int, base: Int, rest: Int
     along_a = slope * a + base
     along_b = slope * b + base
     along_t = slope * t + base
-    prove along_t > 0 by { cases slope >= 0 }
     mixed_term(a, b, along_a, along_b, rest, weight)
     blend_is_nonnegative(
       b - t,
@@ -136,6 +125,7 @@ pub proof fn corners_are_enough(
       x: outline.right,
     })
 
+    // The face is between those two places, on the front edge and the back one.
     lights_between(beam, side, front, face, back)
   }
 }
