@@ -20,10 +20,11 @@ Each screen lists its keys, and `?` explains the plan's marks. `u` undoes, and `
 ## What's proved
 - No dimmer carries more watts than its rating, and lamps share a dimmer only if their levels match in every scene. That holds for the plot as it is after every change.
 - A lamp that's used goes without a dimmer only if no dimmer could take it as well as what it already has.
-- If an area is called lit from a side, then at every centimeter of it, the cone of a lamp on that side reaches a face at the chosen height. In a scene, that lamp is above 0% and has a dimmer. An area that one of the counted beams covers is never called dark on that side. Making the cone from the lamp's place, aim and angle is only tested, and the test of what's inside one is compared with trigonometry.
+- If an area is called lit from a side, then at every centimeter of it, the cone of a lamp on that side reaches a face at the chosen height. In a scene, that lamp is above 0% and has a dimmer. If one such lamp covers a whole area, the area is never said to lack light from that side.
 - Every lamp hangs within the length of a bar that exists, and has its own number and a level in every scene. A file is checked for the same when it's opened.
 
 ## What's only tested
 - That the sharing powers as many lamps as possible, on the fewest dimmers. It matches an exhaustive search on rigs of up to seven lamps and three dimmers. On a large rig the search is cut short, and may miss the best way.
+- The geometry that those proofs start from: where a lamp and an area lie, which places its aim and angle put inside its cone (compared with trigonometry), and how far round it has to be to count for a side.
 - The screens, the percentages for partly lit areas, the advice, undo, and what the sheets say.
 - Saving, through signals, power cuts, a full disk, a damaged file and a second copy of the program.

@@ -117,11 +117,14 @@ pub proof fn no_false_alarm(
   side: Side,
 ) {
   require beams.has(beam), area.left <= area.right, area.front <= area.back
-  require every face: Position {
-    if area.has(face.x, face.y) and face.z == face_height { beam.lights(side, face) }
-  }
-
+  require beam.covers(side, area, face_height)
   claim measure(beams, area, face_height).is_lit_from(side)
+
+  prove every face: Position {
+    if area.has(face.x, face.y) and face.z == face_height { beam.lights(side, face) }
+  } by {
+    corners_are_enough(beam, side, area, face_height, face)
+  }
 
   prove every index in 0..tile_count { beam.covers(side, tile_outline(area, index), face_height) }
 }

@@ -31,9 +31,14 @@ pub fn Design.revised(self, take plot: Plot) -> Design {
 
 // With no scene, every lamp is on, as when they're being focused.
 pub fn Design.is_on(self, lamp: Size, scene: Size?) -> Bool {
-  // A lamp that can't come on in a scene is never counted there.
+  // A lamp that can't come on in a scene is never counted there, and every other lamp is.
   claim if result and scene is some(playing) {
     @plot.lamps[lamp].levels[playing] != 0 and not @patch.plugs[lamp].is_left_out()
+  }
+
+  claim if not result {
+    scene is some(playing)
+      and (@plot.lamps[lamp].levels[playing] == 0 or @patch.plugs[lamp].dimmer is none)
   }
 
   shown = scene else return true
@@ -45,6 +50,10 @@ fn Design.beams(self, scene: Size?) -> List<Beam> {
 
   claim every beam in result {
     any i in 0..@plot.lamps.size { @is_on(i, scene) and beam == @plot.beam(@plot.lamps[i]) }
+  }
+
+  claim every i in 0..@plot.lamps.size {
+    if @is_on(i, scene) { result.has(@plot.beam(@plot.lamps[i])) }
   }
 
   var beams = List<Beam>()
@@ -70,6 +79,17 @@ pub fn Design.coverage(self, area: Area, scene: Size?) -> Coverage {
     }
   }
 
+  // If one lamp that's on covers the area, it's never said to lack light from that side.
+  claim every side: Side {
+    every i in 0..@plot.lamps.size {
+      if @plot.beam(@plot.lamps[i]) returns beam {
+        if @is_on(i, scene) and beam.covers(side, area.outline(), @plot.stage.face_height) {
+          result.is_lit_from(side)
+        }
+      }
+    }
+  }
+
   (beams, outline, height) = (@beams(scene), area.outline(), @plot.stage.face_height)
   measured = coverage.measure(beams, outline, height)
   prove every side: Side, face: Position {
@@ -79,6 +99,14 @@ pub fn Design.coverage(self, area: Area, scene: Size?) -> Coverage {
   } by {
     if outline.has(face.x, face.y) and face.z == height {
       coverage.no_face_is_dark(beams, outline, height, side, face)
+    }
+  }
+
+  prove every side: Side, beam: Beam {
+    if beams.has(beam) and beam.covers(side, outline, height) { measured.is_lit_from(side) }
+  } by {
+    if beams.has(beam) and beam.covers(side, outline, height) {
+      coverage.no_false_alarm(beams, beam, outline, height, side)
     }
   }
 
