@@ -11,7 +11,7 @@ type Fraction = Int where 0 <= it <= scale
 pub type Side = left | right
 
 // `narrowness` is the squared cosine of the angle from the cone's axis to its edge, times `scale`.
-pub type Beam { pub readonly source: Position, target: Position, narrowness: Fraction }
+pub type Beam { pub readonly source: Position, pub readonly target: Position, narrowness: Fraction }
 
 // The beam of a lamp at `source` that's aimed at a point on the floor.
 pub fn Beam.new(source: Position, aim: Point, angle: BeamAngle) -> Beam {

@@ -71,7 +71,7 @@ pub fn Design.coverage(self, area: Area, scene: Size?) -> Coverage {
   // lights that side of her face, at the chosen height.
   claim every side: Side, face: Position {
     if result.is_lit_from(side)
-        and area.outline().has(face.x, face.y)
+        and area.takes_in(face.x, face.y)
         and face.z == @plot.stage.face_height {
       any i in 0..@plot.lamps.size {
         @is_on(i, scene) and @plot.beam(@plot.lamps[i]).lights(side, face)

@@ -1,5 +1,7 @@
 import ./coverage { Verdict }
+import ./plot { Bar, Lamp }
 import ./sample { sample }
+import ./units { Point }
 
 fn verdicts(design: Design, scene: Size?) -> List<Verdict> {
   design.plot.areas.map(area => design.coverage(area, scene).verdict())
@@ -31,4 +33,17 @@ test "beams that suit one height of face can miss another" {
   var plot = sample()
   plot.stage.face_height = 300
   expect verdicts(Design.new(plot), none)[0] == :lacks_both
+}
+
+test "an area isn't lit if half a centimeter of its rim is dark" {
+  // At face height, this lamp's pool is a circle that ends 1.963 m from the center line.
+  (spot, bar) = (Point { x: 0, y: 0 }, sample().bars[0])
+  var plot = Plot.new()
+  plot.add_bar(Bar { ..bar, center: spot, height: 500 })
+  _ = plot.hang(Lamp { ..sample().lamps[0], angle: 60, offset: 0, aim: spot, levels: [100] })
+
+  design = Design.new(plot)
+  area = Area { name: "Step", center: Point { x: 186, y: 0 }, width: 20, depth: 2 }
+  expect design.coverage(area, 0).is_lit_from(:left)
+  expect not design.coverage(Area { ..area, width: 21 }, 0).is_lit_from(:left)
 }

@@ -60,7 +60,11 @@ pub type Plot {
 
 pub Plot is Json { is_saved = true }
 
-pub fn Bar.has(self, offset: Coordinate) -> Bool { -@length <= 2 * offset <= @length }
+pub fn Bar.has(self, offset: Coordinate) -> Bool {
+  claim result == (offset.abs() <= @length / 2)
+
+  -@length <= 2 * offset <= @length
+}
 
 pub fn Bar.position(self, offset: Coordinate) -> Position {
   match @runs {
@@ -74,8 +78,19 @@ pub fn Bar.outline(self) -> Rectangle {
   Rectangle { left: start.x, right: end.x, front: start.y, back: end.y }
 }
 
+// Whether this place is in the area, or within half a centimeter of it. The rim of an area of an
+// odd size lies between two whole centimeters, and the outer one has to be lit for the rim to be.
+pub spec fn Area.takes_in(self, x: Int, y: Int) -> Bool {
+  2 * (x - @center.x).abs() <= @width + 1 and 2 * (y - @center.y).abs() <= @depth + 1
+}
+
 // An odd size is rounded outward.
 pub fn Area.outline(self) -> Rectangle {
+  claim every place: Position { result.has(place.x, place.y) == @takes_in(place.x, place.y) }
+
+  // What's measured is never smaller than what the designer drew.
+  claim result.right - result.left >= @width and result.back - result.front >= @depth
+
   (half_width, half_depth) = ((@width + 1) / 2, (@depth + 1) / 2)
   Rectangle {
     left: @center.x - half_width,
@@ -103,9 +118,23 @@ pub fn Plot.new() -> Plot {
 
 pub fn Plot.to_json(self) -> Text { json.pretty(json.encode(self)) + "\n" }
 
-pub fn Plot.position(self, lamp: Lamp) -> Position { @bars[lamp.bar].position(lamp.offset) }
+pub fn Plot.position(self, lamp: Lamp) -> Position {
+  require lamp.bar < @bars.size
 
-pub fn Plot.beam(self, lamp: Lamp) -> Beam { Beam.new(@position(lamp), lamp.aim, lamp.angle) }
+  spec bar = @bars[lamp.bar]
+  claim result.z == bar.height
+  claim result.x - bar.center.x == if bar.runs is :across { lamp.offset } else { 0 }
+  claim result.y - bar.center.y == if bar.runs is :upstage { lamp.offset } else { 0 }
+
+  @bars[lamp.bar].position(lamp.offset)
+}
+
+pub fn Plot.beam(self, lamp: Lamp) -> Beam {
+  claim result.source == @position(lamp)
+  claim result.target == Position { x: lamp.aim.x, y: lamp.aim.y, z: 0 }
+
+  Beam.new(@position(lamp), lamp.aim, lamp.angle)
+}
 
 fn check_place(bars: [Bar], lamp: Lamp) {
   if lamp.bar >= bars.size { fail Refusal.no_bar }
