@@ -46,13 +46,19 @@ pub fn measure(beams: [Beam], area: Rectangle, face_height: Length) -> Coverage 
 }
 
 pub fn Tile.is_lit(self, side: Side) -> Bool {
+  claim result == ((side is :left and @from_left) or (side is :right and @from_right))
+
   match side {
     :left => @from_left
     :right => @from_right
   }
 }
 
-pub fn Coverage.percent(self, side: Side) -> Size { @tiles.count(tile => tile.is_lit(side)) }
+pub fn Coverage.percent(self, side: Side) -> Size {
+  claim if @tiles.size == tile_count { (result == 100) == @is_lit_from(side) }
+
+  @tiles.count(tile => tile.is_lit(side))
+}
 
 pub fn Coverage.is_lit_from(self, side: Side) -> Bool { @tiles.all(tile => tile.is_lit(side)) }
 
@@ -60,6 +66,8 @@ pub type Verdict = lit | lacks_left | lacks_right | lacks_both
 
 pub fn Coverage.verdict(self) -> Verdict {
   claim (result is :lit) == @tiles.all(tile => tile.from_left and tile.from_right)
+  claim (result is :lacks_left | :lacks_both) == not @is_lit_from(:left)
+  claim (result is :lacks_right | :lacks_both) == not @is_lit_from(:right)
 
   match (@is_lit_from(:left), @is_lit_from(:right)) {
     (true, true) => :lit
@@ -103,6 +111,31 @@ pub proof fn no_face_is_dark(
   prove outline.has(face.x, face.y)
   prove every beam in beams {
     if beam.covers(side, outline, face_height) { beam.lights(side, face) }
+  } by {
+    corners_are_enough(beam, side, outline, face_height, face)
+  }
+}
+
+// The same holds of each tile that counts, in an area that's only partly lit.
+pub proof fn no_tile_is_dark(
+  beams: [Beam],
+  area: Rectangle,
+  face_height: Length,
+  side: Side,
+  face: Position,
+) {
+  claim every tile in measure(beams, area, face_height).tiles {
+    if tile.is_lit(side) and tile.outline.has(face.x, face.y) and face.z == face_height {
+      any beam in beams { beam.lights(side, face) }
+    }
+  }
+
+  prove every beam: Beam, outline: Rectangle {
+    if beam.covers(side, outline, face_height)
+        and outline.has(face.x, face.y)
+        and face.z == face_height {
+      beam.lights(side, face)
+    }
   } by {
     corners_are_enough(beam, side, outline, face_height, face)
   }

@@ -67,6 +67,9 @@ fn Design.beams(self, scene: Size?) -> List<Beam> {
 pub fn Design.coverage(self, area: Area, scene: Size?) -> Coverage {
   require if scene is some(shown) { shown < @plot.scenes.size }
 
+  // 100% is never a figure that's been rounded up.
+  claim every side: Side { (result.percent(side) == 100) == result.is_lit_from(side) }
+
   // If the area is called lit from a side, then wherever an actor stands in it, a lamp that's on
   // lights that side of her face, at the chosen height.
   claim every side: Side, face: Position {
@@ -75,6 +78,19 @@ pub fn Design.coverage(self, area: Area, scene: Size?) -> Coverage {
         and face.z == @plot.stage.face_height {
       any i in 0..@plot.lamps.size {
         @is_on(i, scene) and @plot.beam(@plot.lamps[i]).lights(side, face)
+      }
+    }
+  }
+
+  // The same holds of each tile that counts toward the percentage of a partly lit area.
+  claim every side: Side, face: Position {
+    every tile in result.tiles {
+      if tile.is_lit(side)
+          and tile.outline.has(face.x, face.y)
+          and face.z == @plot.stage.face_height {
+        any i in 0..@plot.lamps.size {
+          @is_on(i, scene) and @plot.beam(@plot.lamps[i]).lights(side, face)
+        }
       }
     }
   }
@@ -100,6 +116,16 @@ pub fn Design.coverage(self, area: Area, scene: Size?) -> Coverage {
     if outline.has(face.x, face.y) and face.z == height {
       coverage.no_face_is_dark(beams, outline, height, side, face)
     }
+  }
+
+  prove every side: Side, face: Position {
+    every tile in measured.tiles {
+      if tile.is_lit(side) and tile.outline.has(face.x, face.y) and face.z == height {
+        any beam in beams { beam.lights(side, face) }
+      }
+    }
+  } by {
+    coverage.no_tile_is_dark(beams, outline, height, side, face)
   }
 
   prove every side: Side, beam: Beam {

@@ -1,7 +1,7 @@
 // Draws the stage from above, with its light, areas, bars and lamps.
 import extra/tui { Color, Frame, Style }
 import ./app { App }
-import ./coverage { Verdict }
+import ./coverage { Coverage, Verdict }
 import ./filters
 import ./pools { Light, Pools, is_on_rim }
 import ./units { Rectangle }
@@ -18,12 +18,23 @@ pub table verdict_color(verdict: Verdict) -> Color {
   :lacks_both                 => :red
 }
 
+// Green means lit from both sides, and nothing less.
+claim every measured: Coverage {
+  (verdict_color(measured.verdict()) is :green)
+    == (measured.is_lit_from(:left) and measured.is_lit_from(:right))
+}
+
 // A mark points to the side that a face gets no light from.
 table gap_mark(from_left: Bool, from_right: Bool) -> Str {
   true  | true  => ""
   false | true  => "‹"
   true  | false => "›"
   false | false => "×"
+}
+
+// Only a tile that's lit from both sides has no mark.
+claim every from_left: Bool, from_right: Bool {
+  gap_mark(from_left, from_right).is_empty() == (from_left and from_right)
 }
 
 pub fn draw(edit frame: Frame, app: App, viewport: Viewport) {
