@@ -1,0 +1,47 @@
+// A slow, plain version of the light, by trigonometry. It shares no code with the program's.
+import ./design { Design }
+import ./plot { Lamp, Plot }
+
+// In degrees. Floats can't tell which side of a cone's edge a place that's this close is on.
+pub const doubt = 0.0001
+
+pub data Place { x: Int, y: Int, z: Int }
+
+pub fn hung_at(show: Plot, lamp: Lamp) -> Place {
+  bar = show.bars[lamp.bar]
+  var place = Place { x: bar.center.x, y: bar.center.y, z: bar.height }
+  if bar.runs is :across { place.x += lamp.offset } else { place.y += lamp.offset }
+  place
+}
+
+pub fn lamps_that_are_on(design: Design, scene: Size?) -> List<Lamp> {
+  playing = scene else return design.plot.lamps
+  var on = List<Lamp>()
+  for index, lamp in design.plot.lamps {
+    if lamp.levels[playing] > 0 and design.patch.plugs[index].dimmer is not none { on.push(lamp) }
+  }
+
+  on
+}
+
+fn direction(from: Place, to: Place) -> [F64; 3] {
+  (x, y, z) = (F64(to.x - from.x), F64(to.y - from.y), F64(to.z - from.z))
+  length = (x * x + y * y + z * z).sqrt()
+  [x / length, y / length, z / length]
+}
+
+// How far inside the lamp's cone the place is. It's negative outside.
+pub fn degrees_inside(show: Plot, lamp: Lamp, place: Place) -> F64 {
+  source = hung_at(show, lamp)
+  axis = direction(source, Place { x: lamp.aim.x, y: lamp.aim.y, z: 0 })
+  ray = direction(source, place)
+  cosine = axis[0] * ray[0] + axis[1] * ray[1] + axis[2] * ray[2]
+  F64(lamp.angle) / 2.0 - cosine.clamp(-1.0, 1.0).acos().to_degrees()
+}
+
+// How many of the lamps reach the place, or none if that's too close to call.
+pub fn beams_at(show: Plot, lamps: [Lamp], place: Place) -> Size? {
+  margins = lamps.map(lamp => degrees_inside(show, lamp, place))
+  if margins.any(margin => margin.abs() < doubt) { return none }
+  margins.count(margin => margin > 0.0)
+}

@@ -1,0 +1,143 @@
+// These tests read the plan off the whole screen, as the designer would.
+import ./helpers { Desk, Glyph, after }
+import ./light_model { Place, beams_at, hung_at, lamps_that_are_on }
+import ./sample { sample }
+import ./shows { random_show }
+import ./viewport { bounds }
+
+// The part of a screen of 80 by 24 that the plan fills, below the top row.
+const plan_columns = 52
+const plan_rows = 20
+
+data Plan { viewport: Viewport, glyphs: List<List<Glyph>> }
+
+fn Plan.new(desk: Desk) -> Plan {
+  Plan {
+    viewport: Viewport.fit(bounds(desk.app.plot()), plan_columns, plan_rows),
+    glyphs: copy desk.glyphs()[1..],
+  }
+}
+
+fn Plan.at(self, cell: Cell) -> Glyph { @glyphs[cell.row][cell.column] }
+
+fn Plan.place(self, cell: Cell, half: Int, z: Int) -> Place {
+  (x, y) = @viewport.pixel(cell, half)
+  Place { x, y, z }
+}
+
+fn all_cells() -> List<Cell> {
+  List.filled_by(plan_columns * plan_rows, at => Cell {
+    column: at % plan_columns,
+    row: at / plan_columns,
+  })
+}
+
+// The height of the pools, going by the caption beside them.
+fn captioned_height(desk: Desk) -> Int {
+  if desk.shows("Pools on the floor") { return 0 }
+  height = desk.app.plot().stage.face_height
+  expect desk.shows("Pools on faces, at {units.meters(height)} m")
+  height
+}
+
+fn check_shades(take desk: Desk) {
+  desk.app.has_color = false
+  desk.press("")
+  (plan, height) = (Plan.new(desk), captioned_height(desk))
+  lamps = lamps_that_are_on(desk.app.design, desk.app.scene)
+  var shaded_count = 0
+  for cell in all_cells() {
+    shade = [' ', '░', '▒', '▓'].find(plan.at(cell).char) else continue
+    count = beams_at(desk.app.plot(), lamps, plan.place(cell, 0, height)) else continue
+    expect shade == min(count, 3)
+    shaded_count += 1
+  }
+
+  // The other cells have lines and marks.
+  expect shaded_count > plan_columns * plan_rows / 3
+}
+
+test "the pools are those of the lamps that are on, at the height in the caption" (seed: u64) {
+  check_shades(after(random_show(seed, 6), each("", "f", "]", "f[")))
+}
+
+test "the moon has no dimmer, so at midnight it throws no pool" {
+  check_shades(after(sample(), each("[", "[f")))
+}
+
+test "in color, each half of a cell is tinted just where a beam reaches" {
+  desk = after(sample(), each("", "f") + each("", "]", "["))
+  (plan, height) = (Plan.new(desk), captioned_height(desk))
+  lamps = lamps_that_are_on(desk.app.design, desk.app.scene)
+  unlit = [Color.rgb(38, 36, 40), Color.rgb(12, 12, 16)]
+  for cell in all_cells() {
+    Glyph { char, style } = plan.at(cell)
+    if char is not ' ' | '▀' { continue }
+    upper = if char == '▀' { style.color } else { style.background }
+    for half, color in [upper, style.background] {
+      count = beams_at(desk.app.plot(), lamps, plan.place(cell, half, height)) else continue
+      expect unlit.has(color) == (count == 0)
+    }
+  }
+}
+
+test "a pool has its filter's color, and is as bright as its level" {
+  // At sunset, lamps 1 and 3 are straw at 100% and 40%, and lamp 2 is steel blue at 100%.
+  tints = lights(after(sample(), "]]").app).map(light => light.tint)
+  expect tints[..3] == [[255, 181, 76], [88, 198, 255], [102, 72, 30]]
+}
+
+test "the dots go round the selected lamp's pool at the other height" {
+  (keys, height) = each(("\t", 0), ("\tf", 160))
+  desk = after(sample(), keys)
+  (plan, show) = (Plan.new(desk), desk.app.plot())
+  dots = all_cells().filter(cell => plan.at(cell).char == '·')
+  expect dots.size > 10
+  for dot in dots {
+    around = [(0, 0), (-1, 0), (1, 0), (0, -1), (0, 1)].map(((across, down)) => {
+      cell = Cell { column: dot.column + across, row: dot.row + down }
+      beams_at(show, show.lamps[1..2], plan.place(cell, 0, height))
+    })
+
+    expect around[0] == 1 and around.has(0)
+  }
+}
+
+test "a lamp is drawn where it hangs and aims, in red if it's left without a dimmer" (seed: u64) {
+  show = random_show(seed, 4)
+  var desk = Desk.new(show)
+  for index, lamp in show.lamps {
+    (plan, place) = (Plan.new(desk), hung_at(show, lamp))
+    symbol = plan.at(plan.viewport.cell(place.x, place.y))
+    is_left_out = desk.app.design.patch.plugs[index].dimmer is none and lamp.levels.max() != 0
+    expect "{symbol.char}" == "{lamp.number}" and (symbol.style.color is :red) == is_left_out
+
+    // A lamp that points straight down hides its own aiming point.
+    aim = plan.viewport.cell(lamp.aim.x, lamp.aim.y)
+    expect plan.at(aim).char == '+' or aim == plan.viewport.cell(place.x, place.y)
+    desk.press("\t")
+  }
+}
+
+test "an area's color and marks say which sides lack light" {
+  (left_level, right_level, color, marks) = each(
+    (100, 100, Color.green, ""),
+    (0, 100, Color.yellow, "‹"),
+    (100, 0, Color.yellow, "›"),
+    (0, 0, Color.red, "×"),
+  )
+  var show = sample()
+  show.areas.truncate(1)
+  for _ in 0..5 { show.remove_lamp(2) }
+  show.set_level(0, 0, left_level)
+  show.set_level(1, 0, right_level)
+
+  desk = after(show, each("]", "]f"))
+  plan = Plan.new(desk)
+  corner = plan.at(plan.viewport.cell(-300, 250))
+  expect corner.char == '┌' and corner.style.color == color
+  expect desk.color_of("{left_level}% {"{right_level}%".pad_start(5)}") == color
+  for mark in "‹›×".chars {
+    expect all_cells().any(cell => plan.at(cell).char == mark) == (marks == "{mark}")
+  }
+}

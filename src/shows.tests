@@ -1,0 +1,59 @@
+// Makes up shows that have what the sample lacks: bars that run upstage, odd sizes, gaps in the
+// lamps' numbers, lamps that are never on, and racks of mixed ratings that are too small or too
+// large.
+import random
+import ./plot { Area, Bar, Direction, Lamp, Plot }
+import ./units { Percent, Point, Watts }
+
+const ratings: [Watts; 3] = [600, 1200, 2400]
+const wattages: [Watts; 4] = [300, 575, 650, 2000]
+const levels: [Percent; 4] = [0, 0, 40, 100]
+
+fn point_on_stage(edit rng: random.Rng) -> Point {
+  Point { x: rng.below(601) - 300, y: rng.below(501) - 50 }
+}
+
+fn random_bar(edit rng: random.Rng, name: Str) -> Bar {
+  Bar {
+    name,
+    center: Point { x: rng.below(601) - 300, y: rng.below(501) - 300 },
+    length: 400 + rng.below(600),
+    height: 300 + rng.below(300),
+    runs: Direction.all[rng.below(2)],
+  }
+}
+
+fn random_lamp(edit rng: random.Rng, show: Plot) -> Lamp {
+  bar = rng.below(show.bars.size)
+  reach = show.bars[bar].length / 2
+  Lamp {
+    number: 0,
+    kind: ["Profile", "PAR"][rng.below(2)],
+    watts: wattages[rng.below(wattages.size)],
+    angle: 10 + rng.below(60),
+    filter: ["", "L103", "L119", "R80"][rng.below(4)],
+    bar,
+    offset: rng.below(2 * reach + 1) - reach,
+    aim: point_on_stage(edit rng),
+    levels: List.filled_by(show.scenes.size, _ => levels[rng.below(levels.size)]),
+  }
+}
+
+pub fn random_show(seed: u64, most_lamps: Size) -> Plot {
+  var rng = random.new(seed), show = Plot.new()
+  show.stage.face_height = 90 + rng.below(110)
+  show.stage.dimmers = List.filled_by(rng.below(most_lamps), _ => ratings[rng.below(ratings.size)])
+  for scene in 0..rng.below(4) { show.copy_scene(scene, "Scene {scene + 2}") }
+  for bar in 0..=rng.below(3) { show.add_bar(random_bar(edit rng, "Bar {bar + 1}")) }
+  for name in ["Sofa", "Desk"].first_items(rng.below(3)) {
+    center = point_on_stage(edit rng)
+    show.areas.push(Area { name, center, width: 1 + rng.below(300), depth: 1 + rng.below(300) })
+  }
+
+  for _ in 0..=rng.below(most_lamps + 1) {
+    _ = show.hang(random_lamp(edit rng, show)) catch _ { panic("the lamp is on its bar") }
+  }
+
+  show.remove_lamp(rng.below(show.lamps.size))
+  show
+}
