@@ -58,6 +58,22 @@ pub fn draw(edit frame: Frame, app: App, viewport: Viewport) {
 }
 
 fn lights(app: App) -> List<Light> {
+  require if app.scene is some(scene) { scene < app.plot().scenes.size }
+
+  // The pools are those of the lamps that are on: no others, and none missing.
+  spec plot = app.plot()
+  claim every light in result {
+    any i in 0..plot.lamps.size {
+      app.design.is_on(i, app.scene) and light.beam == plot.beam(plot.lamps[i])
+    }
+  }
+
+  claim every i in 0..plot.lamps.size {
+    if app.design.is_on(i, app.scene) {
+      any light in result { light.beam == plot.beam(plot.lamps[i]) }
+    }
+  }
+
   var all = List<Light>()
   for index, lamp in app.plot().lamps {
     if not app.design.is_on(index, app.scene) { continue }
