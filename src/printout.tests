@@ -1,4 +1,4 @@
-import ./plot { Plot }
+import ./plot { Bar, Plot }
 import ./sample { sample }
 
 test "the printout has the three sheets, and draws each lamp turned to its aim" {
@@ -18,4 +18,24 @@ test "a name can't add markup" {
   plot.stage.title = "<b>Q&A"
   html = page(Design.new(plot))
   expect html.contains("&lt;b&gt;Q&amp;A") and not html.contains("<b>")
+}
+
+test "the drawing is to scale, with the audience at the bottom" {
+  var plot = sample()
+  plot.set_bar(1, Bar { ..plot.bars[1], runs: :upstage })
+
+  // A meter is 80 units. The point 5 m left and 6 m up is at (70, 70).
+  expect page(Design.new(plot)).contains(
+    each(
+      `viewBox="0 0 940 920"`,
+      `<rect x="150" y="70" width="640" height="480"`,   // the stage
+      `<rect x="230" y="350" width="160" height="120"`,  // the sofa
+      `<line x1="70" y1="710" x2="870" y2="710"`,        // the front bar
+      `<line x1="470" y1="210" x2="470" y2="850"`,       // the bar that runs upstage
+      `<line x1="470" y1="770" x2="570" y2="90"`,        // from lamp 5 to its aim
+      `<text x="470" y="775" font-weight="bold">5<`,
+      `<text x="470" y="804" font-size="12">D1<`,
+      `<circle cx="570" cy="90"`,
+    )
+  )
 }

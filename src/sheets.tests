@@ -51,6 +51,24 @@ test "the hanging plan goes along each bar, and warns of dark areas and crowded 
   ]
 }
 
+test "lamps are crowded at 29 cm, and not at 30" {
+  var plot = sample()
+  plot.areas.clear()
+  gap = each(0, 29, 30)
+  plot.set_lamp(1, Lamp { ..plot.lamps[1], offset: plot.lamps[3].offset - gap })
+  expect hanging_plan(Design.new(plot)).warnings.is_empty() == (gap == 30)
+}
+
+test "an area gets a warning whichever side it lacks" {
+  (removed, left, right) = each((0, 0, 100), (1, 100, 0))
+  var plot = sample()
+  plot.areas.truncate(1)
+  for _ in 0..5 { plot.remove_lamp(2) }
+  plot.remove_lamp(removed)
+  expect hanging_plan(Design.new(plot)).warnings
+    == ["With all lamps on, Sofa is {left}% lit from the left and {right}% from the right."]
+}
+
 test "each sheet has a screen" {
   expect after(sample(), "3").shows("1 4.50 left Profile 575 W 30° L103 3 1.25 left, 3.00 up")
   expect after(sample(), "4").shows("L103 Straw 2 Profile 575 W 1, 3")
