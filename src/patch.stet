@@ -34,7 +34,11 @@ spec fn watts_on(plugs: [Plug], dimmer: Int) -> Int {
 pub fn Load.is_used(self) -> Bool { @levels.any(level => level > 0) }
 
 // Whether the lamp is on in some scene, and has no dimmer.
-pub fn Plug.is_left_out(self) -> Bool { @dimmer is none and @load.is_used() }
+pub fn Plug.is_left_out(self) -> Bool {
+  claim result == (@dimmer is none and not every level in @load.levels { level == 0 })
+
+  @dimmer is none and @load.is_used()
+}
 
 pub fn Patch.watts(self, dimmer: Size) -> Int {
   claim result == watts_on(@plugs, dimmer)

@@ -52,6 +52,13 @@ fn dark_areas(design: Design) -> List<Text> {
 }
 
 fn hanging_row(design: Design, bar: Bar, index: Size) -> List<Text> {
+  // The row's figures read back as the lamp's number and its dimmer's, if it has one.
+  claim result.size == 7 and result[0].to_int() == design.plot.lamps[index].number
+  claim match design.patch.plugs[index].dimmer {
+    some(dimmer) => result[5].to_int() == dimmer + 1
+    none => result[5].to_int() is none
+  }
+
   (lamp, plug) = (design.plot.lamps[index], design.patch.plugs[index])
   way = match (bar.runs, lamp.offset.sign()) {
     (_, 0) => ""
@@ -99,12 +106,27 @@ pub fn filter_list(design: Design) -> Sheet {
 }
 
 fn lamps_on(design: Design, dimmer: Size) -> List<Lamp> {
+  require dimmer < design.plot.stage.dimmers.size
+
+  // The lamps that are listed together keep both rules, by the plot's own watts and levels.
+  claim result.sum(lamp => lamp.watts) == design.patch.watts(dimmer)
+  claim result.sum(lamp => lamp.watts) <= design.plot.stage.dimmers[dimmer]
+  claim every lamp in result { lamp.levels == result[0].levels }
+  claim every i, plug in design.patch.plugs {
+    if plug.dimmer == dimmer { result.has(design.plot.lamps[i]) }
+  }
+
   indexes(design.plot.lamps.size)
     .filter(index => design.patch.plugs[index].dimmer == dimmer)
     .map(index => design.plot.lamps[index])
 }
 
 pub fn dimmer_sheet(design: Design) -> Sheet {
+  // There's a row for each dimmer, and a warning for each lamp that's in no row.
+  claim result.tables.size > 0 and result.tables[0].rows.size == design.plot.stage.dimmers.size
+  claim every dimmer, row in result.tables[0].rows { row == load_row(design, dimmer) }
+  claim result.warnings.size == design.patch.plugs.count(plug => plug.dimmer is none)
+
   var sheet = Sheet { title: "Dimmer sheet" }
   for index, plug in design.patch.plugs {
     if plug.is_left_out() {
@@ -118,15 +140,9 @@ pub fn dimmer_sheet(design: Design) -> Sheet {
 
   var loads = Table { headings: ["Dimmer", "Rating", "Load", "Lamps"], rows: [] }
   var faders = List<(Size, Lamp)>()
-  for dimmer, rating in design.patch.ratings {
-    lamps = lamps_on(design, dimmer)
-    loads.rows.push([
-      "{dimmer + 1}",
-      "{rating} W",
-      "{design.patch.watts(dimmer)} W",
-      if lamps.is_empty() { "spare" } else { numbers(lamps) },
-    ])
-    if lamps.first() is some(lamp) { faders.push((dimmer, lamp)) }
+  for dimmer in 0..design.patch.ratings.size {
+    loads.rows.push(load_row(design, dimmer))
+    if lamps_on(design, dimmer).first() is some(lamp) { faders.push((dimmer, lamp)) }
   }
 
   sheet.tables.push(loads)
@@ -135,6 +151,22 @@ pub fn dimmer_sheet(design: Design) -> Sheet {
   }
 
   sheet
+}
+
+fn load_row(design: Design, dimmer: Size) -> List<Text> {
+  require dimmer < design.plot.stage.dimmers.size
+
+  claim result.size == 4 and result[0].to_int() == dimmer + 1
+  claim result[3]
+    == if lamps_on(design, dimmer).is_empty() { "spare" } else { numbers(lamps_on(design, dimmer)) }
+
+  lamps = lamps_on(design, dimmer)
+  [
+    "{dimmer + 1}",
+    "{design.patch.ratings[dimmer]} W",
+    "{design.patch.watts(dimmer)} W",
+    if lamps.is_empty() { "spare" } else { numbers(lamps) },
+  ]
 }
 
 // Each fader is a dimmer and one of its lamps, which all have the same levels.
