@@ -3,7 +3,7 @@ import ./advice
 import ./design { Design }
 import ./filters
 import ./plot { Bar, Lamp }
-import ./units { describe_place, meters }
+import ./units { Percent, describe_place, meters }
 
 // Lamps that are closer than this on a bar would hit each other.
 const lamp_clearance = 30
@@ -121,11 +121,30 @@ fn lamps_on(design: Design, dimmer: Size) -> List<Lamp> {
     .map(index => design.plot.lamps[index])
 }
 
+// Whether a column is headed by this dimmer's number, and reads as these levels.
+spec fn Table.has_fader(self, dimmer: Int, levels: [Percent]) -> Bool {
+  any column in 1..@headings.size { @is_fader(column, dimmer, levels) }
+}
+
+spec fn Table.is_fader(self, column: Int, dimmer: Int, levels: [Percent]) -> Bool {
+  0 <= column < @headings.size
+    and @headings[column].to_int() == dimmer + 1
+    and @rows.size == levels.size
+    and every scene, row in @rows { column < row.size and row[column].to_int() == levels[scene] }
+}
+
 pub fn dimmer_sheet(design: Design) -> Sheet {
   // There's a row for each dimmer, and a warning for each lamp that's in no row.
   claim result.tables.size > 0 and result.tables[0].rows.size == design.plot.stage.dimmers.size
   claim every dimmer, row in result.tables[0].rows { row == load_row(design, dimmer) }
   claim result.warnings.size == design.patch.plugs.count(plug => plug.dimmer is none)
+
+  // Each lamp's own levels are printed under the number of its dimmer, however many there are.
+  claim every i, plug in design.patch.plugs {
+    if plug.dimmer is some(dimmer) {
+      any part in result.tables { part.has_fader(dimmer, design.plot.lamps[i].levels) }
+    }
+  }
 
   var sheet = Sheet { title: "Dimmer sheet" }
   for index, plug in design.patch.plugs {
@@ -139,17 +158,9 @@ pub fn dimmer_sheet(design: Design) -> Sheet {
   }
 
   var loads = Table { headings: ["Dimmer", "Rating", "Load", "Lamps"], rows: [] }
-  var faders = List<(Size, Lamp)>()
-  for dimmer in 0..design.patch.ratings.size {
-    loads.rows.push(load_row(design, dimmer))
-    if lamps_on(design, dimmer).first() is some(lamp) { faders.push((dimmer, lamp)) }
-  }
+  for dimmer in 0..design.patch.ratings.size { loads.rows.push(load_row(design, dimmer)) }
 
-  sheet.tables.push(loads)
-  for page in faders.chunks(faders_per_table) {
-    sheet.tables.push(level_table(design.plot.scenes, page))
-  }
-
+  sheet.tables = [loads] + level_tables(design.plot.scenes, faders_of(design))
   sheet
 }
 
@@ -169,18 +180,71 @@ fn load_row(design: Design, dimmer: Size) -> List<Text> {
   ]
 }
 
-// Each fader is a dimmer and one of its lamps, which all have the same levels.
-fn level_table(scenes: [Text], faders: [(Size, Lamp)]) -> Table {
-  var levels = Table {
+// A dimmer that's in use, and the levels that all of its lamps have.
+data Fader { dimmer: Size, levels: List<Percent> }
+
+fn faders_of(design: Design) -> List<Fader> {
+  claim every fader in result { fader.levels.size == design.plot.scenes.size }
+  claim every i, plug in design.patch.plugs {
+    if plug.dimmer is some(dimmer) {
+      any fader in result {
+        fader.dimmer == dimmer and fader.levels == design.plot.lamps[i].levels
+      }
+    }
+  }
+
+  var faders = List<Fader>()
+  for dimmer in 0..design.patch.ratings.size {
+    invariant every i, done in design.patch.plugs {
+      if done.dimmer is some(earlier) and earlier < dimmer {
+        any fader in faders {
+          fader.dimmer == earlier and fader.levels == design.plot.lamps[i].levels
+        }
+      }
+    }
+
+    if design.patch.plugs.first_where(plug => plug.dimmer == dimmer) is some(plug) {
+      faders.push(Fader { dimmer, levels: plug.load.levels })
+    }
+  }
+
+  faders
+}
+
+fn level_tables(scenes: [Text], faders: [Fader]) -> List<Table> {
+  proved require every fader in faders { fader.levels.size == scenes.size }
+  claim every fader in faders {
+    any part in result { part.has_fader(fader.dimmer, fader.levels) }
+  }
+
+  var tables = List<Table>(), done: Size = 0
+  while done < faders.size {
+    invariant done <= faders.size
+    invariant every i in 0..done {
+      any part in tables { part.has_fader(faders[i].dimmer, faders[i].levels) }
+    }
+
+    page = faders[done..].first_items(faders_per_table)
+    tables.push(level_table(scenes, page))
+    done += page.size
+  }
+
+  tables
+}
+
+fn level_table(scenes: [Text], faders: [Fader]) -> Table {
+  proved require every fader in faders { fader.levels.size == scenes.size }
+  claim every fader in faders { result.has_fader(fader.dimmer, fader.levels) }
+
+  levels = Table {
     caption: "Each dimmer's level, in percent",
-    headings: ["Scene"],
-    rows: scenes.map(name => [name]),
+    headings: ["Scene"] + faders.map(fader => "{fader.dimmer + 1}"),
+    rows: List.filled_by(
+      scenes.size,
+      scene => [scenes[scene]] + faders.map(fader => "{fader.levels[scene]}"),
+    ),
   }
 
-  for (dimmer, lamp) in faders {
-    levels.headings.push("{dimmer + 1}")
-    for scene, level in lamp.levels { levels.rows[scene].push("{level}") }
-  }
-
+  prove every i, fader in faders { levels.is_fader(i + 1, fader.dimmer, fader.levels) }
   levels
 }
