@@ -3,7 +3,7 @@ import ./advice
 import ./design { Design }
 import ./filters
 import ./plot { Bar, Lamp }
-import ./units { Percent, describe_place, meters }
+import ./units { Coordinate, Percent, describe_place, meters }
 
 // Lamps that are closer than this on a bar would hit each other.
 const lamp_clearance = 30
@@ -19,12 +19,21 @@ fn indexes(count: Size) -> List<Size> { List.filled_by(count, index => index) }
 fn numbers(lamps: [Lamp]) -> Text { lamps.map(lamp => "{lamp.number}").join(", ") }
 
 pub fn hanging_plan(design: Design) -> Sheet {
+  // Each lamp has a row in its own bar's table.
+  claim result.tables.size == design.plot.bars.size
+  claim every i, lamp in design.plot.lamps {
+    result.tables[lamp.bar].rows.has(hanging_row(design, i))
+  }
+
   plot = design.plot
   var sheet = Sheet { title: "Hanging plan", warnings: dark_areas(design) }
   for bar_index, bar in plot.bars {
-    hung = indexes(plot.lamps.size)
-      .filter(index => plot.lamps[index].bar == bar_index)
-      .sorted_by(index => plot.lamps[index].offset)
+    invariant sheet.tables.size == bar_index
+    invariant every i, lamp in plot.lamps {
+      if lamp.bar < bar_index { sheet.tables[lamp.bar].rows.has(hanging_row(design, i)) }
+    }
+
+    hung = along_bar(plot.lamps, bar_index)
     for at in 1..hung.size {
       (one, next) = (plot.lamps[hung[at - 1]], plot.lamps[hung[at]])
       gap = next.offset - one.offset
@@ -36,14 +45,29 @@ pub fn hanging_plan(design: Design) -> Sheet {
     sheet.tables.push(Table {
       caption: "{bar.name}: {meters(bar.length)} m long, {meters(bar.height)} m high, middle at {describe_place(bar.center.x, bar.center.y)}",
       headings: ["Lamp", "From middle", "Kind", "Beam", "Filter", "Dimmer", "Aim on the floor"],
-      rows: hung.map(index => hanging_row(design, bar, index)),
+      rows: hung.map(index => hanging_row(design, index)),
     })
   }
 
   sheet
 }
 
+// The indexes of a bar's lamps, from its left or front end.
+fn along_bar(lamps: [Lamp], bar: Size) -> List<Size> {
+  claim every index in result { index < lamps.size and lamps[index].bar == bar }
+  claim every index, lamp in lamps {
+    if lamp.bar == bar { result.has(index) }
+  }
+
+  indexes(lamps.size)
+    .filter(index => lamps[index].bar == bar)
+    .sorted_by(index => lamps[index].offset)
+}
+
 fn dark_areas(design: Design) -> List<Text> {
+  claim result.size
+    == design.plot.areas.count(area => design.coverage(area, none).verdict() is not :lit)
+
   design.plot.areas.filter_map(area => {
     measured = design.coverage(area, none)
     if measured.verdict() is :lit { return none }
@@ -51,23 +75,37 @@ fn dark_areas(design: Design) -> List<Text> {
   })
 }
 
-fn hanging_row(design: Design, bar: Bar, index: Size) -> List<Text> {
-  // The row's figures read back as the lamp's number and its dimmer's, if it has one.
-  claim result.size == 7 and result[0].to_int() == design.plot.lamps[index].number
-  claim match design.patch.plugs[index].dimmer {
-    some(dimmer) => result[5].to_int() == dimmer + 1
-    none => result[5].to_int() is none
-  }
+// The way to go from the middle of a bar, to get to this offset.
+fn way_along(bar: Bar, offset: Coordinate) -> Text {
+  spec place = bar.position(offset)
+  claim (result == " left") == (place.x < bar.center.x)
+  claim (result == " right") == (place.x > bar.center.x)
+  claim (result == " down") == (place.y < bar.center.y)
+  claim (result == " up") == (place.y > bar.center.y)
 
-  (lamp, plug) = (design.plot.lamps[index], design.patch.plugs[index])
-  way = match (bar.runs, lamp.offset.sign()) {
+  match (bar.runs, offset.sign()) {
     (_, 0) => ""
     (:across, -1) => " left"
     (:across, _) => " right"
     (:upstage, -1) => " down"
     (:upstage, _) => " up"
   }
+}
 
+fn hanging_row(design: Design, index: Size) -> List<Text> {
+  require index < design.plot.lamps.size
+
+  // The row gives the lamp's number, its place and its dimmer's number, if it has one.
+  spec hung = design.plot.lamps[index]
+  claim result.size == 7 and result[0].to_int() == hung.number
+  claim result[1] == meters(hung.offset.abs()) + way_along(design.plot.bars[hung.bar], hung.offset)
+  claim match design.patch.plugs[index].dimmer {
+    some(dimmer) => result[5].to_int() == dimmer + 1
+    none => result[5].to_int() is none
+  }
+
+  (lamp, plug) = (design.plot.lamps[index], design.patch.plugs[index])
+  way = way_along(design.plot.bars[lamp.bar], lamp.offset)
   dimmer: Text = match plug.dimmer {
     some(found) => "{found + 1}"
     none if plug.is_left_out() => "NONE"
