@@ -13,17 +13,25 @@ pub type Design { pub readonly plot: Plot, pub readonly patch: Patch }
       and @patch.plugs[i].load.levels == @plot.lamps[i].levels
   }
 
+  // The patch isn't saved, so it mustn't depend on the order of the edits. Otherwise a show that
+  // was opened again wouldn't match its paperwork.
+  claim @patch == share_out(loads_of(@plot), @plot.stage.dimmers)
+
 fn loads_of(plot: Plot) -> List<Load> {
   plot.lamps.map(lamp => Load { watts: lamp.watts, levels: lamp.levels })
 }
 
 pub fn Design.new(take plot: Plot) -> Design {
+  claim result.plot == old plot
+
   patch = share_out(loads_of(plot), plot.stage.dimmers)
   Design { plot, patch }
 }
 
 // Like `new`, but skips the search after a change that the dimmers can't notice, such as aiming.
 pub fn Design.revised(self, take plot: Plot) -> Design {
+  claim result.plot == old plot
+
   is_same =
     plot.stage.dimmers == @patch.ratings and loads_of(plot) == @patch.plugs.map(plug => plug.load)
   if is_same { Design { plot, patch: @patch } } else { Design.new(plot) }

@@ -144,6 +144,12 @@ fn check_place(bars: [Bar], lamp: Lamp) {
 // Gives the lamp the lowest free number, so that no other lamp's changes, and returns its index.
 pub fn Plot.hang(edit self, lamp: Lamp) -> Size {
   require lamp.levels.size == @scenes.size
+  claim succeeds == (lamp.bar < @bars.size and @bars[lamp.bar].has(lamp.offset))
+  claim if succeeds {
+    result < @lamps.size
+      and @lamps[result] == Lamp { ..lamp, number: result + 1 }
+      and @lamps[..result] + @lamps[result + 1..] == old @lamps
+  }
 
   check_place(@bars, lamp)
   var index: Size = 0
@@ -172,6 +178,10 @@ pub fn Plot.set_bar(edit self, index: Size, take bar: Bar) {
 }
 
 pub fn Plot.remove_bar(edit self, index: Size) {
+  // The bars after it move up in the list, and no lamp ends up on another.
+  claim @lamps.size == (old @lamps).size
+  claim every i, lamp in old @lamps { @bars[@lamps[i].bar] == (old @bars)[lamp.bar] }
+
   if @lamps.any(lamp => lamp.bar == index) { fail Refusal.bar_in_use }
   _ = @bars.remove(index)
   @lamps =
@@ -185,6 +195,10 @@ pub fn Plot.set_level(edit self, lamp: Size, scene: Size, level: Percent) {
 // Adds a scene after this one, with the same levels.
 pub fn Plot.copy_scene(edit self, scene: Size, name: Str) {
   require scene < @scenes.size
+  claim @lamps.size == (old @lamps).size
+  claim every i, lamp in old @lamps {
+    @lamps[i].levels == lamp.levels[..=scene] + lamp.levels[scene..]
+  }
 
   @scenes.insert(scene + 1, name)
   for edit lamp in @lamps { lamp.levels.insert(scene + 1, lamp.levels[scene]) }
@@ -193,6 +207,14 @@ pub fn Plot.copy_scene(edit self, scene: Size, name: Str) {
 pub fn Plot.rename_scene(edit self, scene: Size, name: Str) { @scenes[scene] = name }
 
 pub fn Plot.remove_scene(edit self, scene: Size) {
+  require scene < @scenes.size
+  claim @lamps.size == (old @lamps).size
+  claim if succeeds {
+    every i, lamp in old @lamps {
+      @lamps[i].levels == lamp.levels[..scene] + lamp.levels[scene + 1..]
+    }
+  }
+
   if @scenes.size == 1 { fail Refusal.last_scene }
   _ = @scenes.remove(scene)
   for edit lamp in @lamps { _ = lamp.levels.remove(scene) }

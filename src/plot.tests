@@ -1,4 +1,5 @@
 import ./sample { sample }
+import ./shows { random_show }
 
 test "lamps keep their numbers, and a new one fills the first gap" {
   var show = sample()
@@ -45,3 +46,9 @@ test "levels stay with their scenes" {
 }
 
 expect json.decode_saved<Plot>(sample().to_json()) == sample()
+
+test "a show that's saved reads back the same" (seed: u64, stage: Stage, areas: List<Area>) {
+  var show = random_show(seed, 8)
+  (show.stage, show.areas) = (stage, areas)
+  expect json.decode_saved<Plot>(show.to_json()) == show
+}
