@@ -31,7 +31,16 @@ type Failure { message: LogLine }
 // `saved` is the plot that the file is known to hold.
 type State { app: App, saved: Plot?, save_problem: Text = "" }
 
+// Nothing is written until the folder has been locked, and its plot has been read or found missing.
+// A file is only ever replaced whole, by `io.save`.
+claim before io.save(_, _, _) { io.lock returned _ and load returned _ }
+claim before load(_) { io.lock returned _ }
+claim never uses files except [io.make_folders, io.lock, io.read, io.save]
+
 fn load(folder: Path) -> Plot? {
+  // A plot that can't be read is never taken for a new show, which would be saved over it.
+  claim if succeeds and result is none { io.read failed io.Error { reason: :missing, .. } }
+
   bytes = io.read("{folder}/plot.json") catch e {
     if e.reason is :missing { return none }
     fail Failure { message: "can't read the plot: {e}" }

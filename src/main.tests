@@ -1,4 +1,5 @@
 // These tests run the real main on a simulated machine.
+import sim
 import extra/tui
 import server/scenarios { HostProcess, becomes_true, read_file, run_command, start_command }
 
@@ -80,6 +81,76 @@ test "a file that isn't a valid plot is left alone" with scenarios {
     expect outcome.exit_code == 1 and outcome.stderr.contains("isn't a valid plot")
     expect read_file("show/plot.json") == good.replace(from, to)
   })
+}
+
+test "a plot that can't be read isn't taken for a new show" with scenarios {
+  with_machine(() => {
+    // A folder in its place makes the read fail, and not the calls before it.
+    scenarios.write_file("show/plot.json/notes", "")
+    outcome = run_command("show", has_terminal: true)
+    expect outcome.exit_code == 1 and outcome.stderr.contains("can't read the plot")
+  })
+}
+
+test "a change is saved in about half a second, whatever the designer does next" with scenarios {
+  (first, repeated) = each(("", ""), ("s", "a"), ("?", ""), ("5", ""), ("", "c"))
+  with_machine(() => {
+    process = open_sample()
+    scenarios.wait(1s)
+    process.type_text("x{first}")
+    for _ in 0..6 {
+      process.type_text(repeated)
+      scenarios.wait(100ms)
+    }
+
+    scenarios.power_loss()
+    expect saved_lamp_count() == 6
+  })
+}
+
+test "an undo is saved, however far the save before it got" with scenarios {
+  good_calls = each(0..12)
+  with_machine(() => {
+    process = open_sample()
+    scenarios.wait(1s)
+    scenarios.set_disk_fault(:error_after(good_calls), optional: true)
+    process.type_text("x")
+    scenarios.wait(700ms)
+    scenarios.set_disk_fault(:ok)
+    process.type_text("uq")
+    expect process.wait_for_exit(10s) == 0 and saved_lamp_count() == 7
+  })
+}
+
+test "whatever fails, the plot is whole, and it's the new one after a clean exit" with scenarios {
+  var changed = sample()
+  changed.remove_lamp(0)
+  with_machine(() => {
+    scenarios.write_file("show/plot.json", sample().to_json())
+    var exit_code: Int? = none
+    simulate(() => {
+      process = start_command("show", has_terminal: true)
+      process.type_text("x")
+      scenarios.wait(1s)
+      process.type_text("q")
+      exit_code = process.wait_for_exit(1m)
+    })
+
+    saved = read_file("show/plot.json")
+    expect saved == changed.to_json() or (exit_code != 0 and saved == sample().to_json())
+  })
+}
+
+test "of three copies that start together, just one gets the show" with scenarios {
+  with_machine(() => simulate(only: [], () => {
+    // A copy that was held up until the first had quit would rightly get the show too.
+    sim.set_max_delay(10ms)
+    copies = List.filled_by(3, _ => start_command("show --sample", has_terminal: true))
+    scenarios.wait(1s)
+    for process in copies.filter(started => started.exit_code() is none) { process.type_text("xq") }
+    exit_codes = copies.filter_map(process => process.wait_for_exit(10s))
+    expect exit_codes.sorted() == [0, 1, 1] and saved_lamp_count() == 6
+  }))
 }
 
 test "a save that fails is shown, and tried again" with scenarios {
