@@ -1,4 +1,5 @@
 import ./helpers { Desk }
+import ./plot { Bar }
 import ./sample { sample }
 
 // Where this text starts on the screen.
@@ -41,6 +42,21 @@ test "a lamp that's dragged stays on its bar" {
   desk.press(press(start) + drag(start, 50, -4) + release)
   expect desk.shows("At 5.00 right, 2.00 out")
     and desk.app.plot().lamps[2].aim == sample().lamps[2].aim
+}
+
+test "a lamp is dragged up a bar that runs upstage" {
+  var show = sample()
+  show.set_bar(1, Bar { ..show.bars[1], runs: :upstage })
+  for _ in 0..5 { show.remove_lamp(0) }
+  show.remove_lamp(1)
+
+  // The lamp is at the bar's downstage end, which is the lowest thing on the plan.
+  var desk = Desk.new(show)
+  column = find(desk, "║").column
+  row = desk.glyphs().find_last_where(line => line[column].char == '6') else panic("it's drawn")
+  start = Cell { column, row }
+  desk.press(press(start) + drag(start, 3, 1 - row) + release)
+  expect desk.app.plot().lamps[0].offset == 400
 }
 
 test "areas and bars can be dragged, and a click only selects" {

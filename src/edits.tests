@@ -42,6 +42,12 @@ test "a new lamp is on in the scene that's shown" {
   expect after(sample(), "]]n").app.plot().lamps[7].levels == [0, 100, 0]
 }
 
+test "new lamps are hung clear of the others, until the bar is full" {
+  var show = Plot.new()
+  show.stage.width = 100
+  expect after(show, "nlnnnn").app.plot().lamps.map(lamp => lamp.offset) == [0, -50, 50, 0]
+}
+
 test "a refusal says why, until the next key" {
   var desk = after(sample(), "bx")
   expect desk.shows("Take the lamps off this bar first.") and desk.app.plot() == sample()

@@ -56,6 +56,19 @@ test "a wrong entry stays on the screen to be corrected" {
   expect desk.app.plot().stage.width == 900 and desk.app.plot().stage.depth == 500
 }
 
+test "a slip in a lamp, a bar or the rack is refused, and never guessed at" {
+  (keys, problem): (Text, Text) = each(
+    ("\r" + fill([" "]), "Kind needs"),
+    ("\r" + fill(["PAR", "1,000"]), "Watts needs"),
+    ("\r" + fill(["PAR", "0"]), "Watts needs"),
+    ("\r" + fill(["PAR", "1000", "180"]), "Beam needs"),
+    ("b\r" + fill(["Front", "10", "5", "sideways"]), "needs across or upstage"),
+    ("s" + fill(["Show", "8", "6", "1.6", "6x2,400"]), "Dimmers x watts needs"),
+  )
+  desk = after(sample(), keys)
+  expect desk.shows(problem) and desk.app.plot() == sample()
+}
+
 test "a bar can't be cut from under its lamps, and Esc gives up" {
   var desk = after(sample(), "b\r" + fill(["Short", "2"]))
   expect desk.shows("past the end of its bar")

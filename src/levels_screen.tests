@@ -30,3 +30,8 @@ test "the table turns to the page with the current scene" {
   expect desk.shows("[75]")
   expect after(Plot.new(), "2nf{down}\ru").shows("Scene 1 of 1")
 }
+
+test "a later page has its own scenes' names over its levels" {
+  desk = after(sample(), "2nnn{right}")
+  expect desk.shows("Lamp Dimmer Sunset Midnight 1 Profile L103 3 [100] off")
+}

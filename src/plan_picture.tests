@@ -1,6 +1,7 @@
 // These tests read the plan off the whole screen, as the designer would.
 import ./helpers { Desk, Glyph, after }
 import ./light_model { Place, beams_at, hung_at, lamps_that_are_on }
+import ./plot { Bar }
 import ./sample { sample }
 import ./shows { random_show }
 import ./viewport { bounds }
@@ -140,4 +141,24 @@ test "an area's color and marks say which sides lack light" {
   for mark in "‹›×".chars {
     expect all_cells().any(cell => plan.at(cell).char == mark) == (marks == "{mark}")
   }
+}
+
+test "in a partly lit area, the marks are on the part that lacks light" {
+  // The sofa's lamps are all that's left, and it's stretched to 3 m right of center.
+  var show = sample()
+  show.areas.truncate(1)
+  (show.areas[0].center.x, show.areas[0].width) = (0, 600)
+  for _ in 0..5 { show.remove_lamp(2) }
+
+  plan = Plan.new(after(show, "a"))
+  expect plan.at(plan.viewport.cell(-200, 175)).char is ' ' | '▀'
+  expect plan.at(plan.viewport.cell(250, 175)).char == '×'
+}
+
+test "a bar is drawn the way that it runs" {
+  var show = sample()
+  show.set_bar(1, Bar { ..show.bars[1], runs: :upstage })
+  plan = Plan.new(after(show, "a"))
+  expect plan.at(plan.viewport.cell(0, each(-100, 100))).char == '║'
+  expect plan.at(plan.viewport.cell(each(-300, 300), -200)).char == '═'
 }

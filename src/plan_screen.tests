@@ -78,3 +78,10 @@ test "an area that lacks light is listed even if there's no room for them all" {
   show.areas = List.filled(30, show.areas[0]) + [show.areas[2]]
   expect after(show, "").shows("Door 100% 10%")
 }
+
+test "the sidebar says where the selected thing is" {
+  expect sidebar_after(after(sample(), ""), "At ") == "4.50 left, 2.00 out"
+  expect sidebar_after(after(sample(), ""), "Aim ") == "1.25 left, 3.00 up"
+  expect sidebar_after(after(sample(), "b"), "At ") == "center, 2.00 out"
+  expect sidebar_after(after(sample(), "a"), "At ") == "2.00 left, 1.75 up"
+}
