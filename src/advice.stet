@@ -10,6 +10,15 @@ fn distance(one: [Percent], other: [Percent]) -> Int {
 
 // The lamp with the closest levels, among those whose dimmer has the watts for this one too.
 pub fn partner(design: Design, lamp: Size) -> Size? {
+  require lamp < design.plot.lamps.size
+
+  // The advice only points to a dimmer that has the watts to spare.
+  claim if result is some(other) {
+    design.patch.plugs[other].dimmer is some(dimmer)
+      and design.patch.watts(dimmer) + design.plot.lamps[lamp].watts
+        <= design.plot.stage.dimmers[dimmer]
+  }
+
   load = design.patch.plugs[lamp].load
   has_room =
     List.filled_by(design.patch.ratings.size, dimmer => design.patch.has_room(dimmer, load))

@@ -1,5 +1,8 @@
+import random
 import ./helpers { after, down }
+import ./plot { Lamp, Plot }
 import ./sample { sample }
+import ./shows { random_show }
 import ./units { Watts }
 
 fn advice_with(dimmers: [Watts]) -> Text {
@@ -12,6 +15,7 @@ test "the advice names the closest match that has room, or what's missing" {
   expect advice_with([2400, 2400, 2400, 2400])
     == "Lamp 7 has no dimmer. It could share lamp 3's, at 80% in Morning, 40% in Sunset, 60% in Midnight."
   expect advice_with([1200, 1200]) == "Lamp 7 has no dimmer. None has 1000 W to spare."
+  expect advice_with([1000]) == "Lamp 7 has no dimmer. None has 1000 W to spare."
   expect advice_with([999]) == "Lamp 7 has no dimmer. None is rated for its 1000 W."
 }
 
@@ -21,4 +25,41 @@ test "taking the advice finds the lamp a dimmer" {
   desk.press("m")
   expect desk.app.design.patch.plugs.all(plug => plug.dimmer is not none)
   expect not desk.shows("No dimmer")
+}
+
+fn left_out_count(design: Design) -> Size { design.patch.plugs.count(plug => plug.is_left_out()) }
+
+// What comes of the advice for each of the first few lamps that get any. Each has to get a dimmer.
+fn advised_designs(design: Design) -> List<Design> {
+  var outcomes = List<Design>()
+  for index, lamp in design.plot.lamps {
+    if outcomes.size == 3 or not design.patch.plugs[index].is_left_out() { continue }
+    other = partner(design, index) else continue
+    var matched = copy design.plot
+    matched.set_lamp(index, Lamp { ..lamp, levels: design.plot.lamps[other].levels })
+    outcome = design.revised(matched)
+    expect outcome.patch.plugs[index].dimmer is not none
+    outcomes.push(outcome)
+  }
+
+  outcomes
+}
+
+test "on a small rig, the advice finds that lamp a dimmer, and leaves fewer without" (seed: u64) {
+  design = Design.new(random_show(seed, 20))
+  for outcome in advised_designs(design) { expect left_out_count(outcome) < left_out_count(design) }
+}
+
+// On this rig the search is cut short, and another lamp can lose its dimmer in exchange.
+test "with 80 lamps on 24 dimmers, the advice still finds that lamp a dimmer" {
+  var rng = random.new(52), show = sample()
+  lamp = copy show.lamps[0]
+  for _ in 0..7 { show.remove_lamp(0) }
+  stock: [Watts; 5] = [500, 575, 650, 750, 1000]
+  show.stage.dimmers = List.filled_by(24, _ => 1200 * (1 + rng.below(2)))
+  for _ in 0..80 {
+    _ = show.hang(Lamp { ..lamp, watts: stock[rng.below(5)], levels: [1 + rng.below(8), 0, 0] })
+  }
+
+  expect advised_designs(Design.new(show)).size > 0
 }
