@@ -1,6 +1,6 @@
 #!/usr/bin/env python3
 # Opens a plot far larger than a community theater's in the built program, changes a level and
-# prints. It then checks the printed dimmer sheet against the saved plot.
+# prints. It then checks the printed dimmer sheet and drawing against the saved plot.
 import fcntl, json, os, pty, random, re, select, struct, subprocess, sys, termios, time
 
 LAMPS, DIMMERS, GROUPS = map(int, sys.argv[1:] or (500, 96, 60))
@@ -70,11 +70,20 @@ paper = open("show/paperwork.html", encoding="utf-8").read()
 lamps = {lamp["number"]: lamp for lamp in plot["lamps"]}
 assert lamps[1]["levels"][0] == 33
 
+faders = {}
+for table in re.findall(r"level, in percent</caption>(.*?)</table>", paper, re.S):
+    rows = [re.findall(r"<t[hd]>(.*?)<", row)[1:] for row in re.findall(r"<tr>(.*?)</tr>", table)]
+    faders.update((dimmer, list(map(int, levels))) for dimmer, *levels in zip(*rows))
+labels = dict(re.findall(r'"bold">(\d+)</text>\s*<text[^>]*>D(\d+)<', paper))
+
 listed = [int(number) for number in re.findall(r"Lamp (\d+) has no dimmer", paper)]
 for dimmer, rating, load, names in re.findall(r"<td>(\d+)</td><td>(\d+) W</td><td>(\d+) W</td><td>([\d, ]+)<", paper):
     numbers = [int(number) for number in names.split(", ")]
     assert int(rating) == plot["stage"]["dimmers"][int(dimmer) - 1]
     assert sum(lamps[number]["watts"] for number in numbers) == int(load) <= int(rating)
     assert all(lamps[number]["levels"] == lamps[numbers[0]]["levels"] for number in numbers)
+    assert faders.pop(dimmer) == lamps[numbers[0]]["levels"]
+    assert all(labels.pop(str(number)) == dimmer for number in numbers)
     listed += numbers
+assert not faders and not labels, "nothing is given for a dimmer that the sheet doesn't list"
 assert sorted(listed) == sorted(lamps), "each lamp is on one dimmer, or is named as having none"
