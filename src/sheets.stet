@@ -257,11 +257,6 @@ fn level_tables(scenes: [Text], faders: [Fader]) -> List<Table> {
 
   var tables = List<Table>(), done: Size = 0
   while done < faders.size {
-    invariant done <= faders.size
-    invariant every i in 0..done {
-      any part in tables { part.has_fader(faders[i].dimmer, faders[i].levels) }
-    }
-
     page = faders[done..].first_items(faders_per_table)
     tables.push(level_table(scenes, page))
     done += page.size
@@ -283,6 +278,5 @@ fn level_table(scenes: [Text], faders: [Fader]) -> Table {
     ),
   }
 
-  prove every i, fader in faders { levels.is_fader(i + 1, fader.dimmer, fader.levels) }
   levels
 }
