@@ -2,7 +2,7 @@
 
 ## Open questions about the spec
 - **What is light "from one side"?** The actor is taken to face the audience, and each area needs light from both the left and the right. A lamp counts for a side if it's at least 1 m to that side for every 4 m that it's in front of the face or above it, and at most 1 m behind for every 2 m to the side. So flat front light, top light and back light count for neither side. A stage in the round would need another rule.
-- **Who goes without when the dimmers run out?** The program powers as many lamps as it can, and names the rest. It never bends a rule to fit one in, and doesn't know which lamps matter most.
+- **Who goes without when the dimmers run out?** The program powers as many lamps as it can find room for, and names the rest. It never bends a rule to fit one in, and doesn't know which lamps matter most.
 
 ## Rules that must always hold
 1. No dimmer carries more watts than its rating.
@@ -14,13 +14,14 @@
 
 ## Other rules that a user would notice
 - Distances are meters, to the centimeter, and at most 1,000. Left and right are the audience's. The stage and the areas are rectangles, and a bar runs across the stage or up it.
-- A beam is a cone with a hard edge, and its aiming point is on the floor. Nothing casts a shadow, and any level above 0% counts as light.
-- An area is measured in 100 tiles, and a tile counts only if one beam covers all of it. So two pools that barely meet can be reported as leaving a gap.
+- A beam is a cone with a hard edge, and its aiming point is on the floor. Nothing casts a shadow, and any level above 0% counts as light, though a pool at 1% or 2% may be too faint to show in color.
+- An area is measured in 100 tiles, and a tile counts only if one beam covers all of it. So two pools that barely meet can be reported as leaving a gap. An area that's an odd number of centimeters across is measured half a centimeter past each edge.
 - "All lamps on" counts every lamp, even one with no dimmer, and the hanging plan's warnings about areas go by that view.
 - The program chooses the dimmers. Changing a lamp's watts or levels, the number of lamps or the rack may move other lamps to other dimmers, so print again afterward. Aiming and moving never do.
+- On a large rig, taking the advice for a lamp that has no dimmer may cost another lamp its own.
 - A lamp that's off in every scene gets no dimmer.
 - A new lamp hangs on the bar that was last selected, by itself or by one of its lamps. It takes the lowest free number, and is at full in the scene that's shown, or in all of them under "All lamps on". A new scene starts as a copy of the current one.
-- A bar can't be removed, or shortened, from under its lamps. Lamps within 30 cm on one bar get a warning on the hanging plan.
+- A bar can't be removed, or shortened, from under its lamps. Lamps less than 30 cm apart on one bar get a warning on the hanging plan.
 - Any filter code can be typed. Thirteen of Lee's are known by name and color, and the others are drawn white.
 - A change is saved within about half a second, so a crash can lose that much. If the last save fails, the plot is printed on the terminal. Undo lasts until the program ends.
 - The program owns plot.json while the show is open, and its next save replaces an edit made by hand.

@@ -17,14 +17,37 @@ Each screen lists its keys, and `?` explains the plan's marks. `u` undoes, and `
 4. `2` opens the levels for each scene. Lamps whose levels match are put on shared dimmers for you. If a lamp is left without one, select it there to see which levels would let it share.
 5. Back on the plan (`1`), `[` and `]` show each scene's light. `3`, `4` and `5` show the sheets.
 
-## What's proved
+## What's proved, and where each proof stops
+The proofs are about calls that finish. They don't rule out a panic.
+
+**Dimmers**
 - No dimmer carries more watts than its rating, and lamps share a dimmer only if their levels match in every scene. That holds for the plot as it is after every change.
 - A lamp that's used goes without a dimmer only if no dimmer could take it as well as what it already has.
-- If an area is called lit from a side, then at every centimeter of it, the cone of a lamp on that side reaches a face at the chosen height. In a scene, that lamp is above 0% and has a dimmer. If one such lamp covers a whole area, the area is never said to lack light from that side.
-- Every lamp hangs within the length of a bar that exists, and has its own number and a level in every scene. A file is checked for the same when it's opened.
+- The sharing depends only on the rack and on the lamps' watts and levels, and not on the edits that led there. So aiming and moving never change it.
 
-## What's only tested
-- That the sharing powers as many lamps as possible, on the fewest dimmers. It matches an exhaustive search on rigs of up to seven lamps and three dimmers. On a large rig the search is cut short, and may miss the best way.
-- The geometry that those proofs start from: where a lamp and an area lie, which places its aim and angle put inside its cone (compared with trigonometry), and how far round it has to be to count for a side.
-- The screens, the percentages for partly lit areas, the advice, undo, and what the sheets say.
-- Saving, through signals, power cuts, a full disk, a damaged file and a second copy of the program.
+**Light**
+- If an area is called lit from a side, or 100%, then at every centimeter of it, rim included, the cone of a lamp on that side reaches a face at the chosen height. So does one in each tile that counts in a partly lit area. In a scene, that lamp is above 0% and has a dimmer.
+- If one such lamp covers a whole area, with its edges rounded outward to the centimeter, the area is never said to lack light from that side.
+- Each cone starts where its lamp hangs, and points at its aim. Which places are inside it, and how far round a lamp has to be to count for a side, are only tested, against trigonometry.
+- The color that's chosen for an area is green just when it's lit from both sides. The beams that are picked for the picture are just those of the lamps that are on. Putting either on the screen is only tested.
+
+**Paperwork**
+- The dimmer sheet has a row for each dimmer. The lamps that are gathered for that row include all of the dimmer's, and keep both rules. There are as many warnings as lamps with no dimmer. Writing out the lamps' numbers, the watts and the warnings is only tested.
+- For each lamp that has a dimmer, the dimmer sheet has its levels under that dimmer's number, however many dimmers there are.
+- The hanging plan has each lamp in its own bar's table, with its number, its dimmer's number, and which way it is from the middle.
+- These stop at the sheets' cells. Laying those out, on the screen and on paper, is only tested.
+
+**The plot and its file**
+- Every lamp hangs within the length of a bar that exists, and has its own number and a level in every scene. Hanging a lamp changes no other, removing a bar moves no lamp, and adding or removing a scene keeps the other levels.
+- No file is saved until the folder has been locked, and its plot has been read or found missing. A read that fails in any other way is never taken for a new show. Files are only written by Stet's `io.save`, which replaces them whole. What's saved, when it's saved, and that the lock is kept are only tested.
+
+## What's checked as it runs
+- A plot.json is checked against the plot's rules when it's opened, and refused if it breaks one.
+- The search for a good sharing isn't proved. Each dimmer that it proposes is checked against both rules, by proved code, before the lamp is plugged in.
+
+## What else is only tested
+- That the sharing powers as many lamps as possible, on the fewest dimmers. It matches an exhaustive search on rigs of up to seven lamps and three dimmers. On a large rig the search is cut short, and may miss the best way. It's known to on one of 80 lamps and 24 dimmers.
+- The printed page. For made-up shows, it's read back as a crew would read it, and has to give the rig that was drawn, safe loads, each lamp's levels and its filter. The drawing, the hanging plan, the plan's sidebar and the levels screen have to give the same dimmers as the dimmer sheet. No test opens it in a browser.
+- The plan. For made-up shows, its pools are compared cell by cell with trigonometry at the height in the caption, and so are the areas' percentages. Its colors and marks are tested on examples.
+- The keys, the mouse, the forms and undo, and that taking the advice finds a lamp a dimmer.
+- Saving, through signals, kills, power cuts, a full or failing disk, a damaged file and other copies of the program, and that a saved show reads back the same.
