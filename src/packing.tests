@@ -84,3 +84,20 @@ test "a theater's rig that's known to fit is all powered" {
   rng.shuffle(edit loads)
   expect score(dimmers(loads, ratings)).0 == loads.size
 }
+
+test "sixty lamps that only just fit on two sizes of dimmer are all powered" {
+  groups: List<List<Watts>> = [
+    [500, 500, 500, 575, 575, 650, 650, 750, 1000],
+    [500, 500, 650, 650, 1000],
+    [500, 500, 575, 575, 750, 750, 750, 750, 1000],
+    [500, 575, 575, 575, 575, 650, 1000],
+    [500, 575, 575, 575, 575, 650, 650, 750, 1000],
+    [500, 500, 575, 575, 575, 650, 650, 750],
+    [575, 575, 750, 750, 750, 1000],
+    [500, 500, 650, 650, 750, 750, 1000],
+  ]
+  var loads = List<Load>()
+  for index, group in groups { loads += group.map(watts => load(watts, index + 1)) }
+  ratings = List<Watts>.filled(13, 1200) + List<Watts>.filled(11, 2400)
+  expect score(dimmers(loads, ratings)).0 == 60
+}
