@@ -101,3 +101,62 @@ test "sixty lamps that only just fit on two sizes of dimmer are all powered" {
   ratings = List<Watts>.filled(13, 1200) + List<Watts>.filled(11, 2400)
   expect score(dimmers(loads, ratings)).0 == 60
 }
+
+// The most lamps that can be powered by so many dimmers, of which so many have to be over 1200 W.
+type Needs = Map<(Int, Int), Int>
+
+fn record(edit needs: Needs, need: (Int, Int), lamps: Int) {
+  edit most = needs.get_or_insert(need, 0)
+  most = max(most, lamps)
+}
+
+// Tries every way of adding a group's next lamps to dimmers that carry these watts, or to new ones.
+// The lamps come lightest first, since one that's lighter can always take another's place.
+fn try_every_way(lamps: [Watts], done: Size, edit carried: List<Int>, edit needs: Needs) {
+  record(edit needs, (carried.size, carried.count(watts => watts > 1200)), done)
+  next = lamps.get(done) else return
+  for dimmer in 0..carried.size {
+    carried[dimmer] += next
+    if carried[dimmer] <= 2400 { try_every_way(lamps, done + 1, edit carried, edit needs) }
+    carried[dimmer] -= next
+  }
+
+  carried.push(next)
+  try_every_way(lamps, done + 1, edit carried, edit needs)
+  _ = carried.pop()
+}
+
+// An exhaustive search, for a rack of 1200 W and 2400 W dimmers.
+fn most_lamps(loads: [Load], ratings: [Watts]) -> Int {
+  large_count = ratings.count(rating => rating == 2400)
+  var so_far: Needs = Map.of_pairs([((0, 0), 0)])
+  for _, group in loads.group_by(lamp => lamp.levels[0]) {
+    var alone: Needs = Map(), together: Needs = Map(), carried = List<Int>()
+    try_every_way(group.map(lamp => lamp.watts).sorted(), 0, edit carried, edit alone)
+    for (used, large), lamps in so_far {
+      for (more_used, more_large), more_lamps in alone {
+        need = (used + more_used, large + more_large)
+        if need.0 <= ratings.size and need.1 <= large_count {
+          record(edit together, need, lamps + more_lamps)
+        }
+      }
+    }
+
+    so_far = together
+  }
+
+  so_far.values().max() else panic("it's always possible to power nothing")
+}
+
+// The seeds are fixed, since a search that's cut short isn't promised to find the best.
+test "a theater's rig with too few dimmers has as many lamps powered as it can" {
+  var rng = random.new(u64(each(0..16))), loads = List<Load>()
+  ratings: List<Watts> = List.filled_by(16 + rng.below(9), _ => 1200 * (1 + rng.below(2)))
+  stock: [Watts; 5] = [500, 575, 650, 750, 1000]
+  for level in 1..=6 + rng.below(5) {
+    loads += List.filled_by(4 + rng.below(7), _ => load(stock[rng.below(stock.size)], level))
+  }
+
+  rng.shuffle(edit loads)
+  expect score(dimmers(loads, ratings)).0 == most_lamps(loads, ratings)
+}
