@@ -50,16 +50,19 @@ test "on a small rig, the advice finds that lamp a dimmer, and leaves fewer with
   for outcome in advised_designs(design) { expect left_out_count(outcome) < left_out_count(design) }
 }
 
-// On this rig the search is cut short, and another lamp can lose its dimmer in exchange.
-test "with 80 lamps on 24 dimmers, the advice still finds that lamp a dimmer" {
+// It takes many groups to leave a dimmer with room for another lamp.
+test "with 80 lamps on 24 dimmers, the advice still leaves fewer without" {
   var rng = random.new(52), show = sample()
   lamp = copy show.lamps[0]
   for _ in 0..7 { show.remove_lamp(0) }
   stock: [Watts; 5] = [500, 575, 650, 750, 1000]
   show.stage.dimmers = List.filled_by(24, _ => 1200 * (1 + rng.below(2)))
   for _ in 0..80 {
-    _ = show.hang(Lamp { ..lamp, watts: stock[rng.below(5)], levels: [1 + rng.below(8), 0, 0] })
+    _ = show.hang(Lamp { ..lamp, watts: stock[rng.below(5)], levels: [1 + rng.below(20), 0, 0] })
   }
 
-  expect advised_designs(Design.new(show)).size > 0
+  design = Design.new(show)
+  outcomes = advised_designs(design)
+  expect outcomes.size > 0
+  for outcome in outcomes { expect left_out_count(outcome) < left_out_count(design) }
 }

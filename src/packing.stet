@@ -2,14 +2,21 @@
 // dimmers.
 // This only proposes: a Patch decides what's allowed.
 //
-// It takes the lamps one at a time, a group with equal levels after another, and keeps each
+// A search takes the lamps one at a time, a group with equal levels after another, and keeps each
 // distinct state that the rack can be in. That's exact until there are too many states, and then it
 // keeps the most promising ones.
+//
+// There are two proposals. One comes from a search of the whole rig. For the other, each group is
+// searched alone, which takes far fewer states, and the rack is then divided among the groups.
 import ./patch { Load }
 import ./units { Watts }
 
 // About how many states a search keeps in all. It runs at each change of a level.
 const effort = 200_000
+
+// A rack is only divided among the groups if there are at most this many ways to take a part of it.
+// That allows 48 dimmers of two ratings, or 24 of three.
+const most_parts = 750
 
 // `spare` counts the unused dimmers of each size. `open` has the watts that are left on each dimmer
 // of the current group, in rising order.
@@ -21,6 +28,9 @@ type Move = leave_out | start(size: Size) | join(room: Int)
 data Step { parent: Size, move: Move }
 
 data State { rack: Rack, powered: Size, step: Step }
+
+// Where a search ends up, and the move for each turn that leads there.
+data Plan { spare: List<Size>, powered: Size, moves: List<Move> }
 
 // `lightest_after` is the least watts among the lamps of the same group that are still to come.
 data Turn { lamp: Size, watts: Watts, lightest_after: Watts? }
@@ -77,17 +87,34 @@ fn Rack.after(self, move: Move, sizes: [Watts], turn: Turn) -> Rack {
   rack
 }
 
+fn best_first(states: [State], sizes: [Watts]) -> List<State> {
+  states.sorted_by(state => (-state.powered, -state.rack.free_watts(sizes)))
+}
+
 // Keeps the best `width` states for each count of spare dimmers. Ranking them all together would
 // drop the ones that save dimmers for a larger group later.
-fn most_promising(states: [State], sizes: [Watts], width: Int) -> List<State> {
+fn best_for_each_count(states: [State], sizes: [Watts], width: Int) -> List<State> {
   var kept = List<State>(), counts = Map<Int, Int>()
-  for state in states.sorted_by(state => (-state.powered, -state.rack.free_watts(sizes))) {
+  for state in best_first(states, sizes) {
     edit count = counts.get_or_insert(state.rack.spare.sum(), 0)
     count += 1
     if count <= width { kept.push(state) }
   }
 
   kept
+}
+
+// Keeps the best state for each set of spare dimmers, and then the runners-up, to about `total`.
+fn best_for_each_set(states: [State], sizes: [Watts], total: Size) -> List<State> {
+  var placed = List<(Int, State)>(), counts = Map<List<Size>, Int>()
+  for state in best_first(states, sizes) {
+    edit count = counts.get_or_insert(state.rack.spare, 0)
+    count += 1
+    placed.push((count, state))
+  }
+
+  placed.sort_by_int(((place, _)) => place)
+  placed.first_items(max(total, counts.size)).map(((_, state)) => state)
 }
 
 fn Rack.free_watts(self, sizes: [Watts]) -> Int {
@@ -110,20 +137,31 @@ fn next_states(states: [State], sizes: [Watts], turn: Turn) -> List<State> {
   best.values()
 }
 
-// Returns a move for each turn.
-fn best_moves(all: [Turn], sizes: [Watts], empty: Rack, width: Int) -> List<Move> {
+// Returns a plan for each set of dimmers that can be left spare.
+fn search(
+  all: [Turn],
+  sizes: [Watts],
+  empty: Rack,
+  keep: fn([State]) -> List<State>,
+) -> List<Plan> {
   var states: List<State> = [
     State { rack: empty, powered: 0, step: Step { parent: 0, move: :leave_out } },
   ]
   var steps = List<List<Step>>()
   for turn in all {
-    states = most_promising(next_states(states, sizes, turn), sizes, width)
+    states = keep(next_states(states, sizes, turn))
     steps.push(states.map(state => state.step))
   }
 
-  var at = states.find_min_by(state => (-state.powered, -state.rack.spare.sum()))
-    else panic("every state has a move")
-  var moves = List<Move>()
+  List.filled_by(states.size, at => Plan {
+    spare: states[at].rack.spare,
+    powered: states[at].powered,
+    moves: moves_to(steps, at),
+  })
+}
+
+fn moves_to(steps: [List<Step>], last: Size) -> List<Move> {
+  var at = last, moves = List<Move>()
   for _, layer in reverse steps {
     moves.push(layer[at].move)
     at = layer[at].parent
@@ -132,17 +170,97 @@ fn best_moves(all: [Turn], sizes: [Watts], empty: Rack, width: Int) -> List<Move
   moves.reversed()
 }
 
-// Returns a dimmer, or none, for each load.
-pub fn propose(loads: [Load], ratings: [Watts]) -> List<Size?> {
+fn best_of(plans: [Plan]) -> Plan {
+  plans.min_by(plan => (-plan.powered, -plan.spare.sum())) else panic("every state has a move")
+}
+
+fn plan_whole_rig(all: [Turn], sizes: [Watts], empty: Rack) -> Plan {
+  width = 1 + effort / (1 + all.size * min(all.size, empty.spare.sum()))
+  best_of(search(all, sizes, empty, states => best_for_each_count(states, sizes, width)))
+}
+
+fn plan_by_groups(all: [Turn], sizes: [Watts], empty: Rack) -> Plan {
+  var plans: List<Plan> = [Plan { spare: empty.spare, powered: 0, moves: [] }]
+  var group = List<Turn>()
+  for turn in all {
+    group.push(turn)
+    if turn.lightest_after is not none { continue }
+    alone =
+      search(group, sizes, empty, states => best_for_each_set(states, sizes, effort / all.size))
+    plans = without_waste(combined(plans, without_waste(alone), empty))
+    group.clear()
+  }
+
+  best_of(plans)
+}
+
+// Drops each plan that another matches with one dimmer fewer.
+fn without_waste(plans: [Plan]) -> List<Plan> {
+  powered = Map.of(plans, plan => (plan.spare, plan.powered))
+  plans.filter(plan => {
+    for size in 0..plan.spare.size {
+      var spare = copy plan.spare
+      spare[size] += 1
+      if powered.get(spare) is some(count) and count >= plan.powered { return false }
+    }
+
+    true
+  })
+}
+
+// The best way to follow one of the first plans with one of the second, for each set of dimmers
+// that the two can leave spare. Each plan starts from the empty rack.
+fn combined(firsts: [Plan], seconds: [Plan], empty: Rack) -> List<Plan> {
+  var best = Map<List<Size>, Plan>()
+  for first in firsts {
+    for second in seconds {
+      spare = empty.spare_after(first, second) else continue
+      powered = first.powered + second.powered
+      if best.get(spare) is some(rival) and rival.powered >= powered { continue }
+      best[spare] = Plan { spare, powered, moves: first.moves + second.moves }
+    }
+  }
+
+  best.values()
+}
+
+// None if there aren't enough dimmers for both plans.
+fn Rack.spare_after(self, first: Plan, second: Plan) -> List<Size>? {
+  var left = List<Size>()
+  for size, count in @spare {
+    left.push(try Size.of(first.spare[size] + second.spare[size] - count))
+  }
+
+  left
+}
+
+fn Rack.has_few_parts(self) -> Bool {
+  var parts = 1
+  for count in @spare {
+    parts *= count + 1
+    if parts > most_parts { return false }
+  }
+
+  true
+}
+
+pub type Method = whole_rig | by_groups
+
+// Returns a dimmer, or none, for each load. A rack with too many parts gets no lamps `by_groups`.
+pub fn propose(loads: [Load], ratings: [Watts], method: Method) -> List<Size?> {
   var sizes = ratings.sorted()
   sizes.dedup()
   all = turns(loads)
   empty = Rack { spare: sizes.map(size => ratings.count(rating => rating == size)), open: [] }
-  width = 1 + effort / (1 + all.size * min(all.size, ratings.size))
+  moves: List<Move> = match method {
+    :whole_rig => plan_whole_rig(all, sizes, empty).moves
+    :by_groups if empty.has_few_parts() => plan_by_groups(all, sizes, empty).moves
+    :by_groups => []
+  }
 
   var dimmers = List<Size?>.filled(loads.size, none)
   var is_taken = List.filled(ratings.size, false), open = List<(Size, Int)>()
-  for at, move in best_moves(all, sizes, empty, width) {
+  for at, move in moves {
     turn = all[at]
     match move {
       :leave_out => {}

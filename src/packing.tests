@@ -4,10 +4,11 @@ import ./units { Percent }
 
 fn load(watts: Watts, level: Percent) -> Load { Load { watts, levels: [level] } }
 
-// The patch has to accept all that's proposed.
+// The patch has to accept all that's proposed, and keep to the first proposal in a tie.
 fn dimmers(loads: [Load], ratings: [Watts]) -> List<Size?> {
   plugged = share_out(loads, ratings).plugs.map(plug => plug.dimmer)
-  expect plugged == propose(loads, ratings)
+  (first, second) = (propose(loads, ratings, :whole_rig), propose(loads, ratings, :by_groups))
+  expect plugged == if score(second).0 > score(first).0 { second } else { first }
   plugged
 }
 
@@ -63,7 +64,9 @@ test "a small rig is shared as well as it can be" (seed: u64) {
   loads = List.filled_by(rng.below(8), _ => load(100 + 100 * rng.below(9), 1 + rng.below(3)))
   ratings: List<Watts> = List.filled_by(rng.below(4), _ => 600 + 300 * rng.below(3))
   var chosen = List<Size?>()
-  expect score(dimmers(loads, ratings)) == best_score(loads, ratings, edit chosen)
+  best = best_score(loads, ratings, edit chosen)
+  expect score(dimmers(loads, ratings)) == best
+  expect score(propose(loads, ratings, :by_groups)) == best
 }
 
 test "a theater's rig that's known to fit is all powered" {
@@ -148,9 +151,8 @@ fn most_lamps(loads: [Load], ratings: [Watts]) -> Int {
   so_far.values().max() else panic("it's always possible to power nothing")
 }
 
-// The seeds are fixed, since a search that's cut short isn't promised to find the best.
-test "a theater's rig with too few dimmers has as many lamps powered as it can" {
-  var rng = random.new(u64(each(0..16))), loads = List<Load>()
+fn theater_rig(seed: u64) -> (List<Load>, List<Watts>) {
+  var rng = random.new(seed), loads = List<Load>()
   ratings: List<Watts> = List.filled_by(16 + rng.below(9), _ => 1200 * (1 + rng.below(2)))
   stock: [Watts; 5] = [500, 575, 650, 750, 1000]
   for level in 1..=6 + rng.below(5) {
@@ -158,5 +160,20 @@ test "a theater's rig with too few dimmers has as many lamps powered as it can" 
   }
 
   rng.shuffle(edit loads)
-  expect score(dimmers(loads, ratings)).0 == most_lamps(loads, ratings)
+  (loads, ratings)
+}
+
+// The seeds are fixed, since a search that's cut short isn't promised to find the best.
+test "a theater's rig with too few dimmers has as many lamps powered as it can" {
+  (loads, ratings) = theater_rig(u64(each(0..16)))
+  expect share_out(loads, ratings).plugs.count(plug => plug.dimmer is not none)
+    == most_lamps(loads, ratings)
+}
+
+// The patch isn't saved, so if this changes, so do shows that have been printed and plugged up.
+// On this rig the second proposal is better, but only ties once the first has been topped up.
+test "a rig keeps its dimmers from one version of the program to the next" {
+  (loads, ratings) = theater_rig(4)
+  expect share_out(loads, ratings).plugs[..13].map(plug => plug.dimmer)
+    == [2, 4, 4, 1, 7, 6, 10, 16, 9, none, 11, 8, none]
 }

@@ -40,6 +40,8 @@ pub fn Plug.is_left_out(self) -> Bool {
   @dimmer is none and @load.is_used()
 }
 
+pub fn Patch.left_out_count(self) -> Size { @plugs.count(plug => plug.is_left_out()) }
+
 pub fn Patch.watts(self, dimmer: Size) -> Int {
   claim result == watts_on(@plugs, dimmer)
 
@@ -84,8 +86,25 @@ pub fn share_out(loads: [Load], ratings: [Watts]) -> Patch {
     }
   }
 
+  first = plug_up(loads, ratings, :whole_rig)
+  if first.left_out_count() == 0 { return first }
+
+  // Shows have been printed with the first sharing, so it only gives way to one that powers more.
+  second = plug_up(loads, ratings, :by_groups)
+  if second.left_out_count() < first.left_out_count() { second } else { first }
+}
+
+fn plug_up(loads: [Load], ratings: [Watts], method: packing.Method) -> Patch {
+  claim result.ratings == ratings and result.plugs.size == loads.size
+  claim every lamp in 0..loads.size { result.plugs[lamp].load == loads[lamp] }
+  claim every plug in result.plugs {
+    if plug.is_left_out() {
+      every dimmer in 0..ratings.size { is_barred(ratings, result.plugs, dimmer, plug.load) }
+    }
+  }
+
   var patch = Patch { ratings, plugs: loads.map(load => Plug { load, dimmer: none }) }
-  for lamp, proposed in packing.propose(loads, ratings) {
+  for lamp, proposed in packing.propose(loads, ratings, method) {
     invariant patch.ratings == ratings and patch.plugs.size == loads.size
     invariant every i in 0..loads.size { patch.plugs[i].load == loads[i] }
 

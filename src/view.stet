@@ -51,7 +51,7 @@ fn top_row(edit app: App) {
       })
     }
 
-    left_out = app.design.patch.plugs.count(plug => plug.is_left_out())
+    left_out = app.design.patch.left_out_count()
     if left_out > 0 {
       ui.label("No dimmer for {left_out.with_noun("lamp", "lamps")}", alarm, :right, :fill)
     } else {
