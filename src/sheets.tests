@@ -74,3 +74,19 @@ test "each sheet has a screen" {
   expect after(sample(), "4").shows("L103 Straw 2 Profile 575 W 1, 3")
   expect after(sample(), "5").shows("3 1200 W 1150 W 1, 2")
 }
+
+test "an area whose lamps can never come on isn't passed as lit" {
+  var plot = sample()
+  plot.areas = [plot.areas[1]]
+  if each(true, false) {
+    plot.stage.dimmers = [1200]
+  } else {
+    for lamp in 2..7 {
+      plot.set_lamp(lamp, Lamp { ..plot.lamps[lamp], levels: [0, 0, 0] })
+    }
+  }
+
+  expect hanging_plan(Design.new(plot)).warnings
+    == ["With all lamps on, Desk is 0% lit from the left and 0% from the right."]
+  expect after(plot, "").shows("Desk 0% 0%")
+}
