@@ -39,6 +39,11 @@ pub fn Design.revised(self, take plot: Plot) -> Design {
 
 // With no scene, every lamp is on, as when they're being focused.
 pub fn Design.is_on(self, lamp: Size, scene: Size?) -> Bool {
+  require lamp < @plot.lamps.size
+
+  // No view counts on a lamp that isn't plugged in.
+  claim if result { @patch.plugs[lamp].dimmer is not none }
+
   // A lamp that can't come on in a scene is never counted there, and every other lamp is.
   claim if result and scene is some(playing) {
     @plot.lamps[lamp].levels[playing] != 0 and not @patch.plugs[lamp].is_left_out()
