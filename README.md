@@ -26,10 +26,10 @@ The proofs are about calls that finish. They don't rule out a panic.
 - The sharing depends only on the rack and on the lamps' watts and levels, and not on the edits that led there. So aiming and moving never change it.
 
 **Light**
-- If an area is called lit from a side, or 100%, then at every centimeter of it, rim included, the cone of a lamp on that side reaches a face at the chosen height. So does one in each tile that counts in a partly lit area. In a scene, that lamp is above 0% and has a dimmer.
+- If an area is called lit from a side, or 100%, then at every centimeter of it, rim included, the cone of a lamp on that side reaches a face at the chosen height. So does one in each tile that counts in a partly lit area. That lamp has a dimmer, and in a scene it's above 0%.
 - If one such lamp covers a whole area, with its edges rounded outward to the centimeter, the area is never said to lack light from that side.
 - Each cone starts where its lamp hangs, and points at its aim. Which places are inside it, and how far round a lamp has to be to count for a side, are only tested, against trigonometry.
-- The color that's chosen for an area is green just when it's lit from both sides. The beams that are picked for the picture are just those of the lamps that are on. Putting either on the screen is only tested.
+- The color that's chosen for an area is green just when it's lit from both sides. The beams that are picked for a scene's picture are just those of the lamps that are on. Putting either on the screen is only tested.
 
 **Paperwork**
 - The dimmer sheet has a row for each dimmer. The lamps that are gathered for that row include all of the dimmer's, and keep both rules. There are as many warnings as lamps with no dimmer. Writing out the lamps' numbers, the watts and the warnings is only tested.

@@ -37,7 +37,7 @@ pub fn Design.revised(self, take plot: Plot) -> Design {
   if is_same { Design { plot, patch: @patch } } else { Design.new(plot) }
 }
 
-// With no scene, every lamp is on, as when they're being focused.
+// With no scene, every lamp that has a dimmer is on, as when they're being focused.
 pub fn Design.is_on(self, lamp: Size, scene: Size?) -> Bool {
   require lamp < @plot.lamps.size
 
@@ -50,12 +50,13 @@ pub fn Design.is_on(self, lamp: Size, scene: Size?) -> Bool {
   }
 
   claim if not result {
-    scene is some(playing)
-      and (@plot.lamps[lamp].levels[playing] == 0 or @patch.plugs[lamp].dimmer is none)
+    @patch.plugs[lamp].dimmer is none
+      or (scene is some(playing) and @plot.lamps[lamp].levels[playing] == 0)
   }
 
+  if @patch.plugs[lamp].dimmer is none { return false }
   shown = scene else return true
-  @plot.lamps[lamp].levels[shown] > 0 and @patch.plugs[lamp].dimmer is not none
+  @plot.lamps[lamp].levels[shown] > 0
 }
 
 fn Design.beams(self, scene: Size?) -> List<Beam> {

@@ -11,7 +11,8 @@ const help = """
   To move    Drag anything with the mouse, or use the arrows and , and .
              A key moves 25 cm, or 5 cm with Shift.
 
-  ══3══      Lamp 3 on its bar. It's red if it has no dimmer.
+  ══3══      Lamp 3 on its bar. It's red if it has no dimmer,
+             and then its light doesn't count for any area.
   +3         Where lamp 3 is aimed, on the floor.
   Pools      Light at face height, or on the floor after f.
   ····       The selected lamp's pool at the other of those heights.

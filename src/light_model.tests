@@ -16,13 +16,17 @@ pub fn hung_at(show: Plot, lamp: Lamp) -> Place {
 }
 
 pub fn lamps_that_are_on(design: Design, scene: Size?) -> List<Lamp> {
-  playing = scene else return design.plot.lamps
   var on = List<Lamp>()
   for index, lamp in design.plot.lamps {
-    if lamp.levels[playing] > 0 and design.patch.plugs[index].dimmer is not none { on.push(lamp) }
+    is_up = if scene is some(playing) { lamp.levels[playing] > 0 } else { lamp.levels.max() != 0 }
+    if is_up and design.patch.plugs[index].dimmer is not none { on.push(lamp) }
   }
 
   on
+}
+
+pub fn lamps_with_pools(design: Design, scene: Size?) -> List<Lamp> {
+  if scene is none { design.plot.lamps } else { lamps_that_are_on(design, scene) }
 }
 
 fn direction(from: Place, to: Place) -> [F64; 3] {

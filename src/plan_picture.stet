@@ -60,23 +60,25 @@ pub fn draw(edit frame: Frame, app: App, viewport: Viewport) {
 fn lights(app: App) -> List<Light> {
   require if app.scene is some(scene) { scene < app.plot().scenes.size }
 
-  // The pools are those of the lamps that are on: no others, and none missing.
+  // A scene's pools are those of the lamps that are on: no others, and none missing. With no scene,
+  // even a lamp that has no dimmer shows its pool, so that it can be aimed.
   spec plot = app.plot()
   claim every light in result {
     any i in 0..plot.lamps.size {
-      app.design.is_on(i, app.scene) and light.beam == plot.beam(plot.lamps[i])
+      (app.scene is none or app.design.is_on(i, app.scene))
+        and light.beam == plot.beam(plot.lamps[i])
     }
   }
 
   claim every i in 0..plot.lamps.size {
-    if app.design.is_on(i, app.scene) {
+    if app.scene is none or app.design.is_on(i, app.scene) {
       any light in result { light.beam == plot.beam(plot.lamps[i]) }
     }
   }
 
   var all = List<Light>()
   for index, lamp in app.plot().lamps {
-    if not app.design.is_on(index, app.scene) { continue }
+    if app.scene is not none and not app.design.is_on(index, app.scene) { continue }
     level: Int = match app.scene {
       some(scene) => lamp.levels[scene]
       none if app.is_selected(:lamp, index) => 200  // so that it stands out while it's aimed

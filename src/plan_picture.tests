@@ -1,6 +1,6 @@
 // These tests read the plan off the whole screen, as the designer would.
 import ./helpers { Desk, Glyph, after }
-import ./light_model { Place, beams_at, hung_at, lamps_that_are_on }
+import ./light_model { Place, beams_at, hung_at, lamps_with_pools }
 import ./plot { Bar }
 import ./sample { sample }
 import ./shows { random_show }
@@ -45,7 +45,7 @@ fn check_shades(take desk: Desk) {
   desk.app.has_color = false
   desk.press("")
   (plan, height) = (Plan.new(desk), captioned_height(desk))
-  lamps = lamps_that_are_on(desk.app.design, desk.app.scene)
+  lamps = lamps_with_pools(desk.app.design, desk.app.scene)
   var shaded_count = 0
   for cell in all_cells() {
     shade = [' ', '░', '▒', '▓'].find(plan.at(cell).char) else continue
@@ -69,7 +69,7 @@ test "the moon has no dimmer, so at midnight it throws no pool" {
 test "in color, each half of a cell is tinted just where a beam reaches" {
   desk = after(sample(), each("", "f") + each("", "]", "["))
   (plan, height) = (Plan.new(desk), captioned_height(desk))
-  lamps = lamps_that_are_on(desk.app.design, desk.app.scene)
+  lamps = lamps_with_pools(desk.app.design, desk.app.scene)
   unlit = [Color.rgb(38, 36, 40), Color.rgb(12, 12, 16)]
   for cell in all_cells() {
     Glyph { char, style } = plan.at(cell)
