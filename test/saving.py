@@ -1,0 +1,47 @@
+#!/usr/bin/env python3
+# Tries the built program's saving against what a real system can do to it while a show is open.
+import contextlib, fcntl, json, os, pty, select, struct, subprocess, termios
+
+LEAVE_SCREEN = "\x1b[?1049l"
+
+
+class Show:
+    def __init__(self, folder):
+        self.terminal, side = pty.openpty()
+        fcntl.ioctl(side, termios.TIOCSWINSZ, struct.pack("HHHH", 24, 80, 0, 0))
+        self.child = subprocess.Popen(
+            [os.environ["PROGRAM"], folder, "--sample"],
+            stdin=side, stdout=side, env={"TERM": "xterm-256color"}, preexec_fn=os.setpgrp,
+        )
+        cleanup.callback(self.child.kill)
+        self.press("", "quit")
+
+    def press(self, keys, expected):
+        output = b""
+        os.write(self.terminal, keys.encode())
+        while expected.encode() not in output:
+            assert select.select([self.terminal], [], [], 30)[0], f"it didn't show {expected!r}"
+            output += os.read(self.terminal, 1 << 16)
+
+    def quit_after(self, keys):
+        self.press(keys + "q", LEAVE_SCREEN)
+        assert self.child.wait(30) == 0
+
+
+def lamp_count(folder):
+    with open(f"{folder}/plot.json") as file:
+        return len(json.load(file)["lamps"])
+
+
+def a_renamed_show_is_saved_in_its_own_folder():
+    first = Show("hamlet")
+    os.rename("hamlet", "draft")
+    Show("hamlet").quit_after("xxx")
+    first.quit_after("xp")
+    assert lamp_count("hamlet") == 4, "the show that took over the name was overwritten"
+    assert os.listdir("hamlet") == ["plot.json"]
+    assert lamp_count("draft") == 6 and os.path.exists("draft/paperwork.html")
+
+
+with contextlib.ExitStack() as cleanup:
+    a_renamed_show_is_saved_in_its_own_folder()
