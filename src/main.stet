@@ -32,10 +32,18 @@ type Failure { message: LogLine }
 type State { app: App, saved: Plot?, save_problem: Text = "" }
 
 // Nothing is written until the folder has been locked, and its plot has been read or found missing.
-// A file is only ever replaced whole, by `io.save`.
-claim before io.save(_, _, _) { io.lock returned _ and load returned _ }
-claim before load(_) { io.lock returned _ }
-claim never uses files except [io.make_folders, io.lock, io.read, io.save]
+// A file is only ever replaced whole, by `save`. The folder is held open and never looked up again,
+// since its name could by then be another show's.
+claim before io.Folder.save(_, _, _, _, _) { io.Folder.lock returned _ and load returned _ }
+claim before load(_) { io.Folder.lock returned _ }
+claim before io.Folder.open_or_create(_) { io.Folder.open_or_create never called }
+
+claim never uses files except [
+  io.Folder.open_or_create,
+  io.Folder.lock,
+  io.Folder.read,
+  io.Folder.save,
+]
 
 fn load(folder: Path) -> Plot? {
   // A plot that can't be read is never taken for a new show, which would be saved over it.
