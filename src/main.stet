@@ -45,11 +45,11 @@ claim never uses files except [
   io.Folder.save,
 ]
 
-fn load(folder: Path) -> Plot? {
+fn load(folder: io.Folder) -> Plot? {
   // A plot that can't be read is never taken for a new show, which would be saved over it.
-  claim if succeeds and result is none { io.read failed io.Error { reason: :missing, .. } }
+  claim if succeeds and result is none { io.Folder.read failed io.Error { reason: :missing, .. } }
 
-  bytes = io.read("{folder}/plot.json") catch e {
+  bytes = folder.read("plot.json") catch e {
     if e.reason is :missing { return none }
     fail Failure { message: "can't read the plot: {e}" }
   }
@@ -59,17 +59,17 @@ fn load(folder: Path) -> Plot? {
   }
 }
 
-fn save_changes(folder: Path, edit state: State) {
+fn save_changes(folder: io.Folder, edit state: State) {
   if state.saved == state.app.plot() { return }
 
   // A save that fails may or may not have replaced the file.
   state.saved = none
-  io.save("{folder}/plot.json", state.app.plot().to_json())
+  folder.save("plot.json", state.app.plot().to_json())
   state.saved = state.app.plot()
 }
 
 // After a failure, the work goes on and the save is tried again.
-fn autosave(folder: Path, edit state: State) {
+fn autosave(folder: io.Folder, edit state: State) {
   if state.saved != state.app.plot() and ui.every("save", save_delay) {
     state.save_problem.clear()
     save_changes(folder, edit state) catch e { state.save_problem = "Not saved: {e}" }
@@ -78,14 +78,14 @@ fn autosave(folder: Path, edit state: State) {
   if not state.save_problem.is_empty() { ui.text(state.save_problem, alarm) }
 }
 
-fn print_paperwork(folder: Path, edit app: App) {
-  path: Path = "{folder}/paperwork.html"
-  app.notice = "Open {path.display()} in a browser to print the three sheets."
-  io.save(path, printout.page(app.design)) catch e { app.notice = "Not printed: {e}" }
+fn print_paperwork(folder: io.Folder, edit app: App) {
+  name = "paperwork.html"
+  app.notice = "Open {folder.name_of(name)} in a browser to print the three sheets."
+  folder.save(name, printout.page(app.design)) catch e { app.notice = "Not printed: {e}" }
 }
 
 // Takes over the terminal, runs the view until it ends, and then puts the terminal back.
-fn run_on_screen(folder: Path, edit state: State) -> ui.Ending {
+fn run_on_screen(folder: io.Folder, edit state: State) -> ui.Ending {
   (ending, received) = terminal.full_screen(time_to_stop, screen => with ScreenIo = screen.io() {
     state.app.has_color = ScreenIo.palette() is :ansi256 | :true_color
     ui.run(
@@ -104,10 +104,11 @@ fn run_on_screen(folder: Path, edit state: State) -> ui.Ending {
   ending
 }
 
-fn run(folder: Path, wants_sample: Bool) -> ui.Ending {
-  _lock = {
-    io.make_folders(folder)
-    io.lock("{folder}/", 0s)
+fn run(path: Path, wants_sample: Bool) -> ui.Ending {
+  (folder, _lock) = {
+    opened = io.Folder.open_or_create(path)
+    lock = opened.lock(0s)
+    (opened, lock)
   } catch e {
     if e.reason is :busy { fail Failure { message: "that show is already open" } }
     fail Failure { message: "can't use the folder: {e}" }
