@@ -43,5 +43,13 @@ def a_renamed_show_is_saved_in_its_own_folder():
     assert lamp_count("draft") == 6 and os.path.exists("draft/paperwork.html")
 
 
+def a_change_is_saved_before_the_program_is_suspended():
+    Show("lear").quit_after("")
+    show = Show("lear")
+    show.press("x\x1a", LEAVE_SCREEN)
+    assert lamp_count("lear") == 6, "the change wasn't saved"
+
+
 with contextlib.ExitStack() as cleanup:
     a_renamed_show_is_saved_in_its_own_folder()
+    a_change_is_saved_before_the_program_is_suspended()
