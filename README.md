@@ -50,4 +50,4 @@ The proofs are about calls that finish. They don't rule out a panic.
 - The printed page. For made-up shows, it's read back as a crew would read it, and has to give the rig that was drawn, safe loads, each lamp's levels and its filter. The drawing, the hanging plan, the plan's sidebar and the levels screen have to give the same dimmers as the dimmer sheet. No test opens it in a browser.
 - The plan. For made-up shows, its pools are compared cell by cell with trigonometry at the height in the caption, and so are the areas' percentages. Its colors and marks are tested on examples.
 - The keys, the mouse, the forms and undo, and that taking the advice finds a lamp a dimmer.
-- Saving, through signals, kills, power cuts, a full or failing disk, a damaged file and other copies of the program, and that a saved show reads back the same.
+- Saving, through signals, kills, power cuts, a full or failing disk, a damaged file, a renamed folder, Ctrl-Z and other copies of the program, and that a saved show reads back the same.

@@ -69,11 +69,21 @@ fn save_changes(folder: io.Folder, edit state: State) {
 }
 
 // After a failure, the work goes on and the save is tried again.
+fn try_to_save(folder: io.Folder, edit state: State) {
+  state.save_problem.clear()
+  save_changes(folder, edit state) catch e { state.save_problem = "Not saved: {e}" }
+}
+
 fn autosave(folder: io.Folder, edit state: State) {
   if state.saved != state.app.plot() and ui.every("save", save_delay) {
-    state.save_problem.clear()
-    save_changes(folder, edit state) catch e { state.save_problem = "Not saved: {e}" }
+    try_to_save(folder, edit state)
   }
+
+  // Ctrl-Z goes on to suspend the program, and the timer with it.
+  ui.intercept_keys(event => {
+    if event is :key(:char('z'), :ctrl) { try_to_save(folder, edit state) }
+    false
+  })
 
   if not state.save_problem.is_empty() { ui.text(state.save_problem, alarm) }
 }
