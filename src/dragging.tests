@@ -1,5 +1,5 @@
 import ./helpers { Desk }
-import ./plot { Bar }
+import ./plot { Bar, Lamp }
 import ./sample { sample }
 
 // Where this text starts on the screen.
@@ -73,4 +73,20 @@ test "a key ends a drag, since it may remove what's being dragged" {
   start = find(desk, "+7")
   desk.press(press(start) + "x" + drag(start, 1, 1) + release)
   expect desk.app.plot().lamps == sample().lamps[..6]
+}
+
+test "a click on a lamp's number selects it, though another lamp is next to it" {
+  var show = sample()
+  show.set_lamp(3, Lamp { ..show.lamps[3], offset: -70 })
+  var desk = Desk.new(show)
+  desk.press(press(find(desk, "34═")) + release)
+  expect desk.shows("Lamp 3,")
+}
+
+test "a bar can be picked up where it crosses an area" {
+  var show = sample()
+  show.add_bar(Bar { ..show.bars[0], name: "Short", center: show.areas[0].center, length: 100 })
+  var desk = Desk.new(show)
+  desk.press(press(find(desk, "═")) + release)
+  expect desk.shows("Bar: Short")
 }
