@@ -1,6 +1,7 @@
 import ./helpers { Desk }
 import ./plot { Bar, Lamp }
 import ./sample { sample }
+import ./shows { random_show }
 
 // Where this text starts on the screen.
 fn find(desk: Desk, text: Str) -> Cell {
@@ -89,4 +90,25 @@ test "a bar can be picked up where it crosses an area" {
   var desk = Desk.new(show)
   desk.press(press(find(desk, "═")) + release)
   expect desk.shows("Bar: Short")
+}
+
+test "a click selects what's drawn under the pointer" (seed: u64) {
+  var desk = Desk.new(random_show(seed, 7), (60, 16))
+  for row, glyphs in copy desk.glyphs()[1..11] {
+    for column, glyph in glyphs[..32] {
+      // Only some cells of the areas and bars are tried, since there are so many.
+      is_tried = "═║‹›×".contains("{glyph.char}") and (row + column) % 4 == 0
+      if not glyph.char.is_digit() and not is_tried { continue }
+      before = copy desk.app
+      desk.press(press(Cell { column, row: row + 1 }) + release)
+      match glyph.char {
+        '0'..='9' => expect desk.shows("Lamp {glyph.char},")
+        _ if glyphs[column + 1].char is '0'..='9' | '+' => expect desk.app.kind == :lamp
+        '═' | '║' => expect desk.app.kind == :bar
+        else => expect desk.app.kind == :area
+      }
+
+      desk.app = before
+    }
+  }
 }
