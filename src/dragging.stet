@@ -22,9 +22,8 @@ pub type Drag {
   original: Frozen<Design>,
 }
 
-// Whether the pointer is on a mark of this width, or in the cell before it.
 fn is_on_mark(pointer: Cell, mark: Cell, width: Size) -> Bool {
-  pointer.row == mark.row and mark.column - 1 <= pointer.column < mark.column + width
+  pointer.row == mark.row and mark.column <= pointer.column < mark.column + width
 }
 
 fn is_within(pointer: Cell, viewport: Viewport, outline: Rectangle) -> Bool {
@@ -32,8 +31,13 @@ fn is_within(pointer: Cell, viewport: Viewport, outline: Rectangle) -> Bool {
   first.row <= pointer.row <= last.row and first.column <= pointer.column <= last.column
 }
 
-// Finds what's drawn on top at this cell.
-fn pick(app: App, viewport: Viewport, pointer: Cell) -> (Handle, Size)? {
+fn is_on_border(pointer: Cell, viewport: Viewport, outline: Rectangle) -> Bool {
+  (first, last) = viewport.corners(outline)
+  is_inside = first.row < pointer.row < last.row and first.column < pointer.column < last.column
+  is_within(pointer, viewport, outline) and not is_inside
+}
+
+fn pick_lamp(app: App, viewport: Viewport, pointer: Cell) -> (Handle, Size)? {
   plot = app.plot()
   var order: List<Size> = List.filled_by(plot.lamps.size, index => index)
   if app.selection(:lamp) is some(selected) { order.push(selected) }
@@ -46,12 +50,22 @@ fn pick(app: App, viewport: Viewport, pointer: Cell) -> (Handle, Size)? {
     }
   }
 
-  if plot.areas.find_last_where(area => is_within(pointer, viewport, area.outline()))
-      is some(index) {
-    return (:area, index)
-  }
+  none
+}
 
-  (:bar, try plot.bars.find_last_where(bar => is_within(pointer, viewport, bar.outline())))
+// Finds what's drawn on top at this cell. A lamp's marks are small, so a click in the cell before
+// one counts too, unless another lamp is there.
+fn pick(app: App, viewport: Viewport, pointer: Cell) -> (Handle, Size)? {
+  (bars, areas) = (app.plot().bars[..], app.plot().areas[..])
+  lamp = pick_lamp(app, viewport, pointer)
+    else pick_lamp(app, viewport, Cell { ..pointer, column: pointer.column + 1 })
+  if lamp is not none { return lamp }
+
+  border = areas.find_last_where(area => is_on_border(pointer, viewport, area.outline()))
+  if border is some(index) { return (:area, index) }
+  crossing = bars.find_last_where(bar => is_within(pointer, viewport, bar.outline()))
+  if crossing is some(index) { return (:bar, index) }
+  (:area, try areas.find_last_where(area => is_within(pointer, viewport, area.outline())))
 }
 
 fn Drag.move_to(self, edit app: App, pointer: Cell) {

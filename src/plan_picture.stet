@@ -49,8 +49,11 @@ pub fn draw(edit frame: Frame, app: App, viewport: Viewport) {
     picture.draw_other_pool(edit frame, app, lamp)
   }
 
+  // The mouse picks things up in the reverse of this order.
+  coverages = app.plot().areas.map(area => app.design.coverage(area, app.scene))
+  for measured in coverages { picture.draw_gaps(edit frame, measured) }
   for bar in 0..app.count(:bar) { picture.draw_bar(edit frame, app, bar) }
-  for area in 0..app.count(:area) { picture.draw_area(edit frame, app, area) }
+  for area, measured in coverages { picture.draw_area(edit frame, app, area, measured.verdict()) }
   for lamp in 0..app.count(:lamp) { picture.draw_lamp(edit frame, app, lamp) }
 
   // Again, so that no other lamp hides it.
@@ -131,15 +134,16 @@ fn Picture.draw_other_pool(self, edit frame: Frame, app: App, lamp: Size) {
   }
 }
 
-fn Picture.draw_area(self, edit frame: Frame, app: App, index: Size) {
-  area = app.plot().areas[index]
-  measured = app.design.coverage(area, app.scene)
+fn Picture.draw_gaps(self, edit frame: Frame, measured: Coverage) {
   style = Style { color: verdict_color(measured.verdict()) }
   for tile in measured.tiles {
     @fill(edit frame, tile.outline, gap_mark(tile.from_left, tile.from_right), style)
   }
+}
 
-  @draw_box(edit frame, area.outline(), style)
+fn Picture.draw_area(self, edit frame: Frame, app: App, index: Size, verdict: Verdict) {
+  area = app.plot().areas[index]
+  @draw_box(edit frame, area.outline(), Style { color: verdict_color(verdict) })
   (first, last) = @viewport.corners(area.outline())
   name = tui.truncate(area.name, max(last.column - first.column - 1, 2))
   name_style = Style { color: white, bold: true, reverse: app.is_selected(:area, index) }
