@@ -162,3 +162,11 @@ test "a bar is drawn the way that it runs" {
   expect plan.at(plan.viewport.cell(0, each(-100, 100))).char == '║'
   expect plan.at(plan.viewport.cell(each(-300, 300), -200)).char == '═'
 }
+
+test "a pool at 1% can be seen" {
+  var show = sample()
+  for _ in 0..6 { show.remove_lamp(1) }
+  show.set_level(0, 0, 1)
+  plan = Plan.new(after(show, "]"))
+  expect plan.at(plan.viewport.cell(-200, 175)).style.background != Color.rgb(38, 36, 40)
+}
