@@ -1,7 +1,7 @@
 // These tests read the plan off the whole screen, as the designer would.
 import ./helpers { Desk, Glyph, after }
 import ./light_model { Place, beams_at, hung_at, lamps_with_pools }
-import ./plot { Bar }
+import ./plot { Bar, Lamp }
 import ./sample { sample }
 import ./shows { random_show }
 import ./viewport { bounds }
@@ -169,4 +169,19 @@ test "a pool at 1% can be seen" {
   show.set_level(0, 0, 1)
   plan = Plan.new(after(show, "]"))
   expect plan.at(plan.viewport.cell(-200, 175)).style.background != Color.rgb(38, 36, 40)
+}
+
+test "a pool of any color and level stands out from the dark, even with 256 colors" {
+  var show = sample(), filter = ""
+  for _ in 0..6 { show.remove_lamp(1) }
+  for _ in 0..each(0..14) { filter = filters.next(filter) }
+  show.set_lamp(0, Lamp { ..show.lamps[0], filter, levels: [each(1, 5, 20, 50), 0, 0] })
+
+  codes = ["]", "["].map(keys => {
+    plan = Plan.new(after(show, keys))
+    style = Style { background: plan.at(plan.viewport.cell(-200, 175)).style.background }
+    tui.format_runs([tui.Run { text: "x", style }], :ansi256)
+  })
+
+  expect codes[0] != codes[1]
 }
