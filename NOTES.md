@@ -14,7 +14,7 @@
 
 ## Other rules that a user would notice
 - Distances are meters, to the centimeter, and at most 1,000. Left and right are the audience's. The stage and the areas are rectangles, and a bar runs across the stage or up it.
-- A beam is a cone with a hard edge, and its aiming point is on the floor. Nothing casts a shadow, and any level above 0% counts as light, though a pool at 1% or 2% may be too faint to show in color.
+- A beam is a cone with a hard edge, and its aiming point is on the floor. Nothing casts a shadow, and any level above 0% counts as light. A faint pool is drawn brighter than it is, so that it can be seen.
 - An area is measured in 100 tiles, and a tile counts only if one beam covers all of it. So two pools that barely meet can be reported as leaving a gap. An area that's an odd number of centimeters across is measured half a centimeter past each edge.
 - "All lamps on" draws every lamp's pool, so that it can be aimed, but only a lamp that has a dimmer counts toward an area's light. The hanging plan's warnings about areas go by that view.
 - The program chooses the dimmers. Changing a lamp's watts or levels, the number of lamps or the rack may move other lamps to other dimmers, so print again afterward. Aiming and moving never do.

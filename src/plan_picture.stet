@@ -2,13 +2,16 @@
 import extra/tui { Color, Frame, Style }
 import ./app { App }
 import ./coverage { Coverage, Verdict }
-import ./filters
+import ./filters { Tint }
 import ./pools { Light, Pools, is_on_rim }
 import ./units { Rectangle }
 import ./viewport { Cell, Viewport }
 
 const white = Color.rgb(255, 255, 255)
 const gray = Color.rgb(160, 160, 170)
+
+// Out of 255. A pool that was any fainter could be taken for the dark stage.
+const faintest_pool = 64
 
 data Picture { viewport: Viewport, pools: Pools }
 
@@ -88,13 +91,18 @@ fn lights(app: App) -> List<Light> {
       none => 80
     }
 
-    // Squaring deepens the colors, since pale ones would all look gray.
-    var tint = filters.tint(lamp.filter)
-    for edit channel in tint { channel = channel * channel * level / (255 * 100) }
-    all.push(Light { beam: app.plot().beam(lamp), tint })
+    all.push(Light { beam: app.plot().beam(lamp), tint: dimmed(filters.tint(lamp.filter), level) })
   }
 
   all
+}
+
+// Squaring deepens the colors, since pale ones would all look gray.
+fn dimmed(take tint: Tint, level: Int) -> Tint {
+  brightest = max(tint[0], max(tint[1], tint[2]))
+  shown_level = max(level, (faintest_pool * 255 * 100).ceil_div(brightest * brightest))
+  for edit channel in tint { channel = channel * channel * shown_level / (255 * 100) }
+  tint
 }
 
 fn Picture.fill(self, edit frame: Frame, outline: Rectangle, mark: Str, style: Style) {
