@@ -185,3 +185,12 @@ test "a pool of any color and level stands out from the dark, even with 256 colo
 
   expect codes[0] != codes[1]
 }
+
+test "a lamp's number isn't white on the terminal's own background, which may be white" {
+  var desk = Desk.new(sample())
+  desk.app.has_color = each(true, false)
+  desk.press("")
+  plan = Plan.new(desk)
+  style = plan.at(plan.viewport.cell(-450, -200)).style
+  expect not (style.color == white and style.background is :usual)
+}
