@@ -194,3 +194,14 @@ test "a lamp's number isn't white on the terminal's own background, which may be
   style = plan.at(plan.viewport.cell(-450, -200)).style
   expect not (style.color == white and style.background is :usual)
 }
+
+test "no text has an exact color unless what's behind it has one too" (seed: u64, has_color: Bool) {
+  var desk = Desk.new(random_show(seed, 4))
+  desk.app.has_color = has_color
+  desk.press(each("l", "b", "a"))
+  for row in desk.glyphs() {
+    expect row.all(
+      glyph => glyph.style.color is not :rgb(_, _, _) or glyph.style.background is :rgb(_, _, _)
+    )
+  }
+}
