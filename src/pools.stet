@@ -79,6 +79,12 @@ pub fn Pools.paint(self, edit frame: Frame) {
   }
 }
 
+// An exact color is only used over the pools' own, since the terminal may be light or dark.
+fn Pools.readable(self, style: Style, background: Color) -> Style {
+  if @has_color { return Style { ..style, background } }
+  if style.color is :rgb(_, _, _) { Style { ..style, color: :usual } } else { style }
+}
+
 // Writes text, and lets the light show behind it.
 pub fn Pools.write(self, edit frame: Frame, start: Cell, text: Str, style: Style) {
   if not 0 <= start.row < frame.rows { return }
@@ -86,13 +92,7 @@ pub fn Pools.write(self, edit frame: Frame, start: Cell, text: Str, style: Style
   for char in text.chars {
     if 0 <= column < @columns {
       [upper, lower] = @cells[start.row * @columns + column]
-      background = if @has_color and not style.reverse {
-        blend(upper.color, lower.color)
-      } else {
-        :usual
-      }
-
-      frame.put(column, start.row, "{char}", Style { ..style, background })
+      frame.put(column, start.row, "{char}", @readable(style, blend(upper.color, lower.color)))
     }
 
     column += tui.display_width("{char}")
