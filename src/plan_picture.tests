@@ -205,3 +205,9 @@ test "no text has an exact color unless what's behind it has one too" (seed: u64
     )
   }
 }
+
+test "an area's name keeps its accents and vowel signs" {
+  var show = sample()
+  show.areas[0].name = each("Cafe\u{301}", "ห้องนั่ง", "舞台")
+  expect after(show, "").shows("┌{show.areas[0].name}─")
+}
