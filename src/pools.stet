@@ -1,4 +1,5 @@
 // Paints the pools of light that beams make at one height, and writes text over them.
+import unicode
 import extra/tui { Color, Frame, Style }
 import ./beam { Beam }
 import ./filters { Tint }
@@ -89,13 +90,13 @@ fn Pools.readable(self, style: Style, background: Color) -> Style {
 pub fn Pools.write(self, edit frame: Frame, start: Cell, text: Str, style: Style) {
   if not 0 <= start.row < frame.rows { return }
   var column = start.column
-  for char in text.chars {
+  for grapheme in unicode.graphemes(text) {
     if 0 <= column < @columns {
       [upper, lower] = @cells[start.row * @columns + column]
-      frame.put(column, start.row, "{char}", @readable(style, blend(upper.color, lower.color)))
+      frame.put(column, start.row, grapheme, @readable(style, blend(upper.color, lower.color)))
     }
 
-    column += tui.display_width("{char}")
+    column += tui.display_width(grapheme)
   }
 }
 
