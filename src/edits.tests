@@ -67,3 +67,9 @@ test "undo brings back all that was removed, and a new change ends redo" {
   desk.press("nU")
   expect desk.shows("There's nothing to redo.")
 }
+
+test "a new lamp hangs beside the selected one, after a removal or an undo" {
+  expect after(sample(), "\t\t\tx").shows("Lamp 5, on Middle")
+  expect after(sample(), "\t\t\txn").shows("Lamp 4, on Middle")
+  expect after(sample(), "mun").shows("Lamp 8, on Front")
+}
