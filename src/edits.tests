@@ -1,5 +1,7 @@
-import ./helpers { after, left, up }
+import random
+import ./helpers { Desk, after, left, up }
 import ./sample { sample }
+import ./shows { random_show }
 
 test "an area is lit from an empty stage with keys alone" {
   var desk = after(Plot.new(), "nannln{",".repeat(14)}t")
@@ -72,4 +74,18 @@ test "a new lamp hangs beside the selected one, after a removal or an undo" {
   expect after(sample(), "\t\t\tx").shows("Lamp 5, on Middle")
   expect after(sample(), "\t\t\txn").shows("Lamp 4, on Middle")
   expect after(sample(), "mun").shows("Lamp 8, on Front")
+}
+
+fn selected_lamp(desk: Desk) -> Lamp? { desk.app.plot().lamps[try desk.app.selection(:lamp)] }
+
+test "however a lamp came to be selected, a new one hangs on its bar" (seed: u64) {
+  var rng = random.new(seed), desk = Desk.new(random_show(seed, 8), (30, 8))
+  keys = "\txmduU"
+  for _ in 0..8 {
+    (before, bar) = (copy desk.app, selected_lamp(desk)?.bar)
+    desk.press("n")
+    expect bar is none or selected_lamp(desk)?.bar == bar
+    desk.app = before
+    desk.press("{Char(keys[rng.below(keys.size)])}")
+  }
 }
