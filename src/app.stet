@@ -37,7 +37,9 @@ pub data App {
 
 pub fn App.new(take plot: Plot) -> App {
   kind: Kind = if plot.bars.is_empty() { :bar } else { :lamp }
-  App { design: Frozen.of(Design.new(plot)), kind }
+  var app = App { design: Frozen.of(Design.new(plot)), kind }
+  app.follow_lamp()
+  app
 }
 
 pub fn App.plot(self) -> read Plot { @design.plot }
@@ -58,11 +60,17 @@ pub fn App.is_selected(self, kind: Kind, index: Size) -> Bool {
   @kind == kind and @selection(kind) == index
 }
 
-// Selecting a lamp selects its bar too, which is where the next one will be hung.
 pub fn App.select(edit self, kind: Kind, index: Size) {
   @kind = kind
   @selected[Int(kind)] = index
-  if kind is :lamp { @selected[Int(Kind.bar)] = @plot().lamps[index].bar }
+  @follow_lamp()
+}
+
+// Selects the bar of the lamp that's being worked on, which is where the next one will be hung.
+fn App.follow_lamp(edit self) {
+  if @kind is :lamp and @selection(:lamp) is some(index) {
+    @selected[Int(Kind.bar)] = @plot().lamps[index].bar
+  }
 }
 
 pub fn App.select_next(edit self, step: Int) {
@@ -123,5 +131,6 @@ fn App.switch_to(edit self, take design: Frozen<Design>) {
     @selected[Int(kind)] = min(@selected[Int(kind)], max(@count(kind) - 1, 0))
   }
 
+  @follow_lamp()
   if @scene is some(scene) { @scene = min(scene, @plot().scenes.size - 1) }
 }
