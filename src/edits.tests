@@ -89,3 +89,10 @@ test "however a lamp came to be selected, a new one hangs on its bar" (seed: u64
     desk.press("{Char(keys[rng.below(keys.size)])}")
   }
 }
+
+test "t aims at an area, even if another is too far away to aim at" {
+  // From 1 cm above the faces, a beam through the door would come down more than 1,000 m away.
+  var show = sample()
+  show.set_bar(0, Bar { ..show.bars[0], height: 161 })
+  expect after(show, "t").app.plot() != show
+}
