@@ -96,3 +96,10 @@ test "t aims at an area, even if another is too far away to aim at" {
   show.set_bar(0, Bar { ..show.bars[0], height: 161 })
   expect after(show, "t").app.plot() != show
 }
+
+test "another area never stops a lamp from being aimed" (area: Area) {
+  var show = sample()
+  show.areas.insert(each(0, 3), area)
+  aim_at_area(edit show, 0)
+  expect show.lamps[0].aim != sample().lamps[0].aim
+}
