@@ -156,11 +156,16 @@ fn aim_through_face(plot: Plot, lamp: Lamp, area: Area) -> Point {
 
 // Aims at the faces in the nearest area, or in the next one if the lamp is aimed at one already.
 pub fn aim_at_area(edit plot: Plot, index: Size) {
+  if plot.areas.is_empty() { fail Refusal.no_area }
   lamp = plot.lamps[index]
   var aims = List<Point>()
-  for area in plot.areas { _ = aims.push_unique(aim_through_face(plot, lamp, area)) }
+  for area in plot.areas {
+    aim = aim_through_face(plot, lamp, area) catch :out_of_range { continue }
+    _ = aims.push_unique(aim)
+  }
+
   nearest = aims.find_min_by(aim => (aim.x - lamp.aim.x).pow(2) + (aim.y - lamp.aim.y).pow(2))
-    else fail Refusal.no_area
+    else fail Refusal.out_of_range
   chosen = if aims[nearest] == lamp.aim { (nearest + 1) % aims.size } else { nearest }
   plot.set_lamp(index, Lamp { ..lamp, aim: aims[chosen] })
 }
