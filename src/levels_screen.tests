@@ -35,3 +35,14 @@ test "a later page has its own scenes' names over its levels" {
   desk = after(sample(), "2nnn{right}")
   expect desk.shows("Lamp Dimmer Sunset Midnight 1 Profile L103 3 [100] off")
 }
+
+// Lamp 7 has no dimmer, and each of these scenes adds to the advice for it.
+fn with_more_scenes(count: Size) -> Plot {
+  var show = sample()
+  for _ in 0..count { show.copy_scene(2, "Later that night") }
+  show
+}
+
+test "in a long show, the advice doesn't push the levels off the screen" {
+  expect after(with_more_scenes(60), "2{down.repeat(6)}").shows("7 PAR L119 none! [off]")
+}
