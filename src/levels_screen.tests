@@ -1,4 +1,4 @@
-import ./helpers { after, down, right }
+import ./helpers { Desk, after, down, right }
 import ./plot { Plot }
 import ./sample { sample }
 
@@ -45,4 +45,11 @@ fn with_more_scenes(count: Size) -> Plot {
 
 test "in a long show, the advice doesn't push the levels off the screen" {
   expect after(with_more_scenes(60), "2{down.repeat(6)}").shows("7 PAR L119 none! [off]")
+}
+
+test "the current level, the advice and the keys are in sight" (scenes: u8, more_rows: u8) {
+  var desk = Desk.new(with_more_scenes(scenes), (each(60, 80, 120), 16 + more_rows % 32))
+  desk.press("2{down.repeat(6)}")
+  expect desk.shows("7 PAR L119 none! [off]") and desk.shows("Lamp 7 has no dimmer.")
+  expect desk.shows("match") and desk.shows("quit")
 }
