@@ -18,7 +18,7 @@
 - An area is measured in 100 tiles, and a tile counts only if one beam covers all of it. So two pools that barely meet can be reported as leaving a gap. An area that's an odd number of centimeters across is measured half a centimeter past each edge.
 - "All lamps on" draws every lamp's pool, so that it can be aimed, but only a lamp that has a dimmer counts toward an area's light. The hanging plan's warnings about areas go by that view.
 - The program chooses the dimmers. Changing a lamp's watts or levels, the number of lamps or the rack may move other lamps to other dimmers, so print again afterward. Aiming and moving never do.
-- On a large rig, taking the advice for a lamp that has no dimmer may cost another lamp its own.
+- The levels screen shows five rows of advice, and the dimmer sheet has all of it. On a large rig, taking the advice for a lamp that has no dimmer may cost another lamp its own.
 - A lamp that's off in every scene gets no dimmer.
 - A new lamp hangs on the bar that was last selected, by itself or by one of its lamps. It takes the lowest free number, and is at full in the scene that's shown, or in all of them under "All lamps on". A new scene starts as a copy of the current one.
 - A bar can't be removed, or shortened, from under its lamps. Lamps less than 30 cm apart on one bar get a warning on the hanging plan.

@@ -12,6 +12,9 @@ const dimmer_width = 6
 const scene_width = 9
 const level_step = 5
 
+// Longer advice is cut short here. The dimmer sheet has all of it.
+const advice_rows = 5
+
 pub fn show(edit app: App) {
   scene = app.scene else 0
   ui.label("Scene {scene + 1} of {app.plot().scenes.size}: {app.plot().scenes[scene]}")
@@ -70,7 +73,7 @@ fn dimmer_cell(app: App, lamp: Size) {
 }
 
 fn offer_advice(edit app: App, lamp: Size) {
-  ui.text(advice.explain(app.design, lamp), alarm)
+  ui.column(height: :at_most(advice_rows), () => ui.text(advice.explain(app.design, lamp), alarm))
   partner = advice.partner(app.design, lamp) else return
   key_list("m match those levels")
   if is_typed('m') {
