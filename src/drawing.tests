@@ -1,6 +1,7 @@
 // These tests check where the drawing's text lands, taking a letter to be 8 units wide and 10 high.
 import ./plot { Lamp, Plot }
 import ./sample { sample }
+import ./shows { random_show }
 import ./units { Point }
 
 data Label { text: Text, left: Int, right: Int, top: Int, bottom: Int }
@@ -78,4 +79,17 @@ test "on a bar that runs upstage, a lamp's labels aren't on the next lamp" {
 
 test "the name of a bar at the right edge is on the page" {
   expect cut_off_labels(show_with_side_bar()) == []
+}
+
+test "the labels are on the page, and clear of lamps that hang 30 cm apart" (seed: u64) {
+  var show = random_show(seed, 12)
+  for index in 0..show.lamps.size {
+    show.set_lamp(index, Lamp { ..show.lamps[index], offset: 30 * index - 180 })
+  }
+
+  for index in 0..show.bars.size {
+    show.set_bar(index, Bar { ..show.bars[index], name: "Front of house truss" })
+  }
+
+  expect labels_on_lamps(show) == [] and cut_off_labels(show) == []
 }
