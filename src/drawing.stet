@@ -27,6 +27,12 @@ fn Page.box(self, outline: Rectangle) -> (Int, Int, Int, Int) {
   (left, top, right - left, bottom - top)
 }
 
+// The x and the anchor for text that starts `gap` from this x, and runs toward the page's middle.
+fn Page.beside(self, x: Int, gap: Int) -> (Int, Text) {
+  is_on_right = 2 * (x - margin) > @scaled(@shown.right - @shown.left)
+  if is_on_right { (x - gap, "end") } else { (x + gap, "start") }
+}
+
 fn Page.stage(self, stage: Stage) -> Html {
   (x, y, width, height) = @box(stage.outline())
   middle = x + width / 2
@@ -47,9 +53,10 @@ fn Page.area(self, area: Area) -> Html {
 
 fn Page.bar(self, bar: Bar) -> Html {
   (x, y, width, height) = @box(bar.outline())
+  (name_x, anchor) = @beside(x, 6)
   """
     <line x1="{x}" y1="{y}" x2="{x + width}" y2="{y + height}" stroke="black" stroke-width="5"/>
-    <text x="{x + 6}" y="{y - 28}" font-weight="bold" text-anchor="start">{bar.name}</text>
+    <text x="{name_x}" y="{y - 28}" font-weight="bold" text-anchor="{anchor}">{bar.name}</text>
     """
 }
 
@@ -65,6 +72,11 @@ fn Page.lamp(self, design: Design, index: Size) -> Html {
     "no dimmer"
   }
 
+  // The dimmer and the filter are written off the bar, so that they aren't on the next lamp.
+  is_across = design.plot.bars[lamp.bar].runs is :across
+  (label_x, anchor): (Int, Text) = if is_across { (x, "middle") } else { @beside(x, 24) }
+  label_y = if is_across { y + 34 } else { y - 2 }
+
   """
     <line x1="{x}" y1="{y}" x2="{aim_x}" y2="{aim_y}" stroke="gray" stroke-dasharray="1 4"/>
     <circle cx="{aim_x}" cy="{aim_y}" r="3"/>
@@ -72,8 +84,8 @@ fn Page.lamp(self, design: Design, index: Size) -> Html {
     <path d="M-15 -12H9L21 -7V7L9 12H-15Z" transform="translate({x} {y}) rotate({turn})" fill="white" stroke="black" stroke-width="1.5"/>
     <path d="M10 -11L21 -7V7L10 11Z" transform="translate({x} {y}) rotate({turn})" style="fill: rgb({red}, {green}, {blue})" stroke="black"/>
     <text x="{x}" y="{y + 5}" font-weight="bold">{lamp.number}</text>
-    <text x="{x}" y="{y + 34}" font-size="12">{dimmer}</text>
-    <text x="{x}" y="{y + 47}" font-size="12">{lamp.filter}</text>
+    <text x="{label_x}" y="{label_y}" font-size="12" text-anchor="{anchor}">{dimmer}</text>
+    <text x="{label_x}" y="{label_y + 13}" font-size="12" text-anchor="{anchor}">{lamp.filter}</text>
     """
 }
 

@@ -34,7 +34,7 @@ test "the drawing is to scale, with the audience at the bottom" {
       `<line x1="470" y1="210" x2="470" y2="850"`,       // the bar that runs upstage
       `<line x1="470" y1="770" x2="570" y2="90"`,        // from lamp 5 to its aim
       `<text x="470" y="775" font-weight="bold">5<`,
-      `<text x="470" y="804" font-size="12">D1<`,
+      `<text x="494" y="768" font-size="12" text-anchor="start">D1<`,
       `<circle cx="570" cy="90"`,
     )
   )
