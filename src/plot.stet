@@ -178,9 +178,14 @@ pub fn Plot.set_bar(edit self, index: Size, take bar: Bar) {
 }
 
 pub fn Plot.remove_bar(edit self, index: Size) {
+  require index < @bars.size
+  claim fails == (old @lamps).any(lamp => lamp.bar == index)
+  claim if succeeds { @bars == (old @bars)[..index] + (old @bars)[index + 1..] }
+
   // The bars after it move up in the list, and no lamp ends up on another.
   claim @lamps.size == (old @lamps).size
   claim every i, lamp in old @lamps { @bars[@lamps[i].bar] == (old @bars)[lamp.bar] }
+  claim every i, lamp in old @lamps { Lamp { ..@lamps[i], bar: lamp.bar } == lamp }
 
   if @lamps.any(lamp => lamp.bar == index) { fail Refusal.bar_in_use }
   _ = @bars.remove(index)
@@ -209,6 +214,7 @@ pub fn Plot.rename_scene(edit self, scene: Size, name: Str) { @scenes[scene] = n
 pub fn Plot.remove_scene(edit self, scene: Size) {
   require scene < @scenes.size
   claim @lamps.size == (old @lamps).size
+  claim fails == ((old @scenes).size == 1)
   claim if succeeds {
     every i, lamp in old @lamps {
       @lamps[i].levels == lamp.levels[..scene] + lamp.levels[scene + 1..]
