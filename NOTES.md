@@ -1,12 +1,7 @@
 # Notes
 
 ## Open questions about the spec
-- **What is light "from one side"?** The actor is taken to face the audience, and each area needs light from both the left and the right. A lamp counts for a side if it's at least 1 m to that side for every 4 m that it's in front of the face or above it, and at most 1 m behind for every 2 m to the side. So flat front light, top light and back light count for neither side. A stage in the round would need another rule.
-- **Who goes without when the dimmers run out?** The program powers as many lamps as it can find room for, and names the rest. It never bends a rule to fit one in, and doesn't know which lamps matter most.
-- **Should a lamp keep its dimmer once the rig is plugged up?** The sharing is worked out afresh after each change, and isn't saved. Changing one level can renumber every lamp's dimmer, as it did on a rig of 24, and nothing warns of that. The alternative is to save the sharing and move as few lamps as possible, which may power fewer.
-- **Should the paperwork warn of dark areas scene by scene?** It only goes by "All lamps on". So an area that's lit from the left in one scene and from the right in another gets no warning. The plan shows each scene, but the program doesn't know which areas a scene uses.
-- **Should two pools count together within a tile?** Today one beam has to cover the whole tile. So a long area under a row of lamps can be reported as 92% lit when every face in it is. Measuring each centimeter would end those false alarms, but would pass pools that only just touch.
-- **Are there lamps at or below head height, such as side booms?** Every lamp is aimed at the floor, so one like that can't be pointed at a face. That would need a height for each aiming point.
+None.
 
 ## Rules that must always hold
 1. No dimmer carries more watts than its rating.
@@ -15,13 +10,17 @@
 4. No lamp that I use goes missing: it's on one dimmer, or I'm told that it has none, and then no dimmer could have taken it.
 5. Every lamp hangs on a bar that exists, within its length, and has a level in every scene.
 6. My saved plot is never lost to a crash, a second copy of the program or a file that can't be read.
+7. Every saved show opens, with each lamp on the same dimmer as before.
 
 ## Other rules that a user would notice
 - Distances are meters, to the centimeter, and at most 1,000. Left and right are the audience's. The stage and the areas are rectangles, and a bar runs across the stage or up it.
-- A beam is a cone with a hard edge, and its aiming point is on the floor. Nothing casts a shadow, and any level above 0% counts as light. A faint pool is drawn brighter than it is, so that it can be seen.
+- Lamps hang overhead and are aimed at the floor. Booms at or below head height aren't provided for.
+- The actor is taken to face the audience, and each area needs light from both the left and the right. A lamp counts for a side if it's at least 1 m to that side for every 4 m that it's in front of the face or above it, and at most 1 m behind for every 2 m to the side. So flat front light, top light and back light count for neither side.
+- A beam is a cone with a hard edge. Nothing casts a shadow, and any level above 0% counts as light. A faint pool is drawn brighter than it is, so that it can be seen.
 - An area is measured in 100 tiles, and a tile counts only if one beam covers all of it. So two pools that overlap by less than a tile can be reported as leaving a gap. An area that's an odd number of centimeters across is measured half a centimeter past each edge.
 - "All lamps on" draws every lamp's pool, so that it can be aimed, but only a lamp that has a dimmer counts toward an area's light. The hanging plan's warnings about areas go by that view.
-- The program chooses the dimmers. Changing a lamp's watts or levels, the number of lamps or the rack may move other lamps to other dimmers, so print again afterward. Aiming and moving never do.
+- The program chooses the dimmers, and who goes without. It powers as many lamps as it can find room for, within the search's limits in README.md, and names the rest. It never bends a rule to fit one in, and doesn't know which lamps matter most.
+- A rig isn't held as it's plugged. Changing a lamp's watts or levels, the number of lamps or the rack may move other lamps to other dimmers, so print again afterward. Aiming and moving never do.
 - The levels screen shows five rows of advice, and the dimmer sheet has all of it. On a large rig, taking the advice for a lamp that has no dimmer may cost another lamp its own.
 - A lamp that's off in every scene gets no dimmer.
 - A new lamp hangs on the bar that was last selected, by itself or by working on one of its lamps. It takes the lowest free number, and is at full in the scene that's shown, or in all of them under "All lamps on". A new scene starts as a copy of the current one.

@@ -8,6 +8,8 @@ Plans the lighting for a small stage, in a terminal. Draw the stage and its bars
 
 A show is a folder. Its plot.json is saved as you work, and `p` writes paperwork.html beside it, to print from a browser. The plan looks best at 80 by 24 or more, in a terminal with 24-bit color.
 
+Lamps hang overhead and are aimed at the floor. Booms at or below head height aren't provided for.
+
 ## Using it
 Each screen lists its keys, and `?` explains the plan's marks. `u` undoes, and `q` quits.
 
