@@ -1,4 +1,6 @@
 import ./helpers { after }
+import ./plot { Plot }
+import ./printout
 import ./sample { sample }
 
 fn rows(part: Table) -> List<Text> { part.rows.map(row => row.join("|")) }
@@ -89,4 +91,37 @@ test "an area whose lamps can never come on isn't passed as lit" {
   expect hanging_plan(Design.new(plot)).warnings
     == ["With all lamps on, Desk is 0% lit from the left and 0% from the right."]
   expect after(plot, "").shows("Desk 0% 0%")
+}
+
+// The sofa has light from the left in the morning, and from the right at sunset.
+fn sofa_lit_by_turns() -> Plot {
+  var plot = sample()
+  plot.stage.dimmers = List.filled(6, 2400)
+  plot.set_lamp(0, Lamp { ..plot.lamps[0], levels: [80, 0, 0] })
+  plot.set_lamp(1, Lamp { ..plot.lamps[1], levels: [0, 100, 0] })
+  plot
+}
+
+const sofa_warning = "No scene lights Sofa fully from both sides."
+const door_warning = "With all lamps on, Door is 100% lit from the left and 10% from the right."
+
+test "an area that no one scene lights gets a warning, on screen and on paper" {
+  plot = sofa_lit_by_turns()
+  (keys, figures) = each(("", "100% 100%"), ("]", "100% 0%"), ("]]", "3% 100%"), ("[", "0% 0%"))
+  expect after(plot, keys).shows("Sofa {figures}")
+  expect hanging_plan(Design.new(plot)).warnings == [sofa_warning, door_warning]
+  expect after(plot, "3").shows(sofa_warning)
+  expect printout.page(Design.new(plot)).contains(sofa_warning)
+}
+
+test "both kinds of warning come in the areas' order" {
+  var plot = sofa_lit_by_turns()
+  plot.areas.reverse()
+  expect hanging_plan(Design.new(plot)).warnings == [door_warning, sofa_warning]
+}
+
+test "one scene that lights an area is enough, at any level" {
+  var plot = sofa_lit_by_turns()
+  plot.set_level(1, 0, 1)
+  expect hanging_plan(Design.new(each(plot, sample()))).warnings == [door_warning]
 }
