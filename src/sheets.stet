@@ -25,6 +25,12 @@ pub fn hanging_plan(design: Design) -> Sheet {
     result.tables[lamp.bar].rows.has(hanging_row(design, i))
   }
 
+  // Unless a warning names an area, some one scene lights all of it from both sides.
+  claim every area in design.plot.areas {
+    (any warning in result.warnings { warning.contains(area.name) })
+      or any scene in 0..design.plot.scenes.size { design.coverage(area, scene).verdict() is :lit }
+  }
+
   plot = design.plot
   var sheet = Sheet { title: "Hanging plan", warnings: dark_areas(design) }
   for bar_index, bar in plot.bars {

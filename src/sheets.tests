@@ -1,7 +1,11 @@
+import random
+import ./beam { Side }
 import ./helpers { after }
-import ./plot { Plot }
+import ./light_model { doubt, lamps_that_are_on, percent_lit }
+import ./plot { Area, Plot }
 import ./printout
 import ./sample { sample }
+import ./units { Point }
 
 fn rows(part: Table) -> List<Text> { part.rows.map(row => row.join("|")) }
 
@@ -124,4 +128,51 @@ test "one scene that lights an area is enough, at any level" {
   var plot = sofa_lit_by_turns()
   plot.set_level(1, 0, 1)
   expect hanging_plan(Design.new(each(plot, sample()))).warnings == [door_warning]
+}
+
+// The sample, with a second lamp beside each of the first five, and any beams, levels and rack.
+fn relit_sample(seed: u64) -> Plot {
+  var rng = random.new(seed), plot = sample()
+  plot.stage.dimmers = List.filled(rng.below(10), 2400)
+  for lamp in sample().lamps[..5] {
+    aim = Point { ..lamp.aim, x: lamp.aim.x + rng.below(201) - 100 }
+    _ = plot.hang(Lamp { ..lamp, aim, angle: 20 + rng.below(40) }) catch _ {
+      panic("it's on its bar")
+    }
+  }
+
+  for lamp in 0..plot.lamps.size {
+    for scene in 0..plot.scenes.size {
+      plot.set_level(lamp, scene, if rng.below(3) == 0 { 1 } else { 0 })
+    }
+  }
+
+  plot
+}
+
+fn is_lit_by_model(design: Design, area: Area, scene: Size?, margin: F64) -> Bool {
+  lamps = lamps_that_are_on(design, scene)
+  Side.all.all(side => percent_lit(design.plot, lamps, area, side, margin) == 100)
+}
+
+test "an area has one warning, unless some one scene lights it from both sides" (seed: u64) {
+  design = Design.new(relit_sample(seed))
+  warnings = hanging_plan(design).warnings
+  scenes = indexes(design.plot.scenes.size)
+  for area in design.plot.areas {
+    about_it = warnings.filter(warning => warning.contains(area.name))
+    if about_it.is_empty() {
+      expect scenes.any(scene => is_lit_by_model(design, area, scene, -doubt))
+      continue
+    }
+
+    expect about_it.size == 1
+      and not scenes.any(scene => is_lit_by_model(design, area, scene, doubt))
+    if about_it[0] == "No scene lights {area.name} fully from both sides." {
+      expect is_lit_by_model(design, area, none, -doubt)
+    } else {
+      expect about_it[0].starts_with("With all lamps on")
+      expect not is_lit_by_model(design, area, none, doubt)
+    }
+  }
 }
