@@ -11,6 +11,7 @@ None.
 5. Every lamp hangs on a bar that exists, within its length, and has a level in every scene.
 6. My saved plot is never lost to a crash, a second copy of the program or a file that can't be read.
 7. Every saved show opens, with each lamp on the same dimmer as before.
+8. If the hanging plan has no warning about an area, some one scene lights all of it from both sides.
 
 ## Other rules that a user would notice
 - Distances are meters, to the centimeter, and at most 1,000. Left and right are the audience's. The stage and the areas are rectangles, and a bar runs across the stage or up it.
@@ -18,7 +19,8 @@ None.
 - The actor is taken to face the audience, and each area needs light from both the left and the right. A lamp counts for a side if it's at least 1 m to that side for every 4 m that it's in front of the face or above it, and at most 1 m behind for every 2 m to the side. So flat front light, top light and back light count for neither side.
 - A beam is a cone with a hard edge. Nothing casts a shadow, and any level above 0% counts as light. A faint pool is drawn brighter than it is, so that it can be seen.
 - An area is measured in 100 tiles, and a tile counts only if one beam covers all of it. So two pools that overlap by less than a tile can be reported as leaving a gap. An area that's an odd number of centimeters across is measured half a centimeter past each edge.
-- "All lamps on" draws every lamp's pool, so that it can be aimed, but only a lamp that has a dimmer counts toward an area's light. The hanging plan's warnings about areas go by that view.
+- "All lamps on" draws every lamp's pool, so that it can be aimed, but only a lamp that has a dimmer counts toward an area's light.
+- The hanging plan has at most one warning for each area, in the areas' order. An area that's short under "All lamps on" gets its percentages. One that's fully lit there, but in no single scene, gets "No scene lights Sofa fully from both sides." There are no other warnings by scene, so an area may be dark in all scenes but one.
 - The program chooses the dimmers, and who goes without. It powers as many lamps as it can find room for, within the search's limits in README.md, and names the rest. It never bends a rule to fit one in, and doesn't know which lamps matter most.
 - A rig isn't held as it's plugged. Changing a lamp's watts or levels, the number of lamps or the rack may move other lamps to other dimmers, so print again afterward. Aiming and moving never do.
 - The levels screen shows five rows of advice, and the dimmer sheet has all of it. On a large rig, taking the advice for a lamp that has no dimmer may cost another lamp its own.

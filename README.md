@@ -37,6 +37,7 @@ The proofs are about calls that finish. They don't rule out a panic.
 - The dimmer sheet has a row for each dimmer. The lamps that are gathered for that row include all of the dimmer's, and keep both rules. There are as many warnings as lamps with no dimmer. Writing out the lamps' numbers, the watts and the warnings is only tested.
 - For each lamp that has a dimmer, the dimmer sheet has its levels under that dimmer's number, however many dimmers there are.
 - The hanging plan has each lamp in its own bar's table, with its number, its dimmer's number, and which way it is from the middle.
+- Unless one of the hanging plan's warnings names an area, some one scene lights all of it from both sides. The warnings' order and wording are only tested, and so is that a well-lit area gets none.
 - These stop at the sheets' cells. Laying those out, on the screen and on paper, is only tested.
 
 **The plot and its file**

@@ -45,6 +45,18 @@ pub fn measure(beams: [Beam], area: Rectangle, face_height: Length) -> Coverage 
   Coverage { tiles }
 }
 
+// Stops at the first tile that lacks light, so that it's quick to ask of every scene.
+pub fn is_fully_lit(beams: [Beam], area: Rectangle, face_height: Length) -> Bool {
+  claim result == (measure(beams, area, face_height).verdict() is :lit)
+
+  for index in 0..tile_count {
+    tile = measure_tile(beams, tile_outline(area, index), face_height)
+    if not (tile.from_left and tile.from_right) { return false }
+  }
+
+  true
+}
+
 pub fn Tile.is_lit(self, side: Side) -> Bool {
   claim result == ((side is :left and @from_left) or (side is :right and @from_right))
 

@@ -152,3 +152,19 @@ pub fn Design.coverage(self, area: Area, scene: Size?) -> Coverage {
 
   measured
 }
+
+// The first scene that lights all of the area from both sides.
+pub fn Design.scene_that_lights(self, area: Area) -> Size? {
+  claim match result {
+    some(scene) => scene < @plot.scenes.size and @coverage(area, scene).verdict() is :lit
+    none => every scene in 0..@plot.scenes.size { @coverage(area, scene).verdict() is not :lit }
+  }
+
+  for scene in 0..@plot.scenes.size {
+    if coverage.is_fully_lit(@beams(scene), area.outline(), @plot.stage.face_height) {
+      return scene
+    }
+  }
+
+  none
+}

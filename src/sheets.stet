@@ -2,7 +2,7 @@
 import ./advice
 import ./design { Design }
 import ./filters
-import ./plot { Bar, Lamp }
+import ./plot { Area, Bar, Lamp }
 import ./units { Coordinate, Percent, describe_place, meters }
 
 // Lamps that are closer than this on a bar would hit each other.
@@ -28,7 +28,8 @@ pub fn hanging_plan(design: Design) -> Sheet {
   // Unless a warning names an area, some one scene lights all of it from both sides.
   claim every area in design.plot.areas {
     (any warning in result.warnings { warning.contains(area.name) })
-      or any scene in 0..design.plot.scenes.size { design.coverage(area, scene).verdict() is :lit }
+      or (design.scene_that_lights(area) is some(scene)
+        and design.coverage(area, scene).verdict() is :lit)
   }
 
   plot = design.plot
@@ -71,14 +72,28 @@ fn along_bar(lamps: [Lamp], bar: Size) -> List<Size> {
 }
 
 fn dark_areas(design: Design) -> List<Text> {
-  claim result.size
-    == design.plot.areas.count(area => design.coverage(area, none).verdict() is not :lit)
+  claim result.size == design.plot.areas.count(area => area_warning(design, area) is not none)
 
-  design.plot.areas.filter_map(area => {
-    measured = design.coverage(area, none)
-    if measured.verdict() is :lit { return none }
-    "With all lamps on, {area.name} is {measured.percent(:left)}% lit from the left and {measured.percent(:right)}% from the right."
-  })
+  design.plot.areas.filter_map(area => area_warning(design, area))
+}
+
+fn area_warning(design: Design, area: Area) -> Text? {
+  claim (result is none)
+    == (design.coverage(area, none).verdict() is :lit
+      and design.scene_that_lights(area) is not none)
+  claim if result is some(warning) { warning.contains(area.name) }
+
+  measured = design.coverage(area, none)
+  if measured.verdict() is not :lit {
+    shortfall = "With all lamps on, {area.name} is {measured.percent(:left)}% lit from the left and {measured.percent(:right)}% from the right."
+    prove appears_at(shortfall.bytes, area.name.bytes, "With all lamps on, ".size)
+    return shortfall
+  }
+
+  if design.scene_that_lights(area) is not none { return none }
+  never_lit = "No scene lights {area.name} fully from both sides."
+  prove appears_at(never_lit.bytes, area.name.bytes, "No scene lights ".size)
+  never_lit
 }
 
 // The way to go from the middle of a bar, to get to this offset.
