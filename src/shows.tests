@@ -3,6 +3,7 @@
 // large.
 import random
 import ./plot { Area, Bar, Direction, Lamp, Plot }
+import ./sample { sample }
 import ./units { Percent, Point, Watts }
 
 const ratings: [Watts; 3] = [600, 1200, 2400]
@@ -55,5 +56,18 @@ pub fn random_show(seed: u64, most_lamps: Size) -> Plot {
   }
 
   show.remove_lamp(rng.below(show.lamps.size))
+  show
+}
+
+// The sample, with its lamps replaced by copies of the first, 50 cm apart along the front bar.
+pub fn row_of(count: Size) -> Plot {
+  var show = sample()
+  show.stage.dimmers = List.filled(12, 2400)
+  for _ in 0..show.lamps.size { show.remove_lamp(0) }
+  for index in 0..count {
+    lamp = Lamp { ..sample().lamps[0], offset: 50 * index - 450 }
+    _ = show.hang(lamp) catch _ { panic("the lamp is on its bar") }
+  }
+
   show
 }

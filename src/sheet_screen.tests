@@ -1,0 +1,90 @@
+// These tests read the sheets off the screen, taking each value to be under the heading above it.
+import unicode
+import ./helpers { Desk, down }
+import ./plot { Lamp, Plot }
+import ./shows { row_of }
+
+// What's inside the panel, from the top of the sheet to its end, with an item for each cell.
+fn scroll_through(show: Plot, key: Str, size: (Int, Int)) -> List<List<Char>> {
+  var desk = Desk.new(show, size)
+  desk.press(key)
+  var lines = in_panel(desk)
+  loop {
+    before = copy desk.screen
+    desk.press(down)
+    if desk.screen == before { return lines }
+    lines.push(in_panel(desk).last() else panic("the panel has a row"))
+  }
+}
+
+// Leaves out the borders and the scroll bar. A wide character's second cell is a NUL.
+fn in_panel(desk: Desk) -> List<List<Char>> {
+  desk.screen.lines().filter(line => line.starts_with("│")).map(line => {
+    var cells = List<Char>()
+    for char in line.chars {
+      cells.push(char)
+      if unicode.char_width(char) == 2 { cells.push('\u{0}') }
+    }
+
+    copy cells[1..cells.size - 2]
+  })
+}
+
+fn text_of(cells: [Char]) -> Text {
+  cells.map(char => "{char}").join("").replace("\u{0}", "").trim()
+}
+
+// The lines of each table whose first heading is this one, from its headings down, cut into
+// columns.
+fn tables_in(lines: [List<Char>], first_heading: Str) -> List<List<List<Text>>> {
+  var tables = List<List<List<Text>>>()
+  for block in lines.split_where(line => text_of(line).is_empty()) {
+    top = block.find_where(line => text_of(line).starts_with("{first_heading}  ")) else continue
+    headings = block[top]
+    var edges: List<Size> = [0]
+    for at in 2..headings.size {
+      if headings[at] != ' ' and headings[at - 2..at] == [' ', ' '] { edges.push(at) }
+    }
+
+    edges.push(headings.size)
+    tables.push(block[top..].map(line => {
+      List.filled_by(edges.size - 1, column => text_of(line[edges[column]..edges[column + 1]]))
+    }))
+  }
+
+  tables
+}
+
+fn wordy_row() -> Plot {
+  var show = row_of(12)
+  show.rename_scene(0, "Act 1: the drawing room, morning")
+  for index in 0..12 {
+    show.set_lamp(index, Lamp {
+      ..show.lamps[index],
+      kind: "Source Four Zoom",
+      filter: "L103+R119",
+      levels: [100, 10 + 5 * index, 100],
+    })
+  }
+
+  show
+}
+
+test "with a long scene name, each level is under its own dimmer" {
+  var sunset = List<(Text, Text)>()
+  for part in tables_in(scroll_through(wordy_row(), "5", (80, 24)), "Scene") {
+    row = part.first_where(line => line[0] == "Sunset") else panic("each table has each scene")
+    for column in 1..row.size { sunset.push((part[0][column], row[column])) }
+  }
+
+  expect sunset.size == 12 and sunset[9..] == [("10", "55"), ("11", "60"), ("12", "65")]
+}
+
+test "a long kind continues in its own column, and the aim stays in its own" {
+  part = tables_in(scroll_through(wordy_row(), "3", (80, 24)), "Lamp")[0]
+  expect part[..3] == [
+    ["Lamp", "From middle", "Kind", "Beam", "Filter", "Dimmer", "Aim on the floor"],
+    ["1", "4.50 left", "Source Four", "30°", "L103+R119", "1", "1.25 left, 3.00 up"],
+    ["", "", "Zoom 575 W", "", "", "", ""],
+  ]
+}
