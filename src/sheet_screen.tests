@@ -1,8 +1,11 @@
 // These tests read the sheets off the screen, taking each value to be under the heading above it.
+import random
 import unicode
+import ./design { Design }
 import ./helpers { Desk, down }
 import ./plot { Lamp, Plot }
-import ./shows { row_of }
+import ./sheets
+import ./shows { random_show, row_of }
 
 // What's inside the panel, from the top of the sheet to its end, with an item for each cell.
 fn scroll_through(show: Plot, key: Str, size: (Int, Int)) -> List<List<Char>> {
@@ -87,4 +90,67 @@ test "a long kind continues in its own column, and the aim stays in its own" {
     ["1", "4.50 left", "Source Four", "30°", "L103+R119", "1", "1.25 left, 3.00 up"],
     ["", "", "Zoom 575 W", "", "", "", ""],
   ]
+}
+
+fn random_name(edit rng: random.Rng) -> Text {
+  words = [
+    "Act", "2:", "the", "drawing-room,", "L103+R119+G870+L201+L152", "750", "舞台の朝", "Zoom",
+  ]
+  List.filled_by(1 + rng.below(1 + rng.below(16)), _ => words[rng.below(words.size)]).join(" ")
+}
+
+// A made-up show, with names of any length.
+fn wordy_show(seed: u64) -> Plot {
+  var rng = random.new(seed), show = random_show(seed, 30)
+  for scene in 0..show.scenes.size { show.rename_scene(scene, random_name(edit rng)) }
+  for index in 0..show.lamps.size {
+    (kind, filter) = (random_name(edit rng), random_name(edit rng))
+    show.set_lamp(index, Lamp { ..show.lamps[index], kind, filter })
+  }
+
+  show
+}
+
+// A line with nothing in its second column goes on from the line above.
+fn rows_in(lines: [List<Text>]) -> List<List<Text>> {
+  var rows = List<List<Text>>()
+  for line in lines {
+    if not line[1].is_empty() { rows.push(List.filled(line.size, "")) }
+    for column, text in line { rows[rows.size - 1][column] += " {text}" }
+  }
+
+  rows
+}
+
+// The second and later values of each row, with their row's first value and their heading. A number
+// has to be in one piece, but a name may break anywhere.
+fn values_in(rows: [List<Text>]) -> List<(Text, Text, Text)> {
+  var values = List<(Text, Text, Text)>()
+  for row in rows[1..] {
+    for column in 1..row.size {
+      title = rows[0][column].trim()
+      gap = if title is "Kind" | "Filter" | "Cut for" { "" } else { " " }
+      values.push((row[0].replace(" ", ""), title, row[column].words().list().join(gap)))
+    }
+  }
+
+  values
+}
+
+test "at 80 columns or more, each value is under its own heading" (seed: u64, extra: u8) {
+  show = wordy_show(seed)
+  design = Design.new(show)
+  (key, sheet) = each(
+    ("3", sheets.hanging_plan(design)),
+    ("4", sheets.filter_list(design)),
+    ("5", sheets.dimmer_sheet(design)),
+  )
+  lines = scroll_through(show, key, (80 + extra % 50, 200))
+  for first_heading in ["Lamp", "Filter", "Dimmer", "Scene"] {
+    printed = sheet.tables
+      .filter(part => part.headings[0] == first_heading)
+      .flat_map(part => values_in([part.headings] + part.rows))
+    shown = tables_in(lines, first_heading).flat_map(part => values_in(rows_in(part)))
+    expect shown.sorted() == printed.sorted()
+  }
 }
