@@ -24,6 +24,7 @@ None.
 - The program chooses the dimmers, and who goes without. It powers as many lamps as it can find room for, within the search's limits in README.md, and names the rest. It never bends a rule to fit one in, and doesn't know which lamps matter most.
 - A rig isn't held as it's plugged. Changing a lamp's watts or levels, the number of lamps or the rack may move other lamps to other dimmers, so print again afterward. Aiming and moving never do.
 - The levels screen shows five rows of advice, and the dimmer sheet has all of it. On a large rig, taking the advice for a lamp that has no dimmer may cost another lamp its own.
+- On a screen of 80 columns or more, each value in the three sheets is under its own heading, and nothing is lost. Long text continues within its column. A table of levels has as many dimmers as fit, up to the twelve that it has on paper.
 - A lamp that's off in every scene gets no dimmer.
 - A new lamp hangs on the bar that was last selected, by itself or by working on one of its lamps. It takes the lowest free number, and is at full in the scene that's shown, or in all of them under "All lamps on". A new scene starts as a copy of the current one.
 - A bar can't be removed, or shortened, from under its lamps. Lamps less than 30 cm apart on one bar get a warning on the hanging plan.

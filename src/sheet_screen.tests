@@ -154,3 +154,11 @@ test "at 80 columns or more, each value is under its own heading" (seed: u64, ex
     expect shown.sorted() == printed.sorted()
   }
 }
+
+test "a row that's taller than the screen can be scrolled through" {
+  var show = row_of(2)
+  name = List.filled_by(400, word => "{word}").join(" ")
+  show.rename_scene(1, name)
+  part = tables_in(scroll_through(show, "5", (80, 24)), "Scene")[0]
+  expect rows_in(part)[2][0].trim() == name
+}

@@ -1,4 +1,5 @@
 // What the three sheets of paperwork say. The screen and the printout both show these.
+import unicode
 import ./advice
 import ./design { Design }
 import ./filters
@@ -10,6 +11,9 @@ const lamp_clearance = 30
 
 // As many as fit across a page.
 const faders_per_table = 12
+
+// The spaces between a table's columns, on the screen.
+pub const column_gap = 2
 
 pub data Table { caption: Text = "", headings: List<Text>, rows: List<List<Text>> }
 pub data Sheet { title: Text, warnings: List<Text> = [], tables: List<Table> = [] }
@@ -192,7 +196,8 @@ spec fn Table.is_fader(self, column: Int, dimmer: Int, levels: [Percent]) -> Boo
     and every scene, row in @rows { column < row.size and row[column].to_int() == levels[scene] }
 }
 
-pub fn dimmer_sheet(design: Design) -> Sheet {
+// On a screen, `room` is how many characters wide a table can be.
+pub fn dimmer_sheet(design: Design, room: Int? = none) -> Sheet {
   // There's a row for each dimmer, and a warning for each lamp that's in no row.
   claim result.tables.size > 0 and result.tables[0].rows.size == design.plot.stage.dimmers.size
   claim every dimmer, row in result.tables[0].rows { row == load_row(design, dimmer) }
@@ -219,7 +224,7 @@ pub fn dimmer_sheet(design: Design) -> Sheet {
   var loads = Table { headings: ["Dimmer", "Rating", "Load", "Lamps"], rows: [] }
   for dimmer in 0..design.patch.ratings.size { loads.rows.push(load_row(design, dimmer)) }
 
-  sheet.tables = [loads] + level_tables(design.plot.scenes, faders_of(design))
+  sheet.tables = [loads] + level_tables(design.plot.scenes, faders_of(design), room)
   sheet
 }
 
@@ -270,7 +275,24 @@ fn faders_of(design: Design) -> List<Fader> {
   faders
 }
 
-fn level_tables(scenes: [Text], faders: [Fader]) -> List<Table> {
+// How many of these faders go in the next table. A scene's name that would take more than half of
+// the room has to continue on another line.
+fn faders_that_fit(scenes: [Text], faders: [Fader], room: Int?) -> Size {
+  claim result > 0
+
+  columns = room else return faders_per_table
+  var used = min(widest(["Scene"] + scenes), columns / 2)
+  for count, fader in faders.first_items(faders_per_table) {
+    used += column_gap + widest(["{fader.dimmer + 1}"] + fader.levels.map(level => "{level}"))
+    if used > columns { return max(count, 1) }
+  }
+
+  faders_per_table
+}
+
+fn widest(cells: [Text]) -> Int { cells.map(cell => unicode.display_width(cell)).max() else 0 }
+
+fn level_tables(scenes: [Text], faders: [Fader], room: Int?) -> List<Table> {
   proved require every fader in faders { fader.levels.size == scenes.size }
   claim every fader in faders {
     any part in result { part.has_fader(fader.dimmer, fader.levels) }
@@ -278,7 +300,7 @@ fn level_tables(scenes: [Text], faders: [Fader]) -> List<Table> {
 
   var tables = List<Table>(), done: Size = 0
   while done < faders.size {
-    page = faders[done..].first_items(faders_per_table)
+    page = faders[done..].first_items(faders_that_fit(scenes, faders[done..], room))
     tables.push(level_table(scenes, page))
     done += page.size
   }
