@@ -1,9 +1,10 @@
 // These tests read the plan off the whole screen, as the designer would.
 import ./helpers { Desk, Glyph, after }
 import ./light_model { Place, beams_at, hung_at, lamps_with_pools }
-import ./plot { Bar, Lamp }
+import ./plot { Bar, Lamp, Plot }
 import ./sample { sample }
-import ./shows { random_show }
+import ./shows { random_show, row_of }
+import ./units { Point }
 import ./viewport { bounds }
 
 // The part of a screen of 80 by 24 that the plan fills, below the top row.
@@ -13,9 +14,10 @@ const plan_rows = 20
 data Plan { viewport: Viewport, glyphs: List<List<Glyph>> }
 
 fn Plan.new(desk: Desk) -> Plan {
+  (columns, rows) = (plan_columns + desk.frame.columns - 80, plan_rows + desk.frame.rows - 24)
   Plan {
-    viewport: Viewport.fit(bounds(desk.app.plot()), plan_columns, plan_rows),
-    glyphs: copy desk.glyphs()[1..],
+    viewport: Viewport.fit(bounds(desk.app.plot()), columns, rows),
+    glyphs: desk.glyphs()[1..=rows].map(row => copy row[..columns]),
   }
 }
 
@@ -210,4 +212,71 @@ test "an area's name keeps its accents and vowel signs" {
   var show = sample()
   show.areas[0].name = each("Cafe\u{301}", "ห้องนั่ง", "舞台")
   expect after(show, "").shows("┌{show.areas[0].name}─")
+}
+
+// A run of digits. If it's after a +, it's an aiming point's, and its cell is that of the +.
+data Number { value: Int, cell: Cell, is_aim: Bool }
+
+fn Plan.numbers(self) -> List<Number> {
+  var numbers = List<Number>()
+  for row, glyphs in @glyphs {
+    var column = 0
+    for run in glyphs.chunks_by(glyph => glyph.char.is_digit()) {
+      if run.map(glyph => "{glyph.char}").join("").parse_digits(10) is some(value) {
+        is_aim = column > 0 and glyphs[column - 1].char == '+'
+        cell = Cell { column: if is_aim { column - 1 } else { column }, row }
+        numbers.push(Number { value, cell, is_aim })
+      }
+
+      column += run.size
+    }
+  }
+
+  numbers
+}
+
+// The lamp's number as it should be on its bar, and at its aiming point.
+fn Plan.numbers_of(self, show: Plot, lamp: Lamp) -> [Number; 2] {
+  place = hung_at(show, lamp)
+  [
+    Number { value: lamp.number, cell: @viewport.cell(place.x, place.y), is_aim: false },
+    Number { value: lamp.number, cell: @viewport.cell(lamp.aim.x, lamp.aim.y), is_aim: true },
+  ]
+}
+
+fn Plan.false_numbers(self, show: Plot) -> List<Int> {
+  true_ones = show.lamps.flat_map(lamp => copy @numbers_of(show, lamp)[..])
+  @numbers().filter(number => not true_ones.has(number)).map(number => number.value)
+}
+
+test "in a row of 19, each number is its own lamp's, and Tab shows them all in turn" {
+  show = row_of(19)
+  var desk = Desk.new(show)
+  for lamp in show.lamps {
+    plan = Plan.new(desk)
+    expect plan.false_numbers(show) == []
+    expect plan.numbers_of(show, lamp).all(number => plan.numbers().has(number))
+    desk.press("\t")
+  }
+}
+
+test "on a larger screen, all 19 numbers are on the bar at once" {
+  numbers = Plan.new(Desk.new(row_of(19), (120, 40))).numbers()
+  expect numbers.filter(number => not number.is_aim).map(number => number.value)
+    == List.filled_by(19, index => index + 1)
+}
+
+test "lamps 11 and 14 don't read as 114, when they're 14 cm apart" {
+  var show = row_of(14)
+  offset = each(50, 55, 60, 65, 70)
+  show.set_lamp(10, Lamp { ..show.lamps[10], offset })
+  show.set_lamp(13, Lamp { ..show.lamps[13], offset: offset + 14 })
+  for index in [12, 11, 9, 8] { show.remove_lamp(index) }
+  expect Plan.new(Desk.new(show)).false_numbers(show) == []
+}
+
+test "a lamp that points straight down doesn't have its number twice" {
+  var show = row_of(1)
+  show.set_lamp(0, Lamp { ..show.lamps[0], aim: Point { x: -450, y: -200 } })
+  expect Plan.new(Desk.new(show)).numbers().map(number => number.value) == [1]
 }
