@@ -3,7 +3,7 @@ import ./helpers { Desk, Glyph, after }
 import ./light_model { Place, beams_at, hung_at, lamps_with_pools }
 import ./plot { Bar, Lamp, Plot }
 import ./sample { sample }
-import ./shows { random_show, row_of }
+import ./shows { crowded_show, random_show, row_of }
 import ./units { Point }
 import ./viewport { bounds }
 
@@ -217,6 +217,11 @@ test "an area's name keeps its accents and vowel signs" {
 // A run of digits. If it's after a +, it's an aiming point's, and its cell is that of the +.
 data Number { value: Int, cell: Cell, is_aim: Bool }
 
+fn Number.covers(self, cell: Cell) -> Bool {
+  width = "{@value}".size + if @is_aim { 1 } else { 0 }
+  cell.row == @cell.row and @cell.column <= cell.column < @cell.column + width
+}
+
 fn Plan.numbers(self) -> List<Number> {
   var numbers = List<Number>()
   for row, glyphs in @glyphs {
@@ -279,4 +284,38 @@ test "a lamp that points straight down doesn't have its number twice" {
   var show = row_of(1)
   show.set_lamp(0, Lamp { ..show.lamps[0], aim: Point { x: -450, y: -200 } })
   expect Plan.new(Desk.new(show)).numbers().map(number => number.value) == [1]
+}
+
+test "every number is whole and true, and the selected lamp has its own" (seed: u64, extra: u8) {
+  show = crowded_show(seed)
+  var desk = Desk.new(show, (80 + extra % 50, 24))
+  for selected in show.lamps.first_items(3) {
+    plan = Plan.new(desk)
+    shown = plan.numbers().filter(number => number.value != 0)
+    (own, others) = (
+      shown.filter(number => number.value == selected.number),
+      shown.filter(number => number.value != selected.number),
+    )
+    places = show.lamps.flat_map(lamp => copy plan.numbers_of(show, lamp)[..])
+    expect others.filter(number => not places.has(number)) == []
+
+    // At the plan's edge, the selected lamp's number may start to the left of its place.
+    [on_bar, at_aim] = plan.numbers_of(show, selected)
+    expect own.count(number => not number.is_aim and number.covers(on_bar.cell)) == 1
+    expect own.all(number => number.covers(if number.is_aim { at_aim.cell } else { on_bar.cell }))
+    is_aim_clear =
+      at_aim.cell.row != on_bar.cell.row or (at_aim.cell.column - on_bar.cell.column).abs() > 4
+    if is_aim_clear { expect own.count(number => number.is_aim) == 1 }
+
+    // Each lamp and aim has a number or a mark in its place, and only the selected lamp hides one.
+    for place in places {
+      if own.any(number => number.covers(place.cell)) { continue }
+      expect plan.at(place.cell).char == '●'
+        or shown.has(place)
+        or (place.is_aim and plan.at(place.cell).char == '○')
+        or (place.is_aim and shown.any(number => not number.is_aim and number.cell == place.cell))
+    }
+
+    desk.press("\t")
+  }
 }

@@ -71,3 +71,31 @@ pub fn row_of(count: Size) -> Plot {
 
   show
 }
+
+// A show whose lamps have numbers of up to three digits, and are often aimed at one spot, straight
+// down, at an area's name or at the plan's edge. The only digits in the areas' names are zeros.
+pub fn crowded_show(seed: u64) -> Plot {
+  var rng = random.new(seed), show = random_show(seed, 6)
+  for edit area in show.areas { area.name = ["Area 0", "00 00 00", "A+ B+ C+"][rng.below(3)] }
+  for _ in 0..130 {
+    var lamp = random_lamp(edit rng, show)
+    (below, earlier) = (show.position(lamp), show.lamps.last()?.aim else lamp.aim)
+    lamp.aim = match rng.below(8) {
+      0 => earlier
+      1 => Point { x: earlier.x + rng.below(41) - 20, y: earlier.y + rng.below(41) - 20 }
+      2 => Point { x: below.x + rng.below(101) - 50, y: below.y }
+      3 => Point { x: 900, y: lamp.aim.y }
+      4 if show.areas.first() is some(area) => Point {
+        x: area.outline().left + rng.below(200),
+        y: area.outline().back,
+      }
+      else => lamp.aim
+    }
+
+    _ = show.hang(lamp) catch _ { panic("the lamp is on its bar") }
+  }
+
+  count = 1 + rng.below(30)
+  while show.lamps.size > count { show.remove_lamp(rng.below(show.lamps.size)) }
+  show
+}
