@@ -12,6 +12,7 @@ None.
 6. My saved plot is never lost to a crash, a second copy of the program or a file that can't be read.
 7. Every saved show opens, with each lamp on the same dimmer as before.
 8. If the hanging plan has no warning about an area, some one scene lights all of it from both sides.
+9. Every lamp number or level that I can read is the true one for the place where it's shown.
 
 ## Other rules that a user would notice
 - Distances are meters, to the centimeter, and at most 1,000. Left and right are the audience's. The stage and the areas are rectangles, and a bar runs across the stage or up it.
@@ -26,6 +27,8 @@ None.
 - The levels screen shows five rows of advice, and the dimmer sheet has all of it. On a large rig, taking the advice for a lamp that has no dimmer may cost another lamp its own.
 - On a screen of 80 columns or more, each value in the three sheets is under its own heading, and nothing is lost. Long text continues within its column. A table of levels has as many dimmers as fit, up to the twelve that it has on paper.
 - A lamp that's off in every scene gets no dimmer.
+- On the plan, a lamp's or an aiming point's number is shown only if it's whole, touches no other digits on its row and hides no other lamp. Otherwise there's a ● for the lamp, or a ○ for the aim. A digit in an area's name gives way to a number beside it, and becomes "…".
+- The selected lamp always shows its number on its bar, and at its aim unless the two would run together. It may hide other marks, and at the plan's right edge its number moves left to stay whole. A lamp hides any aiming point in its own cell.
 - A new lamp hangs on the bar that was last selected, by itself or by working on one of its lamps. It takes the lowest free number, and is at full in the scene that's shown, or in all of them under "All lamps on". A new scene starts as a copy of the current one.
 - A bar can't be removed, or shortened, from under its lamps. Lamps less than 30 cm apart on one bar get a warning on the hanging plan.
 - Any filter code can be typed. Thirteen of Lee's are known by name and color, and the others are drawn white.

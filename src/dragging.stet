@@ -3,6 +3,7 @@ import extra/tui { MouseEvent }
 import ./app { App, Kind }
 import ./design { Design }
 import ./edits
+import ./marks
 import ./units { Rectangle }
 import ./viewport { Cell, Viewport }
 
@@ -22,10 +23,6 @@ pub type Drag {
   original: Frozen<Design>,
 }
 
-fn is_on_mark(pointer: Cell, mark: Cell, width: Size) -> Bool {
-  pointer.row == mark.row and mark.column <= pointer.column < mark.column + width
-}
-
 fn is_within(pointer: Cell, viewport: Viewport, outline: Rectangle) -> Bool {
   (first, last) = viewport.corners(outline)
   first.row <= pointer.row <= last.row and first.column <= pointer.column <= last.column
@@ -37,29 +34,15 @@ fn is_on_border(pointer: Cell, viewport: Viewport, outline: Rectangle) -> Bool {
   is_within(pointer, viewport, outline) and not is_inside
 }
 
-fn pick_lamp(app: App, viewport: Viewport, pointer: Cell) -> (Handle, Size)? {
-  plot = app.plot()
-  var order: List<Size> = List.filled_by(plot.lamps.size, index => index)
-  if app.selection(:lamp) is some(selected) { order.push(selected) }
-  for index in order.reversed() {
-    lamp = plot.lamps[index]
-    (position, digits) = (plot.position(lamp), "{lamp.number}".size)
-    if is_on_mark(pointer, viewport.cell(position.x, position.y), digits) { return (:lamp, index) }
-    if is_on_mark(pointer, viewport.cell(lamp.aim.x, lamp.aim.y), digits + 1) {
-      return (:aim, index)
-    }
-  }
-
-  none
-}
-
 // Finds what's drawn on top at this cell. A lamp's marks are small, so a click in the cell before
 // one counts too, unless another lamp is there.
-fn pick(app: App, viewport: Viewport, pointer: Cell) -> (Handle, Size)? {
+fn pick(app: App, viewport: Viewport, columns: Size, pointer: Cell) -> (Handle, Size)? {
   (bars, areas) = (app.plot().bars[..], app.plot().areas[..])
-  lamp = pick_lamp(app, viewport, pointer)
-    else pick_lamp(app, viewport, Cell { ..pointer, column: pointer.column + 1 })
-  if lamp is not none { return lamp }
+  drawn = marks.lay_out(app, viewport, columns)
+  for cell in [pointer, Cell { ..pointer, column: pointer.column + 1 }] {
+    mark = drawn.first_where(other => other.covers(cell)) else continue
+    return (if mark.part is :lamp { :lamp } else { :aim }, mark.lamp)
+  }
 
   border = areas.find_last_where(area => is_on_border(pointer, viewport, area.outline()))
   if border is some(index) { return (:area, index) }
@@ -88,12 +71,12 @@ fn Drag.move_to(self, edit app: App, pointer: Cell) {
   app.commit(plot)
 }
 
-pub fn handle_mouse(edit app: App, viewport: Viewport, event: MouseEvent) {
+pub fn handle_mouse(edit app: App, viewport: Viewport, columns: Size, event: MouseEvent) {
   pointer = Cell { column: event.column, row: event.row }
   match event.act {
     :press(:left) => {
       (app.drag, app.notice) = (none, "")
-      (handle, index) = pick(app, viewport, pointer) else return
+      (handle, index) = pick(app, viewport, columns, pointer) else return
       app.select(handle.kind, index)
       app.drag = Drag { viewport, start: pointer, handle, index, original: app.design }
     }

@@ -1,7 +1,8 @@
 import ./helpers { Desk }
+import ./light_model { hung_at }
 import ./plot { Bar, Lamp }
 import ./sample { sample }
-import ./shows { random_show }
+import ./shows { crowded_show, random_show }
 
 // Where this text starts on the screen.
 fn find(desk: Desk, text: Str) -> Cell {
@@ -76,12 +77,12 @@ test "a key ends a drag, since it may remove what's being dragged" {
   expect desk.app.plot().lamps == sample().lamps[..6]
 }
 
-test "a click on a lamp's number selects it, though another lamp is next to it" {
+test "a click on a lamp's mark selects it, though another lamp is next to it" {
   var show = sample()
   show.set_lamp(3, Lamp { ..show.lamps[3], offset: -70 })
   var desk = Desk.new(show)
-  desk.press(press(find(desk, "34═")) + release)
-  expect desk.shows("Lamp 3,")
+  desk.press(press(find(desk, "●4═")) + release)
+  expect desk.shows("Lamp 3,") and desk.shows("═3●═")
 }
 
 test "a bar can be picked up where it crosses an area" {
@@ -103,12 +104,41 @@ test "a click selects what's drawn under the pointer" (seed: u64) {
       desk.press(press(Cell { column, row: row + 1 }) + release)
       match glyph.char {
         '0'..='9' => expect desk.shows("Lamp {glyph.char},")
-        _ if glyphs[column + 1].char is '0'..='9' | '+' => expect desk.app.kind == :lamp
+        _ if glyphs[column + 1].char is '0'..='9' | '+' | '●' | '○' => expect desk.app.kind == :lamp
         '═' | '║' => expect desk.app.kind == :bar
         else => expect desk.app.kind == :area
       }
 
       desk.app = before
+    }
+  }
+}
+
+test "on a crowded plan, a click picks up the lamp or the aim that's drawn there" (seed: u64) {
+  show = crowded_show(seed)
+  var desk = Desk.new(show, (60, 16))
+  for row, glyphs in copy desk.glyphs()[1..11] {
+    var column = 0
+    for run in glyphs[..32].chunks_by(glyph => glyph.char.is_digit()) {
+      // The areas' names have only zeros.
+      number = run.map(glyph => "{glyph.char}").join("").parse_digits(10) else 0
+      is_after_plus = column > 0 and glyphs[column - 1].char == '+'
+      for glyph in run {
+        pointer = Cell { column, row }
+        column += 1
+        if number == 0 and glyph.char is not '●' | '○' { continue }
+        before = copy desk.app
+        desk.press(press(Cell { ..pointer, row: row + 1 }))
+        held = desk.app.drag else panic("something is picked up")
+        is_aim = if number > 0 { is_after_plus } else { glyph.char == '○' }
+        expect held.handle == if is_aim { :aim } else { :lamp }
+
+        lamp = show.lamps[held.index]
+        place = hung_at(show, lamp)
+        (x, y): (Int, Int) = if is_aim { (lamp.aim.x, lamp.aim.y) } else { (place.x, place.y) }
+        expect if number > 0 { lamp.number == number } else { held.viewport.cell(x, y) == pointer }
+        desk.app = before
+      }
     }
   }
 }

@@ -14,6 +14,8 @@ const help = """
   ══3══      Lamp 3 on its bar. It's red if it has no dimmer,
              and then its light doesn't count for any area.
   +3         Where lamp 3 is aimed, on the floor.
+  ●  ○       Lamps, and aiming points, with no room for their numbers.
+             Select a lamp, with a click or Tab, to see its number.
   Pools      Light at face height, or on the floor after f.
   ····       The selected lamp's pool at the other of those heights.
   ‹  ›  ×    Faces here lack light from the left, the right or both.

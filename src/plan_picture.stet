@@ -1,8 +1,10 @@
 // Draws the stage from above, with its light, areas, bars and lamps.
+import unicode
 import extra/tui { Color, Frame, Style }
 import ./app { App }
 import ./coverage { Coverage, Verdict }
 import ./filters { Tint }
+import ./marks { Mark }
 import ./pools { Light, Pools, is_on_rim }
 import ./units { Rectangle }
 import ./viewport { Cell, Viewport }
@@ -13,7 +15,7 @@ const gray = Color.rgb(160, 160, 170)
 // Out of 255. A pool that was any fainter could be taken for the dark stage.
 const faintest_pool = 64
 
-data Picture { viewport: Viewport, pools: Pools }
+data Picture { viewport: Viewport, pools: Pools, marks: List<Mark> }
 
 pub table verdict_color(verdict: Verdict) -> Color {
   :lit                        => :green
@@ -46,7 +48,7 @@ pub fn draw(edit frame: Frame, app: App, viewport: Viewport) {
   pools = Pools.new(lights(app), stage.outline(), height, viewport, frame, app.has_color)
   pools.paint(edit frame)
 
-  picture = Picture { viewport, pools }
+  picture = Picture { viewport, pools, marks: marks.lay_out(app, viewport, frame.columns) }
   picture.draw_box(edit frame, stage.outline(), Style { color: gray, dim: true })
   if app.kind is :lamp and app.selection(:lamp) is some(lamp) {
     picture.draw_other_pool(edit frame, app, lamp)
@@ -57,10 +59,7 @@ pub fn draw(edit frame: Frame, app: App, viewport: Viewport) {
   for measured in coverages { picture.draw_gaps(edit frame, measured) }
   for bar in 0..app.count(:bar) { picture.draw_bar(edit frame, app, bar) }
   for area, measured in coverages { picture.draw_area(edit frame, app, area, measured.verdict()) }
-  for lamp in 0..app.count(:lamp) { picture.draw_lamp(edit frame, app, lamp) }
-
-  // Again, so that no other lamp hides it.
-  if app.selection(:lamp) is some(lamp) { picture.draw_lamp(edit frame, app, lamp) }
+  for mark in picture.marks { picture.draw_mark(edit frame, app, mark) }
 }
 
 fn lights(app: App) -> List<Light> {
@@ -155,7 +154,20 @@ fn Picture.draw_area(self, edit frame: Frame, app: App, index: Size, verdict: Ve
   (first, last) = @viewport.corners(area.outline())
   name = tui.truncate(area.name, max(last.column - first.column - 1, 2))
   name_style = Style { color: white, bold: true, reverse: app.is_selected(:area, index) }
-  @pools.write(edit frame, Cell { ..first, column: first.column + 1 }, name, name_style)
+  start = Cell { ..first, column: first.column + 1 }
+  @pools.write(edit frame, start, @clear_of_numbers(name, start), name_style)
+}
+
+// Puts an ellipsis for any digit or + in the name that would be read as part of a lamp's number.
+fn Picture.clear_of_numbers(self, name: Str, start: Cell) -> Text {
+  var shown = ""
+  for grapheme in unicode.graphemes(name) {
+    cell = Cell { ..start, column: start.column + tui.display_width(shown) }
+    is_misread = grapheme[0] is '0'..='9' | '+' and @marks.any(mark => mark.runs_into(cell))
+    shown.add(if is_misread { "…" } else { grapheme })
+  }
+
+  shown
 }
 
 fn Picture.draw_bar(self, edit frame: Frame, app: App, index: Size) {
@@ -164,11 +176,8 @@ fn Picture.draw_bar(self, edit frame: Frame, app: App, index: Size) {
   @fill(edit frame, bar.outline(), if bar.runs is :across { "═" } else { "║" }, style)
 }
 
-fn Picture.draw_lamp(self, edit frame: Frame, app: App, index: Size) {
-  lamp = app.plot().lamps[index]
-  color = if app.design.patch.plugs[index].is_left_out() { Color.red } else { white }
-  style = Style { color, bold: true, reverse: app.is_selected(:lamp, index) }
-  position = app.plot().position(lamp)
-  @pools.write(edit frame, @viewport.cell(lamp.aim.x, lamp.aim.y), "+{lamp.number}", style)
-  @pools.write(edit frame, @viewport.cell(position.x, position.y), "{lamp.number}", style)
+fn Picture.draw_mark(self, edit frame: Frame, app: App, mark: Mark) {
+  color = if app.design.patch.plugs[mark.lamp].is_left_out() { Color.red } else { white }
+  style = Style { color, bold: true, reverse: app.is_selected(:lamp, mark.lamp) }
+  @pools.write(edit frame, mark.start, mark.text(), style)
 }

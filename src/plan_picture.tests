@@ -115,9 +115,11 @@ test "a lamp is drawn where it hangs and aims, in red if it's left without a dim
     is_left_out = desk.app.design.patch.plugs[index].dimmer is none and lamp.levels.max() != 0
     expect "{symbol.char}" == "{lamp.number}" and (symbol.style.color is :red) == is_left_out
 
-    // A lamp that points straight down hides its own aiming point.
-    aim = plan.viewport.cell(lamp.aim.x, lamp.aim.y)
-    expect plan.at(aim).char == '+' or aim == plan.viewport.cell(place.x, place.y)
+    // A lamp that points straight down hides its own aiming point, and just to its left there's no
+    // room for the aim's number.
+    (aim, hung) = (plan.viewport.cell(lamp.aim.x, lamp.aim.y), plan.viewport.cell(place.x, place.y))
+    is_crowded = aim.row == hung.row and hung.column - aim.column is 1 | 2
+    expect plan.at(aim).char == (if is_crowded { '○' } else { '+' }) or aim == hung
     desk.press("\t")
   }
 }
@@ -310,6 +312,7 @@ test "every number is whole and true, and the selected lamp has its own" (seed: 
     // Each lamp and aim has a number or a mark in its place, and only the selected lamp hides one.
     for place in places {
       if own.any(number => number.covers(place.cell)) { continue }
+      if place.cell == at_aim.cell and plan.at(place.cell).char == '○' { continue }
       expect plan.at(place.cell).char == '●'
         or shown.has(place)
         or (place.is_aim and plan.at(place.cell).char == '○')

@@ -58,7 +58,7 @@ fn plan(edit app: App, columns: Size, rows: Size) {
   ui.canvas((edit frame) => plan_picture.draw(edit frame, app, viewport))
   ui.on_event(event => {
     :mouse(mouse) = event else return false
-    dragging.handle_mouse(edit app, viewport, mouse)
+    dragging.handle_mouse(edit app, viewport, columns, mouse)
     true
   })
 }

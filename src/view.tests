@@ -20,6 +20,11 @@ test "the help takes the keys until it's closed" {
   expect not desk.shows("Lamp 3 on its bar") and desk.app.count(:lamp) == 6
 }
 
+test "the help explains the marks that aren't numbers, and fits on the screen" {
+  desk = after(sample(), "?")
+  expect desk.shows("● ○ Lamps, and aiming points, with no room") and desk.shows("Esc\u{a0}close")
+}
+
 fn random_input(edit rng: random.Rng) -> Text {
   letters = "111222345nnnxxlbadtmcfor+-,.<>[]uuUs?"
   special = [up, down, left, right, "\t", "\r", "\x1b", "\x1b", "\x7f"]
