@@ -1,7 +1,7 @@
 // These tests check where the drawing's text lands, taking a letter to be 8 units wide and 10 high.
 import ./plot { Lamp, Plot }
 import ./sample { sample }
-import ./shows { random_show, row_of }
+import ./shows { crowded_show, random_show, row_of }
 import ./units { Point }
 
 // A caption is any text that isn't about a lamp.
@@ -51,27 +51,35 @@ fn cut_off_labels(show: Plot) -> List<Text> {
   labels_in(svg).filter(label => label.left < 0 or label.right > width).map(label => label.text)
 }
 
-// The dimmers and filters that are written on a lamp of their own bar.
+data Spot { x: Int, y: Int }
+
+// Where each lamp's symbol is drawn, in the order of the plot's lamps. A symbol is two shapes.
+fn lamp_spots(svg: Str) -> List<Spot> {
+  svg.split_text("translate(").list()[1..].chunks(2).map(shapes => {
+    (x, y) = shapes[0].cut(')').0.cut(' ')
+    Spot { x: number(x), y: number(y) }
+  })
+}
+
+// Where each lamp's aiming point is drawn, in the same order.
+fn aim_spots(svg: Str) -> List<Spot> {
+  svg.split_text("<circle")
+    .list()[1..]
+    .map(tag => Spot { x: number(attribute(tag, "cx")), y: number(attribute(tag, "cy")) })
+}
+
+fn Label.is_within(self, reach: Int, spot: Spot) -> Bool {
+  @left - reach < spot.x < @right + reach and @top - reach < spot.y < @bottom + reach
+}
+
+// The aims, dimmers and filters that are written on a lamp, whose symbol reaches 22 units.
 fn labels_on_lamps(show: Plot) -> List<Text> {
-  // The drawing ends with each lamp's aim, number, dimmer and filter, and then the audience.
-  labels = copy labels_in(svg_of(show)).last_items(4 * show.lamps.size + 1)
-  var found = List<Text>()
-  for index, lamp in show.lamps {
-    for other, neighbor in show.lamps {
-      if neighbor.bar != lamp.bar { continue }
-
-      // A lamp's symbol reaches 22 units from the middle of its number.
-      middle = labels[4 * other + 1]
-      (x, y) = ((middle.left + middle.right) / 2, (middle.top + middle.bottom) / 2)
-      for label in labels[4 * index + 2..4 * index + 4] {
-        if label.left - 22 < x < label.right + 22 and label.top - 22 < y < label.bottom + 22 {
-          found.push(label.text)
-        }
-      }
-    }
-  }
-
-  found
+  svg = svg_of(show)
+  lamps = lamp_spots(svg)
+  labels_in(svg)
+    .filter(label => label.role is :aim | :dimmer | :filter)
+    .filter(label => lamps.any(lamp => label.is_within(22, lamp)))
+    .map(label => label.text)
 }
 
 fn show_with_side_bar() -> Plot {
@@ -170,3 +178,73 @@ test "lamps 11 and 14 don't have their numbers run together, when they're 14 cm 
 }
 
 test "the sample has all of its labels" { expect not says_labels_are_left_off(svg_of(sample())) }
+
+// The indexes of the spots that a reader could take this label for: the nearest, if it's close by.
+fn Label.nearest(self, spots: [Spot]) -> List<Size> {
+  (x, y) = ((@left + @right) / 2, (@top + @bottom) / 2)
+  distances = spots.map(spot => (spot.x - x).pow(2) + (spot.y - y).pow(2))
+  List
+    .filled_by(spots.size, index => Size(index))
+    .filter(index => distances[index] == distances.min() and @is_within(40, spots[index]))
+}
+
+// What a lamp's label should say. An open white lamp has none for its filter.
+fn true_text(design: Design, index: Size, role: Role) -> Text {
+  lamp = design.plot.lamps[index]
+  match role {
+    :number => "{lamp.number}"
+    :dimmer => design.patch.plugs[index].dimmer.map(dimmer => "D{dimmer + 1}") else "none"
+    :filter => lamp.filter
+    :aim => design.plot.lamps
+      .filter(other => other.aim == lamp.aim)
+      .map(other => other.number)
+      .sorted()
+      .map(each_number => "{each_number}")
+      .join(", ")
+    :caption => panic("a caption isn't a lamp's")
+  }
+}
+
+test "each label is clear of the rest and true of what it's nearest, or is owned up to" (
+  seed: u64,
+) {
+  show = each(random_show(seed, 6), crowded_show(seed))
+  (design, svg) = (Design.new(show), svg_of(show))
+  expect overlapping_labels(svg) == []
+    and labels_on_lamps(show) == []
+    and cut_off_labels(show) == []
+
+  // No lamp's symbol is painted over a number that was written before it.
+  (lamps, aims) = (lamp_spots(svg), aim_spots(svg))
+  for shape, before in svg.split_text("<path").list() {
+    for label in labels_in(before).filter(label => label.role is :number) {
+      expect not lamps[shape / 2..].any(lamp => label.is_within(22, lamp))
+    }
+  }
+
+  var named = Set<(Size, Role)>()
+  for label in labels_in(svg).filter(label => label.role is not :caption) {
+    owners = label.nearest(if label.role is :aim { aims } else { lamps })
+      .filter(index => true_text(design, index, label.role) == label.text)
+    expect not owners.is_empty()
+    for index in owners { named.add((index, label.role)) }
+  }
+
+  var is_any_missing = false
+  for index, lamp in lamps {
+    for role in [Role.number, :aim, :dimmer, :filter] {
+      if named.has((index, role)) or true_text(design, index, role).is_empty() { continue }
+      is_any_missing = true
+
+      // A short label is only left off where there's something else close by.
+      spot = if role is :aim { aims[index] } else { lamp }
+      neighbors = (lamps + aims).count(
+        other => (other.x - spot.x).abs() < 120 and (other.y - spot.y).abs() < 120
+      )
+      expect neighbors > 1
+        or labels_in(svg).any(label => label.role is :caption and label.is_within(60, spot))
+    }
+  }
+
+  expect says_labels_are_left_off(svg) == is_any_missing
+}
