@@ -26,6 +26,8 @@ None.
 - A rig isn't held as it's plugged. Changing a lamp's watts or levels, the number of lamps or the rack may move other lamps to other dimmers, so print again afterward. Aiming and moving never do.
 - The levels screen shows five rows of advice, and the dimmer sheet has all of it. On a large rig, taking the advice for a lamp that has no dimmer may cost another lamp its own.
 - On a screen of 80 columns or more, each value in the three sheets is under its own heading, and nothing is lost. Long text continues within its column. A table of levels has as many dimmers as fit, up to the twelve that it has on paper.
+- On the printed drawing, lamps with the same aiming point share one label, in rising order, and a lamp that has no dimmer is marked "none". No aim, dimmer or filter label is printed on other text, a lamp, an aim or a bar, or nearer to another lamp or aim than to its own. It may go on the other side. One that still has no room is left off, and a line under the drawing says that the tables give it.
+- Where two lamps' own numbers would run together on the drawing, the lower number is left off in the same way, with its dimmer and filter.
 - A lamp that's off in every scene gets no dimmer.
 - On the plan, a lamp's or an aiming point's number is shown only if it's whole, touches no other digits on its row and hides no other lamp. Otherwise there's a ● for the lamp, or a ○ for the aim. A digit in an area's name gives way to a number beside it, and becomes "…".
 - The selected lamp always shows its number on its bar, and at its aim unless the two would run together. It may hide other marks, and at the plan's right edge its number moves left to stay whole. A lamp hides any aiming point in its own cell.

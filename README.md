@@ -50,7 +50,7 @@ The proofs are about calls that finish. They don't rule out a panic.
 
 ## What else is only tested
 - That the sharing powers as many lamps as possible, on the fewest dimmers. It matches an exhaustive search on rigs of up to seven lamps and three dimmers. It powers as many as an exhaustive search does on sixteen rigs of some 40 to 80 lamps. At that size the search is cut short, and can still miss the best way, as it has with 40 lamps in two groups. A miss is likely on a rack of many more than 48 dimmers of two ratings, or 24 of three.
-- The printed page. For made-up shows, it's read back as a crew would read it, and has to give the rig that was drawn, safe loads, each lamp's levels and its filter. The drawing, the hanging plan, the plan's sidebar and the levels screen have to give the same dimmers as the dimmer sheet. The drawing's labels are checked against its sides and the lamps on their own bar, by an estimate of their size. They can still overlap each other. No test opens the page in a browser.
+- The printed page. For made-up shows, it's read back as a crew would read it, and has to give the rig that was drawn, safe loads, each lamp's levels and its filter. The drawing, the hanging plan, the plan's sidebar and the levels screen have to give the same dimmers as the dimmer sheet. The drawing's labels are checked against its sides, the lamps and each other, by an estimate of their size. Each has to be true of the lamp or aim that it's nearest, and the page has to say if one is left off. No test opens the page in a browser.
 - The sheets on the screen. For made-up shows with long names, at 80 to 129 columns, each value is read back from under its heading.
 - The plan. For made-up shows, its pools are compared cell by cell with trigonometry at the height in the caption, and so are the areas' percentages. On crowded ones, every number is read back and clicked on. Its colors and other marks are tested on examples.
 - The keys, the mouse, the forms and undo, and that taking the advice finds a lamp a dimmer.

@@ -7,13 +7,13 @@ import ./units { Point }
 // A caption is any text that isn't about a lamp.
 type Role = number | aim | dimmer | filter | caption
 
-data Label { text: Text, role: Role, left: Int, right: Int, top: Int, bottom: Int }
+data Printed { text: Text, role: Role, left: Int, right: Int, top: Int, bottom: Int }
 
 fn attribute(tag: Str, name: Str) -> Str? { (try tag.cut_text(" {name}=\"").1).cut('"').0 }
 
 fn number(text: Str?) -> Int { text?.to_int() else panic("it's a number") }
 
-fn Label.new(element: Str) -> Label {
+fn Printed.new(element: Str) -> Printed {
   (tag, some(text)) = element.cut('<').0.cut('>') else panic("a tag is closed")
   (x, y, width) = (number(attribute(tag, "x")), number(attribute(tag, "y")), 8 * text.size)
   left = match attribute(tag, "text-anchor") else "middle" {
@@ -22,7 +22,7 @@ fn Label.new(element: Str) -> Label {
     else => x - width / 2
   }
 
-  Label { text, role: role_of(tag, text), left, right: left + width, top: y - 10, bottom: y }
+  Printed { text, role: role_of(tag, text), left, right: left + width, top: y - 10, bottom: y }
 }
 
 fn role_of(tag: Str, text: Str) -> Role {
@@ -35,14 +35,14 @@ fn role_of(tag: Str, text: Str) -> Role {
   if text.starts_with("D") or text.starts_with("no") { :dimmer } else { :filter }
 }
 
-fn Label.overlaps(self, other: Label) -> Bool {
+fn Printed.overlaps(self, other: Printed) -> Bool {
   @left < other.right and other.left < @right and @top < other.bottom and other.top < @bottom
 }
 
 fn svg_of(show: Plot) -> Text { draw(Design.new(show)).into_text() }
 
-fn labels_in(svg: Str) -> List<Label> {
-  svg.split_text("<text").list()[1..].map(element => Label.new(element))
+fn labels_in(svg: Str) -> List<Printed> {
+  svg.split_text("<text").list()[1..].map(element => Printed.new(element))
 }
 
 fn cut_off_labels(show: Plot) -> List<Text> {
@@ -50,8 +50,6 @@ fn cut_off_labels(show: Plot) -> List<Text> {
   width = number(attribute(svg, "viewBox")?.words().get(2))
   labels_in(svg).filter(label => label.left < 0 or label.right > width).map(label => label.text)
 }
-
-data Spot { x: Int, y: Int }
 
 // Where each lamp's symbol is drawn, in the order of the plot's lamps. A symbol is two shapes.
 fn lamp_spots(svg: Str) -> List<Spot> {
@@ -68,7 +66,7 @@ fn aim_spots(svg: Str) -> List<Spot> {
     .map(tag => Spot { x: number(attribute(tag, "cx")), y: number(attribute(tag, "cy")) })
 }
 
-fn Label.is_within(self, reach: Int, spot: Spot) -> Bool {
+fn Printed.is_within(self, reach: Int, spot: Spot) -> Bool {
   @left - reach < spot.x < @right + reach and @top - reach < spot.y < @bottom + reach
 }
 
@@ -180,12 +178,19 @@ test "lamps 11 and 14 don't have their numbers run together, when they're 14 cm 
 test "the sample has all of its labels" { expect not says_labels_are_left_off(svg_of(sample())) }
 
 // The indexes of the spots that a reader could take this label for: the nearest, if it's close by.
-fn Label.nearest(self, spots: [Spot]) -> List<Size> {
+fn Printed.nearest(self, spots: [Spot]) -> List<Size> {
   (x, y) = ((@left + @right) / 2, (@top + @bottom) / 2)
   distances = spots.map(spot => (spot.x - x).pow(2) + (spot.y - y).pow(2))
   List
     .filled_by(spots.size, index => Size(index))
     .filter(index => distances[index] == distances.min() and @is_within(40, spots[index]))
+}
+
+fn bars_near(show: Plot, spot: Spot) -> Size {
+  show.bars.count(bar => {
+    (x, y, width, height) = Page { shown: bounds(show) }.box(bar.outline())
+    x - 80 < spot.x < x + width + 80 and y - 80 < spot.y < y + height + 80
+  })
 }
 
 // What a lamp's label should say. An open white lamp has none for its filter.
@@ -242,9 +247,17 @@ test "each label is clear of the rest and true of what it's nearest, or is owned
         other => (other.x - spot.x).abs() < 120 and (other.y - spot.y).abs() < 120
       )
       expect neighbors > 1
+        or bars_near(show, spot) > 1
         or labels_in(svg).any(label => label.role is :caption and label.is_within(60, spot))
     }
   }
 
   expect says_labels_are_left_off(svg) == is_any_missing
+}
+
+test "a lamp that's aimed at an area's name keeps its aim's label" {
+  var show = row_of(1)
+  aim = Point { x: show.areas[0].center.x, y: show.areas[0].center.y + each(-25..=25) }
+  show.set_lamp(0, Lamp { ..show.lamps[0], aim })
+  expect texts_of(svg_of(show), :aim) == ["1"] and overlapping_labels(svg_of(show)) == []
 }

@@ -10,7 +10,14 @@ import ./units { Point }
 
 data PrintedTable { caption: Text, headings: List<Text>, rows: List<List<Text>> }
 data PrintedSheet { warnings: List<Text>, tables: List<PrintedTable> }
-data Paper { drawing: Text, hanging: PrintedSheet, filters: PrintedSheet, dimmers: PrintedSheet }
+
+data Paper {
+  drawing: Text,
+  leaves_labels_off: Bool,
+  hanging: PrintedSheet,
+  filters: PrintedSheet,
+  dimmers: PrintedSheet,
+}
 
 // What's inside each element that has this tag.
 fn contents(html: Str, tag: Str) -> List<Text> {
@@ -39,7 +46,13 @@ fn Paper.new(show: Plot) -> Paper {
   html = printout.page(Design.new(show)).replace("&#39;", "'")
   [hanging, filters, dimmers] = contents(html, "section").map(section => PrintedSheet.new(section))
     else panic("there are three sheets")
-  Paper { drawing: contents(html, "svg")[0], hanging, filters, dimmers }
+  Paper {
+    drawing: contents(html, "svg")[0],
+    leaves_labels_off: html.contains("are left off"),
+    hanging,
+    filters,
+    dimmers,
+  }
 }
 
 fn PrintedTable.cell(self, row: [Text], heading: Str) -> Text {
@@ -62,6 +75,13 @@ fn Paper.dimmer_of(self, show: Plot, lamp: Lamp) -> Text? {
   rows = loads.rows.filter(row => lamps_listed(show, loads.cell(row, "Lamps")).has(lamp))
   expect rows.size <= 1
   loads.cell(try rows.first(), "Dimmer")
+}
+
+// A lamp's number on the drawing, and the labels that follow it, up to the next lamp's or aim's.
+fn Paper.labels_of(self, name: Str) -> List<Text> {
+  rest = @drawing.cut_text("\"bold\">{name}</text>").1 else return []
+  texts = contents(rest, "text")
+  ["{name}"] + texts[..texts.find_where(text => text[0].is_digit()) else texts.size]
 }
 
 fn is_never_on(lamp: Lamp) -> Bool { lamp.levels.max() == 0 }
@@ -194,21 +214,22 @@ test "the drawing, the hanging plan and the screens give the dimmer sheet's dimm
   show = random_show(seed, 8)
   paper = Paper.new(show)
 
-  // The drawing ends with four labels for each lamp, and one for the audience.
-  labels = copy contents(paper.drawing, "text").last_items(4 * show.lamps.size + 1)
   var plan = Desk.new(show, (40, 24))
   levels = after(show, "2")
-  for index, lamp in show.lamps {
+  for lamp in show.lamps {
     (drawn, hung, beside_plan, beside_levels): (Text, Text, Text, Text) = match paper.dimmer_of(
       show, lamp,
     ) {
       some(dimmer) => ("D{dimmer}", dimmer, "Dimmer {dimmer}", dimmer)
-      none if is_never_on(lamp) => ("no dimmer", "unused", "Off in every scene", "unused")
-      none => ("no dimmer", "NONE", "No dimmer!", "none!")
+      none if is_never_on(lamp) => ("none", "unused", "Off in every scene", "unused")
+      none => ("none", "NONE", "No dimmer!", "none!")
     }
 
     name = "{lamp.number}"
-    expect labels[4 * index..4 * index + 4] == [name, name, drawn, lamp.filter]
+    labels = paper.labels_of(name)
+    wanted = [name, drawn, lamp.filter].filter(text => not text.is_empty())
+    expect labels
+      == if paper.leaves_labels_off { wanted.filter(text => labels.has(text)) } else { wanted }
     part = paper.hanging.tables[lamp.bar]
     expect part.rows.any(row => part.cell(row, "Lamp") == name and part.cell(row, "Dimmer") == hung)
     expect plan.shows(" {beside_plan} ")

@@ -28,7 +28,8 @@ pub fn page(design: Design) -> Text {
   picture: Html = """
     {drawing.draw(design)}
     <p>Distances are in meters. Left and right are as the audience sees them. Up is toward the back
-    wall, and out is over the audience, both from the stage's front edge.</p>
+    wall, and out is over the audience, both from the stage's front edge. A lamp that's marked
+    "none" has no dimmer.</p>
     """
   all: Html = """
     <!doctype html><html lang="en"><head><meta charset="utf-8"><title>{title}</title>{style}</head><body>

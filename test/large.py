@@ -75,6 +75,8 @@ for table in re.findall(r"level, in percent</caption>(.*?)</table>", paper, re.S
     rows = [re.findall(r"<t[hd]>(.*?)<", row)[1:] for row in re.findall(r"<tr>(.*?)</tr>", table)]
     faders.update((dimmer, list(map(int, levels))) for dimmer, *levels in zip(*rows))
 labels = dict(re.findall(r'"bold">(\d+)</text>\s*<text[^>]*>D(\d+)<', paper))
+assert labels, "some lamps have room for their dimmers on the drawing"
+is_crowded = "are left off" in paper
 
 listed = [int(number) for number in re.findall(r"Lamp (\d+) has no dimmer", paper)]
 for dimmer, rating, load, names in re.findall(r"<td>(\d+)</td><td>(\d+) W</td><td>(\d+) W</td><td>([\d, ]+)<", paper):
@@ -83,7 +85,8 @@ for dimmer, rating, load, names in re.findall(r"<td>(\d+)</td><td>(\d+) W</td><t
     assert sum(lamps[number]["watts"] for number in numbers) == int(load) <= int(rating)
     assert all(lamps[number]["levels"] == lamps[numbers[0]]["levels"] for number in numbers)
     assert faders.pop(dimmer) == lamps[numbers[0]]["levels"]
-    assert all(labels.pop(str(number)) == dimmer for number in numbers)
+    drawn = [number for number in numbers if not is_crowded or str(number) in labels]
+    assert all(labels.pop(str(number)) == dimmer for number in drawn)
     listed += numbers
 assert not faders and not labels, "nothing is given for a dimmer that the sheet doesn't list"
 assert sorted(listed) == sorted(lamps), "each lamp is on one dimmer, or is named as having none"
