@@ -142,3 +142,11 @@ test "on a crowded plan, a click picks up the lamp or the aim that's drawn there
     }
   }
 }
+
+test "a drag that ends where it began keeps redo" {
+  var desk = Desk.new(sample())
+  desk.press("xu")
+  start = find(desk, "+3")
+  desk.press(press(start) + drag(start, 1, 0) + drag(start, 0, 0) + release + "U")
+  expect desk.app.plot().lamps == sample().lamps[1..]
+}
