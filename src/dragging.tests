@@ -1,6 +1,7 @@
+import random
 import ./helpers { Desk }
 import ./light_model { hung_at }
-import ./plot { Bar, Lamp }
+import ./plot { Bar, Lamp, Plot }
 import ./sample { sample }
 import ./shows { crowded_show, random_show }
 
@@ -150,3 +151,25 @@ test "a drag that ends where it began keeps redo" {
   desk.press(press(start) + drag(start, 1, 0) + drag(start, 0, 0) + release + "U")
   expect desk.app.plot().lamps == sample().lamps[1..]
 }
+
+test "any drag is one step for undo, or none at all if it changes nothing" (seed: u64) {
+  var rng = random.new(seed), desk = Desk.new(sample())
+  desk.press("c".repeat(4) + "u".repeat(rng.below(5)))
+  (before, start) = (copy desk.app, find(desk, each("+3", "3═", "═══2", "┌Desk")))
+  desk.press(press(start))
+  for _ in 0..=rng.below(4) { desk.press(drag(start, rng.below(5) - 2, rng.below(3) - 1)) }
+  returns_to_start = rng.below(2) == 0
+  if returns_to_start { desk.press(drag(start, 0, 0)) }
+  desk.press([release, "f"][rng.below(2)])
+
+  if returns_to_start { expect desk.app.plot() == before.plot() }
+  if desk.app.plot() == before.plot() {
+    expect plots(desk.app.past) == plots(before.past)
+      and plots(desk.app.future) == plots(before.future)
+  } else {
+    expect plots(desk.app.past) == plots(before.past + [before.design])
+      and desk.app.future.is_empty()
+  }
+}
+
+fn plots(designs: [Frozen<Design>]) -> List<Plot> { designs.map(design => design.plot) }
