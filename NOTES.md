@@ -34,5 +34,6 @@ None.
 - A new lamp hangs on the bar that was last selected, by itself or by working on one of its lamps. It takes the lowest free number, and is at full in the scene that's shown, or in all of them under "All lamps on". A new scene starts as a copy of the current one.
 - A bar can't be removed, or shortened, from under its lamps. Lamps less than 30 cm apart on one bar get a warning on the hanging plan.
 - Any filter code can be typed. Thirteen of Lee's are known by name and color, and the others are drawn white.
-- A change is saved within about half a second, so a crash can lose that much. If the last save fails, the plot is printed on the terminal. Undo lasts until the program ends.
+- A change is saved within about half a second, so a crash can lose that much. If the last save fails, the plot is printed on the terminal.
+- Undo lasts until the program ends. A drag is one step, and one that ends where it began leaves undo and redo as they were.
 - The program owns plot.json while the show is open, and its next save replaces an edit made by hand. Saves follow the folder if it's renamed. The folder may be a link, but a plot.json that's a link is refused.

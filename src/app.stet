@@ -112,10 +112,10 @@ pub fn App.undo(edit self) {
   @switch_to(earlier)
 }
 
-// Undoes the last change, and doesn't keep it for redo.
-pub fn App.take_back(edit self) {
+// Undoes the last change as if it had never been made. `future` is what redo led to before it.
+pub fn App.take_back(edit self, take future: List<Frozen<Design>>) {
   @undo()
-  @future.clear()
+  @future = future
 }
 
 pub fn App.redo(edit self) {

@@ -1,4 +1,5 @@
-// Picks things up from the plan with the mouse. A whole drag is one step for undo.
+// Picks things up from the plan with the mouse. A whole drag is one step for undo, and one that
+// changes nothing is none.
 import extra/tui { MouseEvent }
 import ./app { App, Kind }
 import ./design { Design }
@@ -21,6 +22,7 @@ pub type Drag {
   handle: Handle,
   index: Size,
   original: Frozen<Design>,
+  future: List<Frozen<Design>>,
 }
 
 fn is_within(pointer: Cell, viewport: Viewport, outline: Rectangle) -> Bool {
@@ -67,7 +69,7 @@ fn Drag.move_to(self, edit app: App, pointer: Cell) {
     return
   }
 
-  if app.plot() != @original.plot { app.take_back() }
+  if app.plot() != @original.plot { app.take_back(@future) }
   app.commit(plot)
 }
 
@@ -78,7 +80,14 @@ pub fn handle_mouse(edit app: App, viewport: Viewport, columns: Size, event: Mou
       (app.drag, app.notice) = (none, "")
       (handle, index) = pick(app, viewport, columns, pointer) else return
       app.select(handle.kind, index)
-      app.drag = Drag { viewport, start: pointer, handle, index, original: app.design }
+      app.drag = Drag {
+        viewport,
+        start: pointer,
+        handle,
+        index,
+        original: app.design,
+        future: app.future,
+      }
     }
     :drag(:left) => if app.drag is some(drag) { drag.move_to(edit app, pointer) }
     :release(_) => app.drag = none
