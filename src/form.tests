@@ -75,3 +75,12 @@ test "a bar can't be cut from under its lamps, and Esc gives up" {
   desk.press("\x1b")
   expect desk.app.form is none and desk.app.plot() == sample()
 }
+
+fn fill_face_height(text: Str) -> Text { "s\t\t\t" + fill([text]) }
+
+test "a face height of 3 m is kept, and a greater one is refused" {
+  expect after(sample(), fill_face_height("3")).app.plot().stage.face_height == 300
+  desk = after(sample(), fill_face_height(each("3.01", "160")))
+  expect desk.app.form is not none and desk.app.plot() == sample()
+  expect desk.shows("Face height needs meters from 0.01 to 3,")
+}

@@ -83,6 +83,19 @@ test "a file that isn't a valid plot is left alone" with scenarios {
   })
 }
 
+test "a show that was saved with faces at 160 m opens, and can be mended" with scenarios {
+  var show = sample()
+  show.stage.face_height = 16_000
+  with_machine(() => {
+    scenarios.write_file("show/plot.json", show.to_json())
+    process = start_command("show", has_terminal: true)
+    press(process, "", "Pools on faces, at 160.00 m")
+    press(process, "s\t\t\t\x151.60\r", "Pools on faces, at 1.60 m")
+    process.type_text("q")
+    expect process.wait_for_exit(10s) == 0 and read_file("show/plot.json") == sample().to_json()
+  })
+}
+
 test "a plot that can't be read isn't taken for a new show" with scenarios {
   with_machine(() => {
     // A folder in its place makes the read fail, and not the calls before it.
