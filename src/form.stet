@@ -133,6 +133,8 @@ fn Form.point(self, x: Field, y: Field) -> Point { Point { x: @coordinate(x), y:
 
 // Returns the plot with what's been typed.
 pub fn Form.applied_to(self, take plot: Plot) -> Plot {
+  claim if succeeds and @subject is :stage { result.stage.face_height <= 300 }
+
   match @subject {
     :scene(index) => plot.rename_scene(index, @name(:name))
     :level(lamp, scene) =>

@@ -84,3 +84,12 @@ test "a face height of 3 m is kept, and a greater one is refused" {
   expect desk.app.form is not none and desk.app.plot() == sample()
   expect desk.shows("Face height needs meters from 0.01 to 3,")
 }
+
+type TypedHeight = Int where -50 <= it <= 1000
+
+test "a face height is kept just if it's from 1 cm to 3 m" (height: TypedHeight) {
+  desk = after(sample(), fill_face_height(meters(height)))
+  is_possible = 1 <= height <= 300
+  expect (desk.app.form is none) == is_possible
+  expect desk.app.plot().stage.face_height == if is_possible { height } else { 160 }
+}
