@@ -16,6 +16,7 @@ None.
 
 ## Other rules that a user would notice
 - Distances are meters, to the centimeter, and at most 1,000. Left and right are the audience's. The stage and the areas are rectangles, and a bar runs across the stage or up it.
+- A face's height is at most 3 m, and the stage's form refuses more. A show that was saved with a greater height opens with it, and that form can't be kept until the height is mended.
 - Lamps hang overhead and are aimed at the floor. Booms at or below head height aren't provided for.
 - The actor is taken to face the audience, and each area needs light from both the left and the right. A lamp counts for a side if it's at least 1 m to that side for every 4 m that it's in front of the face or above it, and at most 1 m behind for every 2 m to the side. So flat front light, top light and back light count for neither side.
 - A beam is a cone with a hard edge. Nothing casts a shadow, and any level above 0% counts as light. A faint pool is drawn brighter than it is, so that it can be seen.

@@ -42,6 +42,7 @@ The proofs are about calls that finish. They don't rule out a panic.
 
 **The plot and its file**
 - Every lamp hangs within the length of a bar that exists, and has its own number and a level in every scene. Hanging a lamp changes no other, removing a bar moves no lamp, and adding or removing a scene keeps the other levels.
+- The stage's form never accepts a face height above 3 m. That it accepts the rest, and that a show saved with a greater one opens, are only tested.
 - No file is saved until the folder has been locked, and its plot has been read or found missing. A read that fails in any other way is never taken for a new show. Files are only written by Stet's `save`, which replaces them whole, and only in the one folder that was opened. What's saved, when it's saved, and that the lock is kept are only tested.
 
 ## What's checked as it runs

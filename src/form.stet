@@ -11,6 +11,9 @@ pub type Subject =
   | scene(Size)
   | level(lamp: Size, scene: Size)
 
+// This catches a height that's typed in centimeters. A saved plot may still have a greater one.
+const max_face_height = 300
+
 const a_length = "meters from 0.01 to 1000, such as 2.45"
 const a_place = "meters from -1000 to 1000, such as -2.45"
 
@@ -18,7 +21,7 @@ pub table Field | label: Str             | wants: Str {
   name          | "Name"                 | "some text"
   width         | "Width, m"             | a_length
   depth         | "Depth, m"             | a_length
-  face_height   | "Face height, m"       | a_length
+  face_height   | "Face height, m"       | "meters from 0.01 to 3, such as 1.60"
   dimmers       | "Dimmers x watts"      | "counts up to 512 and ratings, such as 6x2400, 4x1200"
   x             | "Right of center, m"   | a_place
   y             | "Up from the edge, m"  | a_place
@@ -129,6 +132,12 @@ fn Form.length(self, field: Field) -> Length {
   Length.of(@coordinate(field)) else fail Invalid { field }
 }
 
+fn Form.face_height(self) -> Length {
+  height = @length(:face_height)
+  if height > max_face_height { fail Invalid { field: :face_height } }
+  height
+}
+
 fn Form.point(self, x: Field, y: Field) -> Point { Point { x: @coordinate(x), y: @coordinate(y) } }
 
 // Returns the plot with what's been typed.
@@ -143,7 +152,7 @@ pub fn Form.applied_to(self, take plot: Plot) -> Plot {
       title: @name(:name),
       width: @length(:width),
       depth: @length(:depth),
-      face_height: @length(:face_height),
+      face_height: @face_height(),
       dimmers: rack.read(@text(:dimmers)) else fail Invalid { field: :dimmers },
     }
     :lamp(index) => {

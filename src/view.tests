@@ -50,10 +50,11 @@ test "whatever is typed or dragged can be undone and redone" (seed: u64, is_empt
 test "the largest and smallest measures can be drawn" {
   (length, place) = (each("0.01", "1000"), each("-1000", "0", "1000"))
   (size, spot) = ("\t\x15{length}", "\t\x15{place}")
-  var desk = after(
-    Plot.new(),
-    "s{size}{size}{size}\rn\r{size}{size}\t{spot}{spot}\ran\r{size}{size}{spot}{spot}\r",
-  )
+  var desk = after(Plot.new(), "s{size}{size}\r")
+
+  // The form refuses faces at 1000 m, but a saved show may have them.
+  desk.app.change((edit plot) => plot.stage.face_height = plot.stage.width)
+  desk.press("n\r{size}{size}\t{spot}{spot}\ran\r{size}{size}{spot}{spot}\r")
   desk.press("ln\r\t\t\x15179\t\t{spot}{spot}\r{up}{left}+tf")
   expect desk.app.form is none and desk.shows("Lamp 1, on Bar 1")
   expect printout.page(desk.app.design).contains("<td>179°</td>")
