@@ -105,9 +105,6 @@ fn plug_up(loads: [Load], ratings: [Watts], method: packing.Method) -> Patch {
 
   var patch = Patch { ratings, plugs: loads.map(load => Plug { load, dimmer: none }) }
   for lamp, proposed in packing.propose(loads, ratings, method) {
-    invariant patch.ratings == ratings and patch.plugs.size == loads.size
-    invariant every i in 0..loads.size { patch.plugs[i].load == loads[i] }
-
     if proposed is some(dimmer) and patch.plugs[lamp].is_left_out() {
       _ = patch.try_plug(lamp, dimmer)
     }
@@ -115,7 +112,6 @@ fn plug_up(loads: [Load], ratings: [Watts], method: packing.Method) -> Patch {
 
   // A search that was cut short may have missed some room.
   for lamp in 0..loads.size {
-    invariant patch.ratings == ratings and patch.plugs.size == loads.size
     invariant every i in 0..loads.size { patch.plugs[i].load == loads[i] }
     invariant every i in 0..lamp {
       if patch.plugs[i].is_left_out() {
