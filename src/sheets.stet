@@ -36,6 +36,11 @@ pub fn hanging_plan(design: Design) -> Sheet {
         and design.coverage(area, scene).verdict() is :lit)
   }
 
+  // Each area has its own warning, even if its name is a part of another's.
+  claim every area in design.plot.areas {
+    if area_warning(design, area) is some(warning) { result.warnings.has(warning) }
+  }
+
   plot = design.plot
   var sheet = Sheet { title: "Hanging plan", warnings: dark_areas(design) }
   for bar_index, bar in plot.bars {
