@@ -13,6 +13,9 @@ None.
 7. Every saved show opens, with each lamp on the same dimmer as before.
 8. If the hanging plan has no warning about an area, some one scene lights all of it from both sides.
 9. Every lamp number or level that I can read is the true one for the place where it's shown.
+10. A crew that starts from the record and follows the list ends up with exactly the dimmer sheet's rig.
+11. Holding never changes any lamp's dimmer, and leaves nothing to replug.
+12. While held, a used lamp leaves its recorded dimmer only for its own pin, or because that dimmer is gone or can't take it along with the lamps that it now has.
 
 ## Other rules that a user would notice
 - Distances are meters, to the centimeter, and at most 1,000. Left and right are the audience's. The stage and the areas are rectangles, and a bar runs across the stage or up it.
@@ -23,8 +26,18 @@ None.
 - An area is measured in 100 tiles, and a tile counts only if one beam covers all of it. So two pools that overlap by less than a tile can be reported as leaving a gap. An area that's an odd number of centimeters across is measured half a centimeter past each edge.
 - "All lamps on" draws every lamp's pool, so that it can be aimed, but only a lamp that has a dimmer counts toward an area's light.
 - The hanging plan has at most one warning for each area, in the areas' order. An area that's short under "All lamps on" gets its percentages. One that's fully lit there, but in no single scene, gets "No scene lights Sofa fully from both sides." There are no other warnings by scene, so an area may be dark in all scenes but one.
-- The program chooses the dimmers, and who goes without. It powers as many lamps as it can find room for, within the search's limits in README.md, and names the rest. It never bends a rule to fit one in, and doesn't know which lamps matter most.
-- A rig isn't held as it's plugged. Changing a lamp's watts or levels, the number of lamps or the rack may move other lamps to other dimmers, so print again afterward. Aiming and moving never do.
+- In a show that isn't held, the program chooses the dimmers, and who goes without. It powers as many lamps as it can find room for, within the search's limits in README.md, and names the rest. It never bends a rule to fit one in, and doesn't know which lamps matter most.
+- In a show that isn't held, changing a lamp's watts or levels, the number of lamps or the rack may move other lamps to other dimmers, so print again afterward. Aiming and moving never do.
+- `h` records each lamp's present dimmer, and keeps any pins. `H` drops the record and all pins. Each is one step for undo, if it changes anything. The record and the pins are saved.
+- While held, the sharing follows from the plot, the record and the pins alone, in three steps. A dimmer can take lamps if rules 1 and 2 still hold.
+  1. Pinned lamps go on their dimmers, in rising number. One whose dimmer can't take it, or is gone, is treated as unpinned for now, and the dimmer sheet warns of it.
+  2. Each dimmer keeps as many as it can take of its recorded lamps that aren't yet placed. Between equally many, it keeps the set with the lowest number, then the next lowest, and so on.
+  3. Each remaining lamp, in rising number, joins the lowest-numbered dimmer in use that can take it, or else the lowest-rated empty one that can, the lowest-numbered among equals. Otherwise it goes without.
+- While held, the dimmer sheet's first table lists every lamp whose dimmer differs from the record, in rising number, or the sheet says "Nothing to replug." It also says if releasing would power more lamps. Everything else shows the rig as it will be after the replugging.
+- While held, every screen ends with a row of its own that says "Held", or "Held, 2 to replug".
+- A recorded lamp that's removed is listed as "5 (removed)", and its number isn't free until the next `h` or `H`. A lamp that had no dimmer at `h` isn't cabled, so it isn't in the record: removing it lists nothing, and frees its number.
+- A lamp can only be pinned while the rig is held, and a new or copied lamp has no pin and isn't in the record. A pinned lamp that's off in every scene keeps its pin, and gets no dimmer and no warning about the pin.
+- The record and the pins know a dimmer by its number, whatever is then typed for the rack. A pin outlasts its dimmer, and that lamp's form can't be kept until the pin is changed or cleared.
 - The levels screen shows five rows of advice, and the dimmer sheet has all of it. On a large rig, taking the advice for a lamp that has no dimmer may cost another lamp its own.
 - On a screen of 80 columns or more, each value in the three sheets is under its own heading, and nothing is lost. Long text continues within its column. A table of levels has as many dimmers as fit, up to the twelve that it has on paper.
 - On the printed drawing, lamps with the same aiming point share one label, in rising order, and a lamp that has no dimmer is marked "none". No aim, dimmer or filter label is printed on other text, a lamp, an aim or a bar, or nearer to another lamp or aim than to its own. It may go on the other side. One that still has no room is left off, and a line under the drawing says that the tables give it.
