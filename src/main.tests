@@ -73,6 +73,8 @@ test "a file that isn't a valid plot is left alone" with scenarios {
     ("[0,90,0]", "[0,101,0]"),
     (`"number":2`, `"number":1`),
     (`"watts":650`, `"watts":-650`),
+    (`"scenes"`, `"held":{"record":[],"pins":[[1,-1]]},"scenes"`),
+    (`"scenes"`, `"held":{"record":[[1,0],[1,1]],"pins":[]},"scenes"`),
     (`"title"`, `"newer":1,"title"`),
   )
   with_machine(() => {

@@ -32,6 +32,11 @@ pub data Lamp {
   levels: List<Percent>,
 }
 
+// `record` says where each cabled lamp is plugged, and `pins` where the designer wants some to be.
+// Both go from a lamp's number to an index in the stage's dimmers. That dimmer may since have gone,
+// and so may a recorded lamp.
+pub data Hold { record: Map<Size, Size>, pins: Map<Size, Size> }
+
 pub table Refusal | message: Str {
   no_bar          | "A lamp needs a bar to hang on."
   off_bar         | "That would leave a lamp past the end of its bar."
@@ -48,6 +53,7 @@ pub type Plot {
   pub readonly bars: List<Bar>,
   pub readonly scenes: List<Text>,
   pub readonly lamps: List<Lamp>,
+  pub readonly held: Hold? = none,
 }
   claim @scenes.size > 0, "there has to be a scene"
   claim every lamp in @lamps { lamp.levels.size == @scenes.size },
@@ -136,26 +142,59 @@ pub fn Plot.beam(self, lamp: Lamp) -> Beam {
   Beam.new(@position(lamp), lamp.aim, lamp.angle)
 }
 
+pub fn Plot.is_held(self) -> Bool { @held is not none }
+
+pub fn Plot.recorded_dimmer(self, number: Size) -> Size? { try (try @held).record.get(number) }
+
+pub fn Plot.pin(self, number: Size) -> Size? { try (try @held).pins.get(number) }
+
+// Replaces any earlier record, and keeps the pins.
+pub fn Plot.hold(edit self, take record: Map<Size, Size>) {
+  @held = Hold { record, pins: @held?.pins else Map() }
+}
+
+pub fn Plot.release(edit self) { @held = none }
+
+// A rig that isn't held has no pins.
+pub fn Plot.set_pin(edit self, number: Size, pin: Size?) {
+  edit hold = @held else return
+  if pin is some(dimmer) { hold.pins[number] = dimmer } else { _ = hold.pins.swap_remove(number) }
+}
+
 fn check_place(bars: [Bar], lamp: Lamp) {
   if lamp.bar >= bars.size { fail Refusal.no_bar }
   if not bars[lamp.bar].has(lamp.offset) { fail Refusal.off_bar }
 }
 
 // Gives the lamp the lowest free number, so that no other lamp's changes, and returns its index.
+// A removed lamp that's still cabled keeps its number.
 pub fn Plot.hang(edit self, lamp: Lamp) -> Size {
   require lamp.levels.size == @scenes.size
   claim succeeds == (lamp.bar < @bars.size and @bars[lamp.bar].has(lamp.offset))
   claim if succeeds {
     result < @lamps.size
-      and @lamps[result] == Lamp { ..lamp, number: result + 1 }
+      and @lamps[result] == Lamp { ..lamp, number: @lamps[result].number }
       and @lamps[..result] + @lamps[result + 1..] == old @lamps
   }
 
-  check_place(@bars, lamp)
-  var index: Size = 0
-  while index < @lamps.size and @lamps[index].number == index + 1 { index += 1 }
+  claim if succeeds and not @is_held() { @lamps[result].number == result + 1 }
 
-  @lamps.insert(index, Lamp { ..lamp, number: index + 1 })
+  // A new lamp is never taken for one that's already cabled or pinned.
+  claim if succeeds {
+    @recorded_dimmer(@lamps[result].number) is none and @pin(@lamps[result].number) is none
+  }
+
+  check_place(@bars, lamp)
+  var index: Size = 0, number: Size = 1
+  loop {
+    is_hung = index < @lamps.size and @lamps[index].number == number
+    if not is_hung and @recorded_dimmer(number) is none { break }
+    if is_hung { index += 1 }
+    number += 1
+  }
+
+  @lamps.insert(index, Lamp { ..lamp, number })
+  @set_pin(number, none)
   index
 }
 
@@ -167,7 +206,10 @@ pub fn Plot.set_lamp(edit self, index: Size, lamp: Lamp) {
   @lamps[index] = Lamp { ..lamp, number: @lamps[index].number }
 }
 
-pub fn Plot.remove_lamp(edit self, index: Size) { _ = @lamps.remove(index) }
+pub fn Plot.remove_lamp(edit self, index: Size) {
+  removed = @lamps.remove(index)
+  @set_pin(removed.number, none)
+}
 
 pub fn Plot.add_bar(edit self, take bar: Bar) { @bars.push(bar) }
 

@@ -11,6 +11,22 @@ test "lamps keep their numbers, and a new one fills the first gap" {
   expect show.lamps.map(lamp => lamp.number) == [1, 2, 3, 4, 5, 6, 7, 8]
 }
 
+test "a new lamp has no pin, and passes over the numbers of removed lamps that are still cabled" {
+  var show = sample()
+  show.hold(Map.of_pairs([(1, 2), (2, 2), (3, 3), (7, 0)]))
+  for number in [1, 5] { show.set_pin(number, 2) }
+  for index in [6, 4, 2, 1] { show.remove_lamp(index) }
+  first = show.hang(show.lamps[0])
+  second = show.hang(show.lamps[0])
+  expect (first, second) == (2, 4)
+  expect show.lamps.map(lamp => lamp.number) == [1, 4, 5, 6, 8]
+  expect show.lamps.map(lamp => show.pin(lamp.number)) == [2, none, none, none, none]
+
+  show.release()
+  third = show.hang(show.lamps[0])
+  expect show.lamps[third].number == 2 and show.pin(1) is none
+}
+
 test "a lamp can hang at the end of its bar, and no further" {
   var show = sample()
   expect show.hang(Lamp { ..show.lamps[0], bar: 2 }) fails :no_bar
@@ -51,4 +67,15 @@ test "a show that's saved reads back the same" (seed: u64, stage: Stage, areas: 
   var show = random_show(seed, 8)
   (show.stage, show.areas) = (stage, areas)
   expect json.decode_saved<Plot>(show.to_json()) == show
+}
+
+test "the record and the pins are saved" (record: Map<Size, Size>, pin: Size?) {
+  var show = sample()
+  show.hold(each(record, Map()))
+  show.set_pin(3, pin)
+  expect json.decode_saved<Plot>(show.to_json()) == show
+}
+
+test "a show that isn't held is saved with no record and no pins" {
+  expect not sample().to_json().contains(each("record", "pin"))
 }
