@@ -1,7 +1,7 @@
 // A plot together with its patch, and the light that the two give in each scene.
 import ./beam { Beam, Side }
 import ./coverage { Coverage }
-import ./patch { Load, Patch, share_out }
+import ./patch { Load, Patch, share_held, share_out }
 import ./plot { Area, Plot }
 import ./units { Position }
 
@@ -15,16 +15,32 @@ pub type Design { pub readonly plot: Plot, pub readonly patch: Patch }
 
   // The patch isn't saved, so it mustn't depend on the order of the edits. Otherwise a show that
   // was opened again wouldn't match its paperwork.
-  claim @patch == share_out(loads_of(@plot), @plot.stage.dimmers)
+  claim @patch
+    == if @plot.is_held() {
+      share_held(loads_of(@plot), @plot.stage.dimmers, pins_of(@plot), record_of(@plot))
+    } else {
+      share_out(loads_of(@plot), @plot.stage.dimmers)
+    }
 
 fn loads_of(plot: Plot) -> List<Load> {
   plot.lamps.map(lamp => Load { watts: lamp.watts, levels: lamp.levels })
 }
 
+fn pins_of(plot: Plot) -> List<Size?> { plot.lamps.map(lamp => plot.pin(lamp.number)) }
+
+fn record_of(plot: Plot) -> List<Size?> {
+  plot.lamps.map(lamp => plot.recorded_dimmer(lamp.number))
+}
+
 pub fn Design.new(take plot: Plot) -> Design {
   claim result.plot == old plot
 
-  patch = share_out(loads_of(plot), plot.stage.dimmers)
+  patch = if plot.is_held() {
+    share_held(loads_of(plot), plot.stage.dimmers, pins_of(plot), record_of(plot))
+  } else {
+    share_out(loads_of(plot), plot.stage.dimmers)
+  }
+
   Design { plot, patch }
 }
 
@@ -32,9 +48,23 @@ pub fn Design.new(take plot: Plot) -> Design {
 pub fn Design.revised(self, take plot: Plot) -> Design {
   claim result.plot == old plot
 
-  is_same =
-    plot.stage.dimmers == @patch.ratings and loads_of(plot) == @patch.plugs.map(plug => plug.load)
+  is_same = plot.stage.dimmers == @patch.ratings
+    and loads_of(plot) == @patch.plugs.map(plug => plug.load)
+    and plot.is_held() == @plot.is_held()
+    and pins_of(plot) == pins_of(@plot)
+    and record_of(plot) == record_of(@plot)
   if is_same { Design { plot, patch: @patch } } else { Design.new(plot) }
+}
+
+// The plot, with each lamp's present dimmer recorded as where it's plugged.
+pub fn Design.held_plot(self) -> Plot {
+  var record = Map<Size, Size>(), plot = copy @plot
+  for index, lamp in @plot.lamps {
+    if @patch.plugs[index].dimmer is some(dimmer) { record[lamp.number] = dimmer }
+  }
+
+  plot.hold(record)
+  plot
 }
 
 // With no scene, every lamp that has a dimmer is on, as when they're being focused.

@@ -1,6 +1,8 @@
 import ./coverage { Verdict }
+import ./held_model { held_dimmers }
 import ./plot { Bar, Lamp }
 import ./sample { sample }
+import ./shows { held_show, random_show }
 import ./units { Point }
 
 fn verdicts(design: Design, scene: Size?) -> List<Verdict> {
@@ -46,4 +48,18 @@ test "an area isn't lit if half a centimeter of its rim is dark" {
   area = Area { name: "Step", center: Point { x: 186, y: 0 }, width: 20, depth: 2 }
   expect design.coverage(area, 0).is_lit_from(:left)
   expect not design.coverage(Area { ..area, width: 21 }, 0).is_lit_from(:left)
+}
+
+fn dimmers_of(design: Design) -> List<Size?> { design.patch.plugs.map(plug => plug.dimmer) }
+
+test "a held rig is shared out as the plain version says" (seed: u64) {
+  for step in 0..20 {
+    show = held_show(seed +% u64(step), 20)
+    expect dimmers_of(Design.new(show)) == held_dimmers(show)
+  }
+}
+
+test "holding changes no lamp's dimmer, whether or not the rig was held" (seed: u64) {
+  design = Design.new(each(random_show(seed, 24), held_show(seed, 24)))
+  expect design.revised(design.held_plot()).patch == design.patch
 }

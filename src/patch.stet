@@ -1,4 +1,5 @@
 // Which lamps are plugged into which dimmers. No Patch can break the two rules for sharing one.
+import ./keeping
 import ./packing
 import ./units { Percent, Watts }
 
@@ -60,16 +61,16 @@ spec fn is_barred(ratings: [Watts], plugs: [Plug], dimmer: Int, load: Load) -> B
     or any other in plugs { other.dimmer == dimmer and other.load.levels != load.levels }
 }
 
+pub fn Patch.can_take(self, dimmer: Size, load: Load) -> Bool {
+  not @plugs.any(other => other.dimmer == dimmer and other.load.levels != load.levels)
+    and @has_room(dimmer, load)
+}
+
 // Plugs in a lamp that's been left out, if the rules allow it.
 fn Patch.try_plug(edit self, lamp: Size, dimmer: Size) -> Bool {
   proved require lamp < @plugs.size and @plugs[lamp].is_left_out()
 
-  load = @plugs[lamp].load
-  if @plugs.any(other => other.dimmer == dimmer and other.load.levels != load.levels) {
-    return false
-  }
-
-  if not @has_room(dimmer, load) { return false }
+  if not @can_take(dimmer, @plugs[lamp].load) { return false }
   @plugs[lamp].dimmer = dimmer
   true
 }
@@ -134,4 +135,36 @@ fn Patch.plug_anywhere(edit self, lamp: Size) {
 
     if @try_plug(lamp, dimmer) { return }
   }
+}
+
+// Shares out a held rig. `pins` and `record` have a dimmer, or none, for each lamp.
+pub fn share_held(loads: [Load], ratings: [Watts], pins: [Size?], record: [Size?]) -> Patch {
+  var patch = Patch { ratings, plugs: loads.map(load => Plug { load, dimmer: none }) }
+  patch.plug_each(pins)
+  patch.plug_each(keeping.propose(patch, record))
+  patch.plug_the_rest()
+  patch
+}
+
+// Tries each lamp that's still left out on the dimmer that's wanted for it, if that's in the rack.
+fn Patch.plug_each(edit self, wanted: [Size?]) {
+  for lamp in 0..@plugs.size {
+    if wanted[lamp] is some(dimmer) and dimmer < @ratings.size and @plugs[lamp].is_left_out() {
+      _ = @try_plug(lamp, dimmer)
+    }
+  }
+}
+
+fn Patch.plug_the_rest(edit self) {
+  for lamp in 0..@plugs.size {
+    if @plugs[lamp].is_left_out() and @best_dimmer(@plugs[lamp].load) is some(dimmer) {
+      _ = @try_plug(lamp, dimmer)
+    }
+  }
+}
+
+// The first dimmer in use that can take the load, or else the first of the lowest rating that can.
+fn Patch.best_dimmer(self, load: Load) -> Size? {
+  able = List.filled_by(@ratings.size, dimmer => dimmer).filter(dimmer => @can_take(dimmer, load))
+  try able.min_by(dimmer => if @watts(dimmer) > 0 { 0 } else { Int(@ratings[dimmer]) })
 }

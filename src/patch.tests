@@ -27,3 +27,23 @@ test "there may be no lamps, or no dimmers" {
   expect dimmers([], [1200]).is_empty()
   expect dimmers([load(500, [100])], []) == [none]
 }
+
+// Which of these lamps stay on the one dimmer, where they're all recorded.
+fn kept(loads: [Load], rating: Watts, pinned: Size? = none) -> List<Bool> {
+  pins: List<Size?> = List.filled_by(loads.size, lamp => if lamp == pinned { 0 } else { none })
+  record = List<Size?>.filled(loads.size, 0)
+  share_held(loads, [rating], pins, record).plugs.map(plug => plug.dimmer == 0)
+}
+
+test "a held dimmer keeps the most lamps, and then the lowest and not the lightest" {
+  loads = [load(900, [50]), load(600, [50]), load(500, [50]), load(400, [50]), load(300, [50])]
+  expect kept(loads, 1000) == [false, true, false, true, false]
+  expect kept(loads, 1200) == [false, false, true, true, true]
+  expect kept(loads, 1200, pinned: 0) == [true, false, false, false, true]
+}
+
+test "between sets with different levels, a lamp that can't be kept doesn't break the tie" {
+  loads = [load(900, [50]), load(500, [70]), load(500, [50]), load(500, [50]), load(500, [70])]
+  expect kept(loads, 1000) == [false, true, false, false, true]
+  expect kept(loads, 1000, pinned: 3) == [false, false, true, true, false]
+}

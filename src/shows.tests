@@ -2,6 +2,7 @@
 // lamps' numbers, lamps that are never on, and racks of mixed ratings that are too small or too
 // large.
 import random
+import ./design { Design }
 import ./plot { Area, Bar, Direction, Lamp, Plot }
 import ./sample { sample }
 import ./units { Percent, Point, Watts }
@@ -56,6 +57,45 @@ pub fn random_show(seed: u64, most_lamps: Size) -> Plot {
   }
 
   show.remove_lamp(rng.below(show.lamps.size))
+  show
+}
+
+// Changes something that the dimmers can notice. A pin may be to a dimmer that isn't there.
+fn disturb(edit rng: random.Rng, edit show: Plot) {
+  other = random_lamp(edit rng, show)
+  if show.lamps.is_empty() or rng.below(6) == 0 {
+    _ = show.hang(other)
+    return
+  }
+
+  (index, rack_size) = (rng.below(show.lamps.size), show.stage.dimmers.size)
+  lamp = copy show.lamps[index]
+  match rng.below(9) {
+    0 => show.remove_lamp(index)
+    1 | 2 => show.set_pin(lamp.number, rng.below(rack_size + 1))
+    3 => show.set_lamp(index, Lamp { ..lamp, levels: other.levels })
+    4 => show.stage.dimmers.insert(rng.below(rack_size + 1), ratings[rng.below(ratings.size)])
+    5 => _ = show.stage.dimmers.pop()
+    else => show.set_lamp(index, Lamp { ..lamp, watts: other.watts })
+  }
+}
+
+// A show that's been held, once or twice, and then changed.
+pub fn held_show(seed: u64, most_lamps: Size) -> Plot {
+  var rng = random.new(~seed), show = random_show(seed, most_lamps)
+
+  // With one scene, many lamps have the same levels, and compete for a dimmer's watts.
+  scene_count = 1 + rng.below(2)
+  {
+    while show.scenes.size > scene_count { show.remove_scene(0) }
+    for _ in 0..=rng.below(2) {
+      show = Design.new(show).held_plot()
+      for _ in 0..rng.below(most_lamps) { disturb(edit rng, edit show) }
+    }
+  } catch _ {
+    panic("the changes keep the plot's rules")
+  }
+
   show
 }
 
