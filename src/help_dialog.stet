@@ -10,6 +10,8 @@ const help = """
              2 sets the levels. Lamps whose levels match share dimmers.
   To move    Drag anything with the mouse, or use the arrows and , and .
              A key moves 25 cm, or 5 cm with Shift.
+  To hold    h holds the rig as it's plugged, and 5 lists what to replug.
+             Press h again once that's done. H releases it, pins and all.
 
   ══3══      Lamp 3 on its bar. It's red if it has no dimmer,
              and then its light doesn't count for any area.

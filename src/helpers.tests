@@ -28,6 +28,8 @@ pub fn Desk.press(edit self, keys: Str) {
 // Whether the screen has this text, however many spaces there are between its words.
 pub fn Desk.shows(self, text: Str) -> Bool { @screen.words().list().join(" ").contains(text) }
 
+pub fn Desk.status(self) -> Text { @screen.lines()[@frame.rows - 1].trim() }
+
 // What's in each cell of each row. No character may be wider than one cell.
 pub fn Desk.glyphs(self) -> List<List<Glyph>> {
   @frame.runs().map(runs => {

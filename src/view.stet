@@ -6,6 +6,7 @@ import ./form_dialog
 import ./help_dialog
 import ./levels_screen
 import ./plan_screen
+import ./replugging { replugs }
 import ./sheet_screen
 import ./sheets
 import ./widgets { alarm, heading, is_typed, key_list, warning }
@@ -28,16 +29,19 @@ pub fn show(edit app: App) {
   })
 
   if is_typed('s') { app.open_form(:stage) }
+  if is_typed('h') { app.commit(app.design.held_plot()) }
+  if is_typed('H') { app.change((edit plot) => plot.release()) }
   if is_typed('u') { app.undo() }
   if is_typed('U') { app.redo() }
   if is_typed('?') { app.shows_help = true }
   if is_typed('q') { ui.quit() }
   if app.notice.is_empty() {
-    key_list("s stage and dimmers|p print|u undo|U redo|? help|q quit")
+    key_list("s stage and dimmers|h hold|H release|p print|u undo|U redo|? help|q quit")
   } else {
     ui.text(app.notice, warning)
   }
 
+  if app.plot().is_held() { held_row(app) }
   form_dialog.show(edit app)
   if app.shows_help { help_dialog.show(edit app) }
 }
@@ -58,4 +62,10 @@ fn top_row(edit app: App) {
       ui.label(app.plot().stage.title, heading, :right, :fill)
     }
   })
+}
+
+// At 80 columns, the top row has no room for this beside its alarm.
+fn held_row(app: App) {
+  count = replugs(app.design).size
+  if count == 0 { ui.label("Held", heading) } else { ui.label("Held, {count} to replug", warning) }
 }

@@ -25,8 +25,30 @@ test "the help explains the marks that aren't numbers, and fits on the screen" {
   expect desk.shows("● ○ Lamps, and aiming points, with no room") and desk.shows("Esc\u{a0}close")
 }
 
+test "h holds and H releases on any screen, each as one step if it changes anything" {
+  var desk = after(sample(), "{each(1..=5)}H")
+  expect desk.app.past.is_empty() and not desk.shows("Held")
+  desk.press("hh")
+  expect desk.app.past.size == 1 and desk.status() == "Held"
+  desk.press("HH")
+  expect desk.app.past.size == 2 and desk.app.plot() == sample() and not desk.shows("Held")
+  desk.press("uh")
+  expect desk.status() == "Held" and desk.app.future.size == 1
+}
+
+test "every screen says how many there are to replug, along with the alarm and the keys" {
+  var desk = after(sample(), "hs\t\t\t\t\x152x2400\r{each(1..=5)}")
+  expect desk.shows("h\u{a0}hold H\u{a0}release") and desk.shows("q\u{a0}quit")
+  desk.press(each("", "U", "s", "?"))
+  expect desk.status() == "Held, 4 to replug" and desk.shows("No dimmer for 5 lamps")
+}
+
+test "the help explains holding" {
+  expect after(sample(), "?").shows(each("h holds the rig", "H releases it"))
+}
+
 fn random_input(edit rng: random.Rng) -> Text {
-  letters = "111222345nnnxxlbadtmcfor+-,.<>[]uuUs?"
+  letters = "111222345nnnxxlbadtmcfor+-,.<>[]uuUs?hhH"
   special = [up, down, left, right, "\t", "\r", "\x1b", "\x1b", "\x7f"]
   match rng.below(6) {
     0 => "\x1b[<{32 * rng.below(2)};{1 + rng.below(50)};{1 + rng.below(16)}M"
