@@ -5,7 +5,11 @@ import ./patch { Load, Patch, share_held, share_out }
 import ./plot { Area, Plot }
 import ./units { Position }
 
-pub type Design { pub readonly plot: Plot, pub readonly patch: Patch }
+pub type Design {
+  pub readonly plot: Plot,
+  pub readonly patch: Patch,
+  pub readonly left_out_if_released: Size,
+}
   // The patch is never out of date, so its rules hold of the plot's own lamps and dimmers.
   claim @patch.ratings == @plot.stage.dimmers and @patch.plugs.size == @plot.lamps.size
   claim every i in 0..@plot.lamps.size {
@@ -22,6 +26,8 @@ pub type Design { pub readonly plot: Plot, pub readonly patch: Patch }
       share_out(loads_of(@plot), @plot.stage.dimmers)
     }
 
+  claim @left_out_if_released == share_out(loads_of(@plot), @plot.stage.dimmers).left_out_count()
+
 fn loads_of(plot: Plot) -> List<Load> {
   plot.lamps.map(lamp => Load { watts: lamp.watts, levels: lamp.levels })
 }
@@ -35,13 +41,15 @@ fn record_of(plot: Plot) -> List<Size?> {
 pub fn Design.new(take plot: Plot) -> Design {
   claim result.plot == old plot
 
+  released = share_out(loads_of(plot), plot.stage.dimmers)
+  left_out_if_released = released.left_out_count()
   patch = if plot.is_held() {
     share_held(loads_of(plot), plot.stage.dimmers, pins_of(plot), record_of(plot))
   } else {
-    share_out(loads_of(plot), plot.stage.dimmers)
+    released
   }
 
-  Design { plot, patch }
+  Design { plot, patch, left_out_if_released }
 }
 
 // Like `new`, but skips the search after a change that the dimmers can't notice, such as aiming.
@@ -53,7 +61,7 @@ pub fn Design.revised(self, take plot: Plot) -> Design {
     and plot.is_held() == @plot.is_held()
     and pins_of(plot) == pins_of(@plot)
     and record_of(plot) == record_of(@plot)
-  if is_same { Design { plot, patch: @patch } } else { Design.new(plot) }
+  if is_same { Design { ..self, plot } } else { Design.new(plot) }
 }
 
 // The plot, with each lamp's present dimmer recorded as where it's plugged.

@@ -39,6 +39,24 @@ test "the last change is saved at q, Ctrl-C or a signal, and --sample doesn't re
   })
 }
 
+test "a held rig opens again with its list, and with a removed lamp's number still taken"
+    with scenarios {
+  (keys, status) =
+    each(("hs\t\t\t\t\x156x2400\r", "Held, 1 to replug"), ("h\t\t\t\tx", "Held, 2 to replug"))
+  with_machine(() => {
+    first = open_sample()
+    press(first, "{keys}5", "To replug, with the power off")
+    sheet = screen(first)
+    first.type_text("q")
+    expect first.wait_for_exit(10s) == 0
+
+    second = open_sample()
+    press(second, "5", "To replug, with the power off")
+    expect screen(second) == sheet and sheet.contains(status)
+    press(second, "1n", "Lamp 8,")
+  })
+}
+
 test "a power cut leaves the plot as it was before a change or after it" with scenarios {
   delay = 100ms * each(0..15)
   with_machine(() => {

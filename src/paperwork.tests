@@ -5,13 +5,20 @@ import ./helpers { Desk, after, down }
 import ./plot { Lamp, Plot }
 import ./printout
 import ./sample { sample }
-import ./shows { random_show }
+import ./shows { held_show, random_show }
 import ./units { Point }
 
-data PrintedTable { caption: Text, headings: List<Text>, rows: List<List<Text>> }
-data PrintedSheet { warnings: List<Text>, tables: List<PrintedTable> }
+pub data PrintedTable { caption: Text, headings: List<Text>, rows: List<List<Text>> }
 
-data Paper {
+// `tables` leaves out the first one, if that's the list of what to replug.
+pub data PrintedSheet {
+  warnings: List<Text>,
+  notes: List<Text>,
+  list: PrintedTable?,
+  tables: List<PrintedTable>,
+}
+
+pub data Paper {
   drawing: Text,
   leaves_labels_off: Bool,
   hanging: PrintedSheet,
@@ -32,17 +39,20 @@ fn contents(html: Str, tag: Str) -> List<Text> {
 }
 
 fn PrintedSheet.new(html: Str) -> PrintedSheet {
-  PrintedSheet {
-    warnings: contents(html.cut_text("<svg").0, "p"),
-    tables: contents(html, "table").map(part => PrintedTable {
-      caption: contents(part, "caption")[0],
-      headings: contents(part, "th"),
-      rows: contents(part, "tr")[1..].map(row => contents(row, "td")),
-    }),
-  }
+  var warnings = contents(html.cut_text("<svg").0, "p")
+  notes = warnings.split_off(html.count("<p class='warning'>"))
+  var tables = contents(html, "table").map(part => PrintedTable {
+    caption: contents(part, "caption")[0],
+    headings: contents(part, "th"),
+    rows: contents(part, "tr")[1..].map(row => contents(row, "td")),
+  })
+
+  has_list = tables.first()?.caption == "To replug, with the power off"
+  list: PrintedTable? = if has_list { tables.remove(0) } else { none }
+  PrintedSheet { warnings, notes, list, tables }
 }
 
-fn Paper.new(show: Plot) -> Paper {
+pub fn Paper.new(show: Plot) -> Paper {
   html = printout.page(Design.new(show)).replace("&#39;", "'")
   [hanging, filters, dimmers] = contents(html, "section").map(section => PrintedSheet.new(section))
     else panic("there are three sheets")
@@ -119,10 +129,46 @@ fn check_levels(show: Plot, paper: Paper) {
 }
 
 test "a rack that's plugged up and set from the dimmer sheet plays the show safely" (seed: u64) {
-  show = random_show(seed, 24)
+  show = each(random_show(seed, 24), held_show(seed, 24))
   paper = Paper.new(show)
   check_loads(show, paper)
   check_levels(show, paper)
+}
+
+test "a crew that follows the list ends up with the dimmer sheet's rig" (seed: u64) {
+  show = held_show(seed, 24)
+  sheet = Paper.new(show).dimmers
+  hold = show.held else panic("the rig is held")
+  var cabled = Map.of_pairs(hold.record.map((lamp, dimmer) => (Int(lamp), "{dimmer + 1}")))
+  rows = sheet.list?.rows else []
+  var last = 0
+  for row in rows {
+    [name, from, to] = row else panic("the list has three columns")
+    lamp = number(name.trim_suffix(" (removed)"))
+    expect name.ends_with(" (removed)") == show.lamps.all(hung => hung.number != lamp)
+    expect lamp > last and from != to and from == (cabled.swap_remove(lamp) else "none")
+    if to != "none" { cabled[lamp] = to }
+    last = lamp
+  }
+
+  loads = sheet.tables[0]
+  var wanted = Map<Int, Text>()
+  for row in loads.rows {
+    for lamp in lamps_listed(show, loads.cell(row, "Lamps")) {
+      wanted[lamp.number] = loads.cell(row, "Dimmer")
+    }
+  }
+
+  expect cabled == wanted
+  expect sheet.notes.has("Nothing to replug.") == rows.is_empty()
+}
+
+test "holding adds a line to the paperwork, and changes nothing else" (seed: u64) {
+  show = random_show(seed, 12)
+  var wanted = Paper.new(show)
+  expect wanted.dimmers.notes.is_empty() and wanted.dimmers.list is none
+  wanted.dimmers.notes.push("Nothing to replug.")
+  expect Paper.new(Design.new(show).held_plot()) == wanted
 }
 
 // A show in which each lamp needs a dimmer of its own.
@@ -211,7 +257,7 @@ test "the filter list has one piece of the right color and size for each lamp" (
 }
 
 test "the drawing, the hanging plan and the screens give the dimmer sheet's dimmers" (seed: u64) {
-  show = random_show(seed, 8)
+  show = each(random_show(seed, 8), held_show(seed, 8))
   paper = Paper.new(show)
 
   var plan = Desk.new(show, (40, 24))
@@ -246,12 +292,13 @@ test "the drawing, the hanging plan and the screens give the dimmer sheet's dimm
 }
 
 test "a sheet's screen has all that's printed on it" {
-  show = each(sample(), show_with_faders(13))
+  show = each(sample(), show_with_faders(13), after(sample(), each("h", "hxx")).app.plot())
   paper = Paper.new(show)
   var desk = Desk.new(show, (80, 60))
   for (key, sheet) in [("3", paper.hanging), ("4", paper.filters), ("5", paper.dimmers)] {
-    var printed = copy sheet.warnings
-    for part in sheet.tables {
+    var printed = sheet.warnings + sheet.notes, tables = copy sheet.tables
+    if sheet.list is some(list) { tables.insert(0, list) }
+    for part in tables {
       printed += [part.caption] + part.headings + part.rows.flat_map(row => row)
     }
 

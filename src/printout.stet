@@ -19,8 +19,9 @@ fn table_html(part: Table) -> Html {
 
 fn sheet_html(show_title: Str, sheet: Sheet, picture: Html) -> Html {
   warnings: List<Html> = sheet.warnings.map(text => "<p class='warning'>{text}</p>\n")
+  notes: List<Html> = sheet.notes.map(text => "<p>{text}</p>\n")
   tables = sheet.tables.map(part => table_html(part))
-  "<section><h1>{show_title}: {sheet.title}</h1>\n{warnings}{picture}{tables}</section>\n"
+  "<section><h1>{show_title}: {sheet.title}</h1>\n{warnings}{notes}{picture}{tables}</section>\n"
 }
 
 pub fn page(design: Design) -> Text {

@@ -41,6 +41,7 @@ fn column_widths(part: Table, room: Int) -> List<Size> {
 
 fn lines(sheet: Sheet, room: Int) -> List<Line> {
   var all = sheet.warnings.map(text => Line.paragraph(text, warning))
+  for text in sheet.notes { all.push(:paragraph(text, heading)) }
   for part in sheet.tables {
     if not all.is_empty() { all.push(:paragraph("", muted)) }
     if not part.caption.is_empty() { all.push(:paragraph(part.caption, heading)) }

@@ -5,7 +5,7 @@ import ./design { Design }
 import ./helpers { Desk, down }
 import ./plot { Lamp, Plot }
 import ./sheets
-import ./shows { random_show, row_of }
+import ./shows { held_show, random_show, row_of }
 
 // What's inside the panel, from the top of the sheet to its end, with an item for each cell.
 fn scroll_through(show: Plot, key: Str, size: (Int, Int)) -> List<List<Char>> {
@@ -13,9 +13,9 @@ fn scroll_through(show: Plot, key: Str, size: (Int, Int)) -> List<List<Char>> {
   desk.press(key)
   var lines = in_panel(desk)
   loop {
-    before = copy desk.screen
+    before = in_panel(desk)
     desk.press(down)
-    if desk.screen == before { return lines }
+    if in_panel(desk) == before { return lines }
     lines.push(in_panel(desk).last() else panic("the panel has a row"))
   }
 }
@@ -100,8 +100,9 @@ fn random_name(edit rng: random.Rng) -> Text {
 }
 
 // A made-up show, with names of any length.
-fn wordy_show(seed: u64) -> Plot {
-  var rng = random.new(seed), show = random_show(seed, 30)
+fn wordy_show(seed: u64, is_held: Bool) -> Plot {
+  var rng = random.new(seed)
+  var show = if is_held { held_show(seed, 30) } else { random_show(seed, 30) }
   for scene in 0..show.scenes.size { show.rename_scene(scene, random_name(edit rng)) }
   for index in 0..show.lamps.size {
     (kind, filter) = (random_name(edit rng), random_name(edit rng))
@@ -137,8 +138,12 @@ fn values_in(rows: [List<Text>]) -> List<(Text, Text, Text)> {
   values
 }
 
-test "at 80 columns or more, each value is under its own heading" (seed: u64, extra: u8) {
-  show = wordy_show(seed)
+test "at 80 columns or more, each value is under its own heading" (
+  seed: u64,
+  extra: u8,
+  is_held: Bool,
+) {
+  show = wordy_show(seed, is_held)
   design = Design.new(show)
   (key, sheet) = each(
     ("3", sheets.hanging_plan(design)),

@@ -4,6 +4,7 @@ import ./advice
 import ./design { Design }
 import ./filters
 import ./plot { Area, Bar, Lamp }
+import ./replugging { Replug, replugs }
 import ./units { Coordinate, Percent, describe_place, meters }
 
 // Lamps that are closer than this on a bar would hit each other.
@@ -16,7 +17,13 @@ const faders_per_table = 12
 pub const column_gap = 2
 
 pub data Table { caption: Text = "", headings: List<Text>, rows: List<List<Text>> }
-pub data Sheet { title: Text, warnings: List<Text> = [], tables: List<Table> = [] }
+
+pub data Sheet {
+  title: Text,
+  warnings: List<Text> = [],
+  notes: List<Text> = [],
+  tables: List<Table> = [],
+}
 
 fn indexes(count: Size) -> List<Size> { List.filled_by(count, index => index) }
 
@@ -203,9 +210,16 @@ spec fn Table.is_fader(self, column: Int, dimmer: Int, levels: [Percent]) -> Boo
 
 // On a screen, `room` is how many characters wide a table can be.
 pub fn dimmer_sheet(design: Design, room: Int? = none) -> Sheet {
+  // Anything that has to be replugged comes first.
+  spec rack = if replugs(design).is_empty() { 0 } else { 1 }
+  claim result.tables.size > rack
+  claim if rack > 0 {
+    result.tables[0].rows == replugs(design).map(replug => replug_row(replug))
+  }
+
   // There's a row for each dimmer, and a warning for each lamp that's in no row.
-  claim result.tables.size > 0 and result.tables[0].rows.size == design.plot.stage.dimmers.size
-  claim every dimmer, row in result.tables[0].rows { row == load_row(design, dimmer) }
+  claim result.tables[rack].rows.size == design.plot.stage.dimmers.size
+  claim every dimmer, row in result.tables[rack].rows { row == load_row(design, dimmer) }
   claim result.warnings.size == design.patch.plugs.count(plug => plug.dimmer is none)
 
   // Each lamp's own levels are printed under the number of its dimmer, however many there are.
@@ -230,7 +244,33 @@ pub fn dimmer_sheet(design: Design, room: Int? = none) -> Sheet {
   for dimmer in 0..design.patch.ratings.size { loads.rows.push(load_row(design, dimmer)) }
 
   sheet.tables = [loads] + level_tables(design.plot.scenes, faders_of(design), room)
+
+  gain = design.patch.left_out_count() - design.left_out_if_released
+  if gain > 0 {
+    sheet.notes.push("Releasing the rig would power {gain.with_noun("more lamp", "more lamps")}.")
+  }
+
+  rows = replugs(design).map(replug => replug_row(replug))
+  if not rows.is_empty() {
+    caption = "To replug, with the power off"
+    sheet.tables.insert(0, Table { caption, headings: ["Lamp", "From", "To"], rows })
+  } else if design.plot.is_held() {
+    sheet.notes.push("Nothing to replug.")
+  }
+
   sheet
+}
+
+fn replug_row(replug: Replug) -> List<Text> {
+  [
+    if replug.is_removed { "{replug.number} (removed)" } else { "{replug.number}" },
+    dimmer_name(replug.from),
+    dimmer_name(replug.to),
+  ]
+}
+
+fn dimmer_name(dimmer: Size?) -> Text {
+  if dimmer is some(index) { "{index + 1}" } else { "none" }
 }
 
 fn load_row(design: Design, dimmer: Size) -> List<Text> {

@@ -1,0 +1,130 @@
+// These tests work the keys on the sample, just after `h`. Dimmer 1 has lamp 5, dimmer 2 has lamp
+// 6, dimmer 3 has lamps 1 and 2, dimmer 4 has lamps 3 and 4, and lamp 7 has none.
+import ./helpers { Desk, left, right }
+import ./paperwork { Paper }
+import ./sample { sample }
+
+const one_more = "Releasing the rig would power 1 more lamp."
+
+// The screen is tall enough for the warnings, the list and the start of the next table.
+fn held_sample() -> Desk {
+  var desk = Desk.new(sample(), (80, 30))
+  desk.press("h")
+  desk
+}
+
+fn Desk.on_lamp(edit self, number: Size, keys: Str) {
+  index = @app.plot().lamps.find_where(lamp => lamp.number == number) else panic("it's hung")
+  @app.select(:lamp, index)
+  @press(keys)
+}
+
+fn Desk.set_rack(edit self, dimmers: Str) { @press("s\t\t\t\t\x15{dimmers}\r") }
+fn Desk.set_watts(edit self, lamp: Size, watts: Int) { @on_lamp(lamp, "1\r\t\x15{watts}\r") }
+
+fn Desk.set_level(edit self, lamp: Size, scene: Size, level: Int) {
+  @on_lamp(lamp, "2{left}{left}{right.repeat(scene)}\r\x15{level}\r")
+}
+
+// Checks the whole list, and any line about releasing, on paper and on the screen.
+fn Desk.check_list(edit self, rows: List<Text>, releasing: Str = "") {
+  sheet = Paper.new(@app.plot()).dimmers
+  nothing = if rows.is_empty() { "Nothing to replug." } else { "" }
+  notes = "{releasing} {nothing}"
+  expect (sheet.list?.rows else []).map(row => row.join(" ")) == rows
+  expect sheet.notes.join(" ") == notes.trim()
+
+  @press("5")
+  list = if rows.is_empty() { "" } else { "To replug, with the power off Lamp From To" }
+  expect @reads("{sheet.warnings.join(" ")} {notes} {list} {rows.join(" ")} Dimmer Rating")
+  expect @shows("Releasing") == not releasing.is_empty()
+  expect @status() == if rows.is_empty() { "Held" } else { "Held, {rows.size} to replug" }
+}
+
+// Like `shows`, for text that goes over several lines of a sheet.
+fn Desk.reads(self, text: Str) -> Bool {
+  unframed = @screen.char_list().map(char => if char < '─' { "{char}" } else { " " }).join("")
+  unframed.words().list().join(" ").contains(text.words().list().join(" "))
+}
+
+test "a larger rack moves no lamp until the rig is released, which can be undone" {
+  var desk = held_sample()
+  desk.check_list([])
+  desk.set_rack("6x2400")
+  desk.check_list(["7 none 5"])
+  desk.press("{each(1..=5)}")
+  expect desk.status() == "Held, 1 to replug"
+  desk.press("H5")
+  expect desk.app.design.patch.plugs.map(plug => plug.dimmer) == [0, 0, 1, 1, 2, 3, 4]
+  expect not desk.shows("replug")
+  desk.press("u")
+  desk.check_list(["7 none 5"])
+}
+
+test "a lamp takes the smallest empty dimmer, and goes home when its levels match again" {
+  var desk = held_sample()
+  desk.set_rack("2x2400, 2x1200, 1x2400, 1x1200")
+  desk.check_list(["7 none 6"])
+  desk.press("h")
+  desk.set_level(1, 0, 75)
+  desk.check_list(["2 3 5"])
+  desk.set_level(2, 0, 75)
+  desk.check_list([])
+}
+
+test "a lamp leaves a dimmer that's overloaded or gone" {
+  var desk = held_sample()
+  desk.set_watts(2, 625)
+  desk.check_list([])
+  desk.set_watts(2, 626)
+  desk.check_list(["2 3 none"], one_more)
+  desk.set_watts(2, 575)
+  desk.set_rack("2x2400")
+  desk.check_list(
+    ["1 3 none", "2 3 none", "3 4 none", "4 4 none"],
+    "Releasing the rig would power 2 more lamps.",
+  )
+}
+
+test "a removed lamp is listed, and keeps its number until the next hold" {
+  var desk = held_sample()
+  desk.on_lamp(5, "x")
+  desk.check_list(["5 (removed) 1 none", "7 none 1"])
+  desk.press("1n")
+  expect desk.shows("Lamp 8,") and desk.shows("No dimmer!")
+  desk.check_list(["5 (removed) 1 none", "7 none 1"])
+  desk.press("h1n")
+  expect desk.shows("Lamp 5,")
+  desk.check_list([], one_more)
+}
+
+test "a removed lamp that was never cabled isn't listed, and its number is free" {
+  var desk = held_sample()
+  desk.on_lamp(7, "x")
+  desk.check_list([])
+  desk.press("1n")
+  expect desk.shows("Lamp 7,")
+}
+
+test "a lamp that's turned off lends its dimmer, and the advice still works" {
+  var desk = held_sample()
+  desk.set_level(6, 1, 0)
+  desk.check_list(["6 2 none", "7 none 2"])
+  desk.set_level(6, 1, 90)
+  desk.check_list([])
+  desk.on_lamp(7, "2m")
+  desk.check_list(["7 none 2"])
+}
+
+test "a dimmer keeps as many of its lamps as it can, and then the lowest" {
+  var desk = held_sample()
+  desk.on_lamp(5, "dd")
+  desk.check_list(["8 none 1", "9 none 1"])
+  desk.press("h")
+  desk.set_watts(5, 2000)
+  desk.check_list(["5 1 none"])
+  expect desk.shows("1 2400 W 1300 W 8, 9")
+  desk.set_watts(5, 1750)
+  desk.check_list(["9 1 none"])
+  expect desk.shows("1 2400 W 2400 W 5, 8")
+}
