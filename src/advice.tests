@@ -2,7 +2,7 @@ import random
 import ./helpers { after, down }
 import ./plot { Lamp, Plot }
 import ./sample { sample }
-import ./shows { random_show }
+import ./shows { held_show, random_show }
 import ./units { Watts }
 
 fn advice_with(dimmers: [Watts]) -> Text {
@@ -48,6 +48,10 @@ fn advised_designs(design: Design) -> List<Design> {
 test "on a small rig, the advice finds that lamp a dimmer, and leaves fewer without" (seed: u64) {
   design = Design.new(random_show(seed, 20))
   for outcome in advised_designs(design) { expect left_out_count(outcome) < left_out_count(design) }
+}
+
+test "on a held rig, the advice finds that lamp a dimmer" (seed: u64) {
+  _ = advised_designs(Design.new(held_show(seed, 20)))
 }
 
 // It takes many groups to leave a dimmer with room for another lamp.

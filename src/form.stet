@@ -35,6 +35,7 @@ pub table Field | label: Str             | wants: Str {
   offset        | "From bar's middle, m" | a_place
   aim_x         | "Aim right, m"         | a_place
   aim_y         | "Aim up, m"            | a_place
+  pin           | "Pinned to dimmer"     | "the number of a dimmer in the rack, or nothing"
   level         | "Level, percent"       | "a whole number from 0 to 100"
 }
 
@@ -65,7 +66,7 @@ pub fn Form.new(plot: Plot, subject: Subject) -> Form {
     }
     :lamp(index) => {
       lamp = plot.lamps[index]
-      Form {
+      var form = Form {
         subject,
         title: "Lamp {lamp.number}",
         entries: [
@@ -78,6 +79,12 @@ pub fn Form.new(plot: Plot, subject: Subject) -> Form {
           (:aim_y, meters(lamp.aim.y)),
         ],
       }
+
+      if plot.is_held() {
+        form.entries.push((:pin, plot.pin(lamp.number).map(dimmer => "{dimmer + 1}") else ""))
+      }
+
+      form
     }
     :bar(index) => {
       bar = plot.bars[index]
@@ -138,6 +145,13 @@ fn Form.face_height(self) -> Length {
   height
 }
 
+fn Form.pin(self, stage: Stage) -> Size? {
+  if @text(:pin).is_empty() { return none }
+  number = @number(:pin)
+  if not 1 <= number <= stage.dimmers.size { fail Invalid { field: :pin } }
+  number - 1
+}
+
 fn Form.point(self, x: Field, y: Field) -> Point { Point { x: @coordinate(x), y: @coordinate(y) } }
 
 // Returns the plot with what's been typed.
@@ -167,6 +181,7 @@ pub fn Form.applied_to(self, take plot: Plot) -> Plot {
       }
 
       plot.set_lamp(index, lamp)
+      if plot.is_held() { plot.set_pin(lamp.number, @pin(plot.stage)) }
     }
     :bar(index) => {
       bar = Bar {

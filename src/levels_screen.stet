@@ -9,6 +9,7 @@ import ./widgets { alarm, is_typed, key_list, muted }
 
 const lamp_width = 20
 const dimmer_width = 6
+const pin_width = 4
 const scene_width = 9
 const level_step = 5
 
@@ -31,12 +32,18 @@ pub fn show(edit app: App) {
 
 // Shows the page of scenes that has the current one.
 fn level_table(edit app: App, scene: Size, width: Size) {
-  per_page = max((width - lamp_width - dimmer_width - 4) / (scene_width + 2), 1)
-  first = scene - scene % per_page
   var columns: List<ui.TableColumn> = [
     ui.TableColumn { title: "Lamp", width: :fixed(lamp_width) },
     ui.TableColumn { title: "Dimmer", width: :fixed(dimmer_width), align: :right },
   ]
+  var room = width - lamp_width - dimmer_width - 4
+  if app.plot().is_held() {
+    columns.push(ui.TableColumn { title: "Pin", width: :fixed(pin_width), align: :right })
+    room -= pin_width + 2
+  }
+
+  per_page = max(room / (scene_width + 2), 1)
+  (first, first_column) = (scene - scene % per_page, columns.size)
   for name in app.plot().scenes[first..].first_items(per_page) {
     columns.push(ui.TableColumn { title: name, width: :fixed(scene_width), align: :right })
   }
@@ -47,10 +54,12 @@ fn level_table(edit app: App, scene: Size, width: Size) {
     match column {
       0 => ui.label("{lamp.number} {lamp.kind} {lamp.filter}")
       1 => dimmer_cell(app, row)
+      2 if app.plot().is_held() =>
+        ui.label(app.plot().pin(lamp.number).map(pin => "{pin + 1}") else "", align: :right)
       else => {
-        level = lamp.levels[first + column - 2]
+        level = lamp.levels[first + column - first_column]
         text = if level == 0 { "off" } else { "{level}" }
-        is_current = row == before and first + column - 2 == scene
+        is_current = row == before and first + column - first_column == scene
         ui.label(
           if is_current { "[{text}]" } else { "{text} " },
           Style { dim: level == 0 and row != before },

@@ -36,6 +36,14 @@ test "a later page has its own scenes' names over its levels" {
   expect desk.shows("Lamp Dimmer Sunset Midnight 1 Profile L103 3 [100] off")
 }
 
+test "while the rig is held, the pins have a column of their own" {
+  var desk = after(sample(), "h\r{"\t".repeat(7)}3\r2")
+  expect desk.shows("Lamp Dimmer Pin Morning Sunset Midnight 1 Profile L103 3 3 [80] 100 off")
+  expect desk.shows("2 Profile L117 3 80 100 off")
+  desk.press("nnn{right}")
+  expect desk.shows("Lamp Dimmer Pin Sunset Midnight 1 Profile L103 3 3 [100] off")
+}
+
 // Lamp 7 has no dimmer, and each of these scenes adds to the advice for it.
 fn with_more_scenes(count: Size) -> Plot {
   var show = sample()

@@ -125,7 +125,19 @@ fn check_levels(show: Plot, paper: Paper) {
     expect page.rows.map(row => page.cell(row, dimmer)) == lamp.levels.map(level => "{level}")
   }
 
-  expect paper.dimmers.warnings.size == unplugged_count
+  expect paper.dimmers.warnings[unplugged_count..] == unmet_pins(show, paper)
+}
+
+fn unmet_pins(show: Plot, paper: Paper) -> List<Text> {
+  var warnings = List<Text>()
+  for lamp in show.lamps {
+    pin = show.pin(lamp.number) else continue
+    if not is_never_on(lamp) and paper.dimmer_of(show, lamp) != "{pin + 1}" {
+      warnings.push("Lamp {lamp.number} is pinned to dimmer {pin + 1}, which can't take it.")
+    }
+  }
+
+  warnings
 }
 
 test "a rack that's plugged up and set from the dimmer sheet plays the show safely" (seed: u64) {
@@ -279,11 +291,15 @@ test "the drawing, the hanging plan and the screens give the dimmer sheet's dimm
     part = paper.hanging.tables[lamp.bar]
     expect part.rows.any(row => part.cell(row, "Lamp") == name and part.cell(row, "Dimmer") == hung)
     expect plan.shows(" {beside_plan} ")
-    expect levels.shows(" {"{name} {lamp.kind} {lamp.filter}".trim()} {beside_levels} ")
+    pin = show.pin(lamp.number).map(dimmer => "{dimmer + 1} ") else ""
+    expect plan.shows("Pinned to dimmer {pin}") == not pin.is_empty()
+    expect levels.shows(" {"{name} {lamp.kind} {lamp.filter}".trim()} {beside_levels} {pin}")
     plan.press("\t")
   }
 
-  left_out = paper.dimmers.warnings.count(warning => not warning.contains("is off"))
+  left_out = paper.dimmers.warnings.count(
+    warning => not warning.contains("is off") and not warning.contains("is pinned")
+  )
   expect if left_out == 0 {
     not levels.shows("No dimmer for")
   } else {

@@ -9,7 +9,7 @@ import ./plan_picture
 import ./plot { Lamp, Refusal }
 import ./units { describe_place, meters }
 import ./viewport { Viewport, bounds }
-import ./widgets { alarm, heading, is_typed, key_list, muted }
+import ./widgets { alarm, heading, is_typed, key_list, muted, warning }
 
 const sidebar_width = 27
 
@@ -197,6 +197,10 @@ fn lamp_details(app: App, index: Size) {
     )
     none if plug.is_left_out() => ui.label("No dimmer!", style: alarm)
     none => ui.label("Off in every scene", style: muted)
+  }
+
+  if app.plot().pin(lamp.number) is some(pin) {
+    ui.label("Pinned to dimmer {pin + 1}", if plug.dimmer == pin { Style {} } else { warning })
   }
 }
 

@@ -22,6 +22,10 @@ fn Desk.on_lamp(edit self, number: Size, keys: Str) {
 fn Desk.set_rack(edit self, dimmers: Str) { @press("s\t\t\t\t\x15{dimmers}\r") }
 fn Desk.set_watts(edit self, lamp: Size, watts: Int) { @on_lamp(lamp, "1\r\t\x15{watts}\r") }
 
+fn Desk.set_pin(edit self, lamp: Size, pin: Str) {
+  @on_lamp(lamp, "1\r{"\t".repeat(7)}\x15{pin}\r")
+}
+
 fn Desk.set_level(edit self, lamp: Size, scene: Size, level: Int) {
   @on_lamp(lamp, "2{left}{left}{right.repeat(scene)}\r\x15{level}\r")
 }
@@ -127,4 +131,56 @@ test "a dimmer keeps as many of its lamps as it can, and then the lowest" {
   desk.set_watts(5, 1750)
   desk.check_list(["9 1 none"])
   expect desk.shows("1 2400 W 2400 W 5, 8")
+}
+
+test "a pin has to be a dimmer in the rack" {
+  var desk = held_sample()
+  desk.set_pin(7, each("0", "5", "x", "-1", "1.5", "1 2", "99999999999999999999"))
+  expect desk.shows("Pinned to dimmer needs") and desk.app.past.size == 1
+  desk.press("\x154\r")
+  expect desk.app.form is none and desk.app.plot().pin(7) == 3
+}
+
+test "a pin comes before the record, and a lower lamp's before a higher one's" {
+  var desk = held_sample()
+  desk.set_pin(7, "1")
+  desk.check_list(["5 1 none", "7 none 1"])
+  desk.set_pin(6, "1")
+  desk.check_list(["5 1 2", "6 2 1"])
+  expect desk.shows("Lamp 7 has no dimmer.")
+  expect desk.shows("Lamp 7 is pinned to dimmer 1, which can't take it.")
+  desk.set_pin(6, "")
+  desk.check_list(["5 1 none", "7 none 1"])
+  expect not desk.shows("is pinned")
+}
+
+test "lamps whose levels come to match stay apart until one is pinned" {
+  var desk = held_sample()
+  for scene in [0, 1] { desk.set_level(6, scene, 70) }
+  desk.check_list([], one_more)
+  expect desk.shows("Lamp 7 has no dimmer.")
+  desk.set_pin(6, "1")
+  desk.check_list(["6 2 1", "7 none 2"])
+  expect desk.shows("1 2400 W 1650 W 5, 6")
+}
+
+test "a pin lasts through h, isn't copied, and goes with H" {
+  var desk = held_sample()
+  desk.set_pin(7, "1")
+  desk.press("h")
+  desk.check_list([])
+  desk.press("1\r\r")
+  expect desk.shows("Pinned to dimmer 1") and desk.app.past.size == 3
+  desk.press(each("d", "H\r", "Hh"))
+  expect not desk.shows("Pinned")
+}
+
+test "a pin outlasts its dimmer, and has to be mended in the form" {
+  var desk = held_sample()
+  desk.set_pin(5, "4")
+  desk.set_rack("2x2400, 1x1200")
+  desk.check_list(["3 4 none", "4 4 none"], one_more)
+  expect desk.shows("Lamp 5 is pinned to dimmer 4, which can't take it.")
+  desk.press("1\r\r")
+  expect desk.shows("Pinned to dimmer needs")
 }

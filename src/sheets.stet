@@ -217,10 +217,12 @@ pub fn dimmer_sheet(design: Design, room: Int? = none) -> Sheet {
     result.tables[0].rows == replugs(design).map(replug => replug_row(replug))
   }
 
-  // There's a row for each dimmer, and a warning for each lamp that's in no row.
+  // There's a row for each dimmer, a warning for each lamp that's in no row, and one for each used
+  // lamp that isn't where it's pinned.
   claim result.tables[rack].rows.size == design.plot.stage.dimmers.size
   claim every dimmer, row in result.tables[rack].rows { row == load_row(design, dimmer) }
-  claim result.warnings.size == design.patch.plugs.count(plug => plug.dimmer is none)
+  claim result.warnings.size
+    == design.patch.plugs.count(plug => plug.dimmer is none) + pin_warnings(design).size
 
   // Each lamp's own levels are printed under the number of its dimmer, however many there are.
   claim every i, plug in design.patch.plugs {
@@ -239,6 +241,8 @@ pub fn dimmer_sheet(design: Design, room: Int? = none) -> Sheet {
       )
     }
   }
+
+  sheet.warnings += pin_warnings(design)
 
   var loads = Table { headings: ["Dimmer", "Rating", "Load", "Lamps"], rows: [] }
   for dimmer in 0..design.patch.ratings.size { loads.rows.push(load_row(design, dimmer)) }
@@ -259,6 +263,17 @@ pub fn dimmer_sheet(design: Design, room: Int? = none) -> Sheet {
   }
 
   sheet
+}
+
+fn pin_warnings(design: Design) -> List<Text> {
+  indexes(design.plot.lamps.size).filter_map(index => pin_warning(design, index))
+}
+
+fn pin_warning(design: Design, index: Size) -> Text? {
+  (number, plug) = (design.plot.lamps[index].number, design.patch.plugs[index])
+  pin = try design.plot.pin(number)
+  if plug.dimmer == pin or not plug.load.is_used() { return none }
+  "Lamp {number} is pinned to dimmer {pin + 1}, which can't take it."
 }
 
 fn replug_row(replug: Replug) -> List<Text> {

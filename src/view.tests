@@ -44,7 +44,7 @@ test "every screen says how many there are to replug, along with the alarm and t
 }
 
 test "the help explains holding" {
-  expect after(sample(), "?").shows(each("h holds the rig", "H releases it"))
+  expect after(sample(), "?").shows(each("h holds the rig", "H releases it", "pin it to a dimmer"))
 }
 
 fn random_input(edit rng: random.Rng) -> Text {
