@@ -1,6 +1,7 @@
 #!/usr/bin/env python3
 # Opens a plot far larger than a community theater's in the built program, changes a level and
-# prints. It then checks the printed dimmer sheet and drawing against the saved plot.
+# prints. It then checks the printed dimmer sheet and drawing against the saved plot. It does the
+# same after holding the rig and changing much of it, and follows the list of what to replug.
 import fcntl, json, os, pty, random, re, select, struct, subprocess, sys, termios, time
 
 LAMPS, DIMMERS, GROUPS = map(int, sys.argv[1:] or (500, 96, 60))
@@ -31,7 +32,7 @@ def make_plot():
     }
 
 
-def press(keys, expected):
+def press(terminal, keys, expected):
     start, output = time.time(), b""
     os.write(terminal, keys.encode())
     while expected.encode() not in output:
@@ -40,53 +41,82 @@ def press(keys, expected):
     print(f"{keys!r} took {time.time() - start:.2f} s")
 
 
+def edit_and_print(*steps):
+    terminal, child_side = pty.openpty()
+    fcntl.ioctl(terminal, termios.TIOCSWINSZ, struct.pack("HHHH", 50, 160, 0, 0))
+    modes = termios.tcgetattr(child_side)
+    child = subprocess.Popen(
+        [os.environ["PROGRAM"], "show"], stdin=child_side, stdout=child_side, env={"TERM": "xterm-256color"}
+    )
+    try:
+        for keys, expected in [("", "quit"), *steps, ("p", "paperwork.html"), ("q", "\x1b[?1049l")]:
+            press(terminal, keys, expected)
+        assert child.wait(60) == 0
+    finally:
+        child.kill()
+    assert termios.tcgetattr(child_side) == modes, "the terminal wasn't put back"
+
+
+# Returns the dimmer sheet's dimmer for each lamp that has one.
+def check_paperwork():
+    plot = json.load(open("show/plot.json"))
+    paper = open("show/paperwork.html", encoding="utf-8").read()
+    lamps = {lamp["number"]: lamp for lamp in plot["lamps"]}
+    assert lamps[1]["levels"][0] == 33
+
+    faders = {}
+    for table in re.findall(r"level, in percent</caption>(.*?)</table>", paper, re.S):
+        rows = [re.findall(r"<t[hd]>(.*?)<", row)[1:] for row in re.findall(r"<tr>(.*?)</tr>", table)]
+        faders.update((dimmer, list(map(int, levels))) for dimmer, *levels in zip(*rows))
+    labels = dict(re.findall(r'"bold">(\d+)</text>\s*<text[^>]*>D(\d+)<', paper))
+    assert labels, "some lamps have room for their dimmers on the drawing"
+    is_crowded = "are left off" in paper
+
+    listed = [int(number) for number in re.findall(r"Lamp (\d+) has no dimmer", paper)]
+    rig = {}
+    for dimmer, rating, load, names in re.findall(r"<td>(\d+)</td><td>(\d+) W</td><td>(\d+) W</td><td>([\d, ]+)<", paper):
+        numbers = [int(number) for number in names.split(", ")]
+        assert int(rating) == plot["stage"]["dimmers"][int(dimmer) - 1]
+        assert sum(lamps[number]["watts"] for number in numbers) == int(load) <= int(rating)
+        assert all(lamps[number]["levels"] == lamps[numbers[0]]["levels"] for number in numbers)
+        assert faders.pop(dimmer) == lamps[numbers[0]]["levels"]
+        drawn = [number for number in numbers if not is_crowded or str(number) in labels]
+        assert all(labels.pop(str(number)) == dimmer for number in drawn)
+        listed += numbers
+        rig.update(dict.fromkeys(numbers, dimmer))
+    assert not faders and not labels, "nothing is given for a dimmer that the sheet doesn't list"
+    assert sorted(listed) == sorted(lamps), "each lamp is on one dimmer, or is named as having none"
+    return rig
+
+
+def follow_list(record):
+    rig, paper = dict(record), open("show/paperwork.html", encoding="utf-8").read()
+    [table] = re.findall(r"To replug, with the power off</caption>(.*?)</table>", paper, re.S)
+    for number, start, end in re.findall(r"<tr><td>(\d+)[^<]*</td><td>(\w+)</td><td>(\w+)<", table):
+        assert rig.pop(int(number), "none") == start
+        if end != "none":
+            rig[int(number)] = end
+    return rig
+
+
 os.mkdir("show")
 with open("show/plot.json", "w") as file:
     json.dump(make_plot(), file)
 
-terminal, child_side = pty.openpty()
-fcntl.ioctl(terminal, termios.TIOCSWINSZ, struct.pack("HHHH", 50, 160, 0, 0))
-modes = termios.tcgetattr(child_side)
-child = subprocess.Popen(
-    [os.environ["PROGRAM"], "show"], stdin=child_side, stdout=child_side, env={"TERM": "xterm-256color"}
+edit_and_print(
+    ("f", "Pools on the floor"),
+    ("c", "Pale Gold"),
+    ("2", "rename"),
+    ("\r\x1533\r", "33]"),
+    ("3", "scroll"),
+    ("5", "Dimmer sheet"),
 )
-try:
-    press("", "quit")
-    press("f", "Pools on the floor")
-    press("c", "Pale Gold")
-    press("2", "rename")
-    press("\r\x1533\r", "33]")
-    press("3", "scroll")
-    press("5", "Dimmer sheet")
-    press("p", "paperwork.html")
-    press("q", "\x1b[?1049l")
-    assert child.wait(60) == 0
-finally:
-    child.kill()
-assert termios.tcgetattr(child_side) == modes, "the terminal wasn't put back"
+record = check_paperwork()
 
-plot = json.load(open("show/plot.json"))
-paper = open("show/paperwork.html", encoding="utf-8").read()
-lamps = {lamp["number"]: lamp for lamp in plot["lamps"]}
-assert lamps[1]["levels"][0] == 33
-
-faders = {}
-for table in re.findall(r"level, in percent</caption>(.*?)</table>", paper, re.S):
-    rows = [re.findall(r"<t[hd]>(.*?)<", row)[1:] for row in re.findall(r"<tr>(.*?)</tr>", table)]
-    faders.update((dimmer, list(map(int, levels))) for dimmer, *levels in zip(*rows))
-labels = dict(re.findall(r'"bold">(\d+)</text>\s*<text[^>]*>D(\d+)<', paper))
-assert labels, "some lamps have room for their dimmers on the drawing"
-is_crowded = "are left off" in paper
-
-listed = [int(number) for number in re.findall(r"Lamp (\d+) has no dimmer", paper)]
-for dimmer, rating, load, names in re.findall(r"<td>(\d+)</td><td>(\d+) W</td><td>(\d+) W</td><td>([\d, ]+)<", paper):
-    numbers = [int(number) for number in names.split(", ")]
-    assert int(rating) == plot["stage"]["dimmers"][int(dimmer) - 1]
-    assert sum(lamps[number]["watts"] for number in numbers) == int(load) <= int(rating)
-    assert all(lamps[number]["levels"] == lamps[numbers[0]]["levels"] for number in numbers)
-    assert faders.pop(dimmer) == lamps[numbers[0]]["levels"]
-    drawn = [number for number in numbers if not is_crowded or str(number) in labels]
-    assert all(labels.pop(str(number)) == dimmer for number in drawn)
-    listed += numbers
-assert not faders and not labels, "nothing is given for a dimmer that the sheet doesn't list"
-assert sorted(listed) == sorted(lamps), "each lamp is on one dimmer, or is named as having none"
+edit_and_print(
+    ("h", "Held"),
+    ("\tx\r" + "\t" * 7 + "1", "Pinned to dimmer"),
+    ("\r2", "rename"),
+    (f"s\t\t\t\t\x15{DIMMERS // 2}x1200, {DIMMERS // 2}x3000\r5", "Dimmer sheet"),
+)
+assert follow_list(record) == check_paperwork()
