@@ -49,6 +49,9 @@ fn kept_by(pinned: Patch, record: [Size?], dimmer: Size) -> List<Size> {
 // Returns each lamp's recorded dimmer, or none if that doesn't keep it. In `pinned`, only the
 // pinned lamps have been placed.
 pub fn propose(pinned: Patch, record: [Size?]) -> List<Size?> {
+  claim result.size == record.size
+  claim every lamp, dimmer in result { dimmer is none or dimmer == record[lamp] }
+
   var kept = Set<Size>()
   for dimmer in 0..pinned.ratings.size { kept.extend(kept_by(pinned, record, dimmer)) }
   List.filled_by(record.size, lamp => if kept.has(lamp) { record[lamp] } else { none })

@@ -1,4 +1,6 @@
 // Which lamps are plugged into which dimmers. No Patch can break the two rules for sharing one.
+part proofs/patch
+
 import ./keeping
 import ./packing
 import ./units { Percent, Watts }
@@ -61,7 +63,18 @@ spec fn is_barred(ratings: [Watts], plugs: [Plug], dimmer: Int, load: Load) -> B
     or any other in plugs { other.dimmer == dimmer and other.load.levels != load.levels }
 }
 
+// Whether `more` has the same lamps, and has moved none of those that `few` has plugged in.
+spec fn is_part_of(few: [Plug], more: [Plug]) -> Bool {
+  few.size == more.size and every lamp in 0..few.size {
+    few[lamp].load == more[lamp].load
+      and (few[lamp].dimmer is none or few[lamp].dimmer == more[lamp].dimmer)
+  }
+}
+
 pub fn Patch.can_take(self, dimmer: Size, load: Load) -> Bool {
+  require dimmer < @ratings.size
+  claim result == not is_barred(@ratings, @plugs, dimmer, load)
+
   not @plugs.any(other => other.dimmer == dimmer and other.load.levels != load.levels)
     and @has_room(dimmer, load)
 }
@@ -139,16 +152,61 @@ fn Patch.plug_anywhere(edit self, lamp: Size) {
 
 // Shares out a held rig. `pins` and `record` have a dimmer, or none, for each lamp.
 pub fn share_held(loads: [Load], ratings: [Watts], pins: [Size?], record: [Size?]) -> Patch {
+  require pins.size == loads.size and record.size == loads.size
+  claim result.ratings == ratings and result.plugs.size == loads.size
+  claim every lamp in 0..loads.size { result.plugs[lamp].load == loads[lamp] }
+
+  // A lamp is only left out if no dimmer could take it as well as what it has.
+  claim every plug in result.plugs {
+    if plug.is_left_out() {
+      every dimmer in 0..ratings.size { is_barred(ratings, result.plugs, dimmer, plug.load) }
+    }
+  }
+
+  // A used lamp leaves its recorded dimmer only for its own pin, or because that dimmer is gone or
+  // can't take it along with the lamps that it now has.
+  claim every lamp, plug in result.plugs {
+    if plug.load.is_used() and record[lamp] is some(dimmer) and plug.dimmer != dimmer {
+      (plug.dimmer is not none and plug.dimmer == pins[lamp])
+        or dimmer >= ratings.size
+        or is_barred(ratings, result.plugs, dimmer, plug.load)
+    }
+  }
+
   var patch = Patch { ratings, plugs: loads.map(load => Plug { load, dimmer: none }) }
   patch.plug_each(pins)
   patch.plug_each(keeping.propose(patch, record))
+
+  // The proposal isn't proved to be complete, so every recorded lamp is offered its dimmer.
+  patch.plug_each(record)
+  spec kept = patch.plugs
   patch.plug_the_rest()
+  proof stays_barred(ratings, kept, patch.plugs)
   patch
 }
 
 // Tries each lamp that's still left out on the dimmer that's wanted for it, if that's in the rack.
 fn Patch.plug_each(edit self, wanted: [Size?]) {
+  proved require wanted.size == @plugs.size
+  claim @ratings == old @ratings and is_part_of(old @plugs, @plugs)
+  claim every i, plug in @plugs {
+    plug.dimmer == (old @plugs)[i].dimmer or plug.dimmer == wanted[i]
+  }
+
+  claim every i, plug in @plugs {
+    if plug.is_left_out() and wanted[i] is some(dimmer) and dimmer < @ratings.size {
+      is_barred(@ratings, @plugs, dimmer, plug.load)
+    }
+  }
+
   for lamp in 0..@plugs.size {
+    invariant is_part_of(old @plugs, @plugs)
+    invariant every i in 0..lamp {
+      if @plugs[i].is_left_out() and wanted[i] is some(tried) and tried < @ratings.size {
+        is_barred(@ratings, @plugs, tried, @plugs[i].load)
+      }
+    }
+
     if wanted[lamp] is some(dimmer) and dimmer < @ratings.size and @plugs[lamp].is_left_out() {
       _ = @try_plug(lamp, dimmer)
     }
@@ -156,7 +214,21 @@ fn Patch.plug_each(edit self, wanted: [Size?]) {
 }
 
 fn Patch.plug_the_rest(edit self) {
+  claim @ratings == old @ratings and is_part_of(old @plugs, @plugs)
+  claim every plug in @plugs {
+    if plug.is_left_out() {
+      every dimmer in 0..@ratings.size { is_barred(@ratings, @plugs, dimmer, plug.load) }
+    }
+  }
+
   for lamp in 0..@plugs.size {
+    invariant is_part_of(old @plugs, @plugs)
+    invariant every i in 0..lamp {
+      if @plugs[i].is_left_out() {
+        every tried in 0..@ratings.size { is_barred(@ratings, @plugs, tried, @plugs[i].load) }
+      }
+    }
+
     if @plugs[lamp].is_left_out() and @best_dimmer(@plugs[lamp].load) is some(dimmer) {
       _ = @try_plug(lamp, dimmer)
     }
@@ -165,6 +237,11 @@ fn Patch.plug_the_rest(edit self) {
 
 // The first dimmer in use that can take the load, or else the first of the lowest rating that can.
 fn Patch.best_dimmer(self, load: Load) -> Size? {
+  claim match result {
+    some(dimmer) => dimmer < @ratings.size and not is_barred(@ratings, @plugs, dimmer, load)
+    none => every dimmer in 0..@ratings.size { is_barred(@ratings, @plugs, dimmer, load) }
+  }
+
   able = List.filled_by(@ratings.size, dimmer => dimmer).filter(dimmer => @can_take(dimmer, load))
   try able.min_by(dimmer => if @watts(dimmer) > 0 { 0 } else { Int(@ratings[dimmer]) })
 }

@@ -270,13 +270,29 @@ fn pin_warnings(design: Design) -> List<Text> {
 }
 
 fn pin_warning(design: Design, index: Size) -> Text? {
+  require index < design.plot.lamps.size
+  spec lamp = design.plot.lamps[index]
+  claim (result is not none)
+    == (lamp.levels.any(level => level != 0)
+      and design.plot.pin(lamp.number) is some(wanted)
+      and design.patch.plugs[index].dimmer != wanted)
+
   (number, plug) = (design.plot.lamps[index].number, design.patch.plugs[index])
   pin = try design.plot.pin(number)
   if plug.dimmer == pin or not plug.load.is_used() { return none }
   "Lamp {number} is pinned to dimmer {pin + 1}, which can't take it."
 }
 
+spec fn names_dimmer(cell: Str, dimmer: Size?) -> Bool {
+  if dimmer is some(index) { cell.to_int() == index + 1 } else { cell == "none" }
+}
+
 fn replug_row(replug: Replug) -> List<Text> {
+  claim result.size == 3
+    and names_dimmer(result[1], replug.from)
+    and names_dimmer(result[2], replug.to)
+  claim replug.is_removed or result[0].to_int() == replug.number
+
   [
     if replug.is_removed { "{replug.number} (removed)" } else { "{replug.number}" },
     dimmer_name(replug.from),
