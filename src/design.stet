@@ -19,13 +19,15 @@ pub type Design {
 
   // The patch isn't saved, so it mustn't depend on the order of the edits. Otherwise a show that
   // was opened again wouldn't match its paperwork.
-  claim @patch
-    == if @plot.is_held() {
-      share_held(loads_of(@plot), @plot.stage.dimmers, pins_of(@plot), record_of(@plot))
-    } else {
-      share_out(loads_of(@plot), @plot.stage.dimmers)
-    }
+  claim if @plot.is_held() {
+    share_held(loads_of(@plot), @plot.stage.dimmers, pins_of(@plot), record_of(@plot)) returns _
+      and @patch
+        == share_held(loads_of(@plot), @plot.stage.dimmers, pins_of(@plot), record_of(@plot))
+  } else {
+    @patch == share_out(loads_of(@plot), @plot.stage.dimmers)
+  }
 
+  claim @patch.is_full()
   claim @left_out_if_released == share_out(loads_of(@plot), @plot.stage.dimmers).left_out_count()
 
 fn loads_of(plot: Plot) -> List<Load> {
@@ -66,13 +68,40 @@ pub fn Design.revised(self, take plot: Plot) -> Design {
 
 // The plot, with each lamp's present dimmer recorded as where it's plugged.
 pub fn Design.held_plot(self) -> Plot {
+  claim result.is_held() and result.lamps == @plot.lamps and result.stage == @plot.stage
+  claim every i, lamp in @plot.lamps {
+    result.recorded_dimmer(lamp.number) == @patch.plugs[i].dimmer
+      and result.pin(lamp.number) == @plot.pin(lamp.number)
+  }
+
+  claim every number: Size {
+    result.recorded_dimmer(number) is none or any lamp in @plot.lamps { lamp.number == number }
+  }
+
   var record = Map<Size, Size>(), plot = copy @plot
   for index, lamp in @plot.lamps {
+    invariant every i in 0..index { record.get(@plot.lamps[i].number) == @patch.plugs[i].dimmer }
+    invariant every number, _ in record {
+      any i in 0..index { @plot.lamps[i].number == number }
+    }
+
     if @patch.plugs[index].dimmer is some(dimmer) { record[lamp.number] = dimmer }
   }
 
   plot.hold(record)
   plot
+}
+
+pub proof fn holding_moves_no_lamp(before: Design, after: Design) {
+  require after.plot == before.held_plot()
+  claim after.patch == before.patch
+
+  prove loads_of(after.plot) == loads_of(before.plot)
+    and pins_of(after.plot) == pins_of(before.plot)
+  prove before.patch.is_full() by { cases before.plot.is_held() }
+  prove before.patch.has_record(record_of(after.plot))
+  prove if before.plot.is_held() { after.patch == before.patch }
+  prove if not before.plot.is_held() { after.patch == before.patch }
 }
 
 // With no scene, every lamp that has a dimmer is on, as when they're being focused.

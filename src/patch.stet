@@ -30,6 +30,9 @@ pub type Patch { pub readonly ratings: List<Watts>, pub readonly plugs: List<Plu
     if plug.dimmer is some(dimmer) { dimmer < @ratings.size }
   }
 
+  // A lamp that's off in every scene has no dimmer.
+  claim every plug in @plugs { plug.dimmer is none or plug.load.is_used() }
+
 spec fn watts_on(plugs: [Plug], dimmer: Int) -> Int {
   plugs.sum(plug => if plug.dimmer == dimmer { plug.load.watts } else { 0 })
 }
@@ -150,6 +153,29 @@ fn Patch.plug_anywhere(edit self, lamp: Size) {
   }
 }
 
+// Whether no dimmer could take any of the lamps that are left out.
+pub spec fn Patch.is_full(self) -> Bool {
+  every plug in @plugs {
+    if plug.is_left_out() {
+      every dimmer in 0..@ratings.size { is_barred(@ratings, @plugs, dimmer, plug.load) }
+    }
+  }
+}
+
+pub spec fn Patch.has_record(self, record: [Size?]) -> Bool {
+  @plugs.size == record.size and every lamp, plug in @plugs { plug.dimmer == record[lamp] }
+}
+
+// Whether each lamp that's left out is barred from the dimmer that's wanted for it, if there is
+// one.
+spec fn Patch.has_tried(self, wanted: [Size?]) -> Bool {
+  @plugs.size == wanted.size and every lamp, plug in @plugs {
+    if plug.is_left_out() and wanted[lamp] is some(dimmer) and dimmer < @ratings.size {
+      is_barred(@ratings, @plugs, dimmer, plug.load)
+    }
+  }
+}
+
 // Shares out a held rig. `pins` and `record` have a dimmer, or none, for each lamp.
 pub fn share_held(loads: [Load], ratings: [Watts], pins: [Size?], record: [Size?]) -> Patch {
   require pins.size == loads.size and record.size == loads.size
@@ -157,11 +183,7 @@ pub fn share_held(loads: [Load], ratings: [Watts], pins: [Size?], record: [Size?
   claim every lamp in 0..loads.size { result.plugs[lamp].load == loads[lamp] }
 
   // A lamp is only left out if no dimmer could take it as well as what it has.
-  claim every plug in result.plugs {
-    if plug.is_left_out() {
-      every dimmer in 0..ratings.size { is_barred(ratings, result.plugs, dimmer, plug.load) }
-    }
-  }
+  claim result.is_full()
 
   // A used lamp leaves its recorded dimmer only for its own pin, or because that dimmer is gone or
   // can't take it along with the lamps that it now has.
@@ -173,15 +195,41 @@ pub fn share_held(loads: [Load], ratings: [Watts], pins: [Size?], record: [Size?
     }
   }
 
-  var patch = Patch { ratings, plugs: loads.map(load => Plug { load, dimmer: none }) }
-  patch.plug_each(pins)
+  // The pinned lamps are placed first, and never give way.
+  spec pinned = plug_pinned(loads, ratings, pins).plugs
+  claim is_part_of(pinned, result.plugs)
+
+  // A patch comes back from its own record, whether it was a held rig's or the search's.
+  claim every before: Patch {
+    if before.ratings == ratings
+        and is_part_of(pinned, before.plugs)
+        and before.is_full()
+        and before.has_record(record) {
+      result == before
+    }
+  }
+
+  var patch = plug_pinned(loads, ratings, pins)
   patch.plug_each(keeping.propose(patch, record))
 
   // The proposal isn't proved to be complete, so every recorded lamp is offered its dimmer.
   patch.plug_each(record)
-  spec kept = patch.plugs
+  spec kept = patch
   patch.plug_the_rest()
-  proof stays_barred(ratings, kept, patch.plugs)
+  proof stays_barred(ratings, kept.plugs, patch.plugs)
+  proof record_comes_back(pinned, kept, patch, record)
+  patch
+}
+
+fn plug_pinned(loads: [Load], ratings: [Watts], pins: [Size?]) -> Patch {
+  require pins.size == loads.size
+  claim result.ratings == ratings and result.plugs.size == loads.size
+  claim every i, plug in result.plugs {
+    plug.load == loads[i] and (plug.dimmer is none or plug.dimmer == pins[i])
+  }
+
+  var patch = Patch { ratings, plugs: loads.map(load => Plug { load, dimmer: none }) }
+  patch.plug_each(pins)
   patch
 }
 
@@ -193,11 +241,7 @@ fn Patch.plug_each(edit self, wanted: [Size?]) {
     plug.dimmer == (old @plugs)[i].dimmer or plug.dimmer == wanted[i]
   }
 
-  claim every i, plug in @plugs {
-    if plug.is_left_out() and wanted[i] is some(dimmer) and dimmer < @ratings.size {
-      is_barred(@ratings, @plugs, dimmer, plug.load)
-    }
-  }
+  claim @has_tried(wanted)
 
   for lamp in 0..@plugs.size {
     invariant is_part_of(old @plugs, @plugs)
@@ -215,11 +259,7 @@ fn Patch.plug_each(edit self, wanted: [Size?]) {
 
 fn Patch.plug_the_rest(edit self) {
   claim @ratings == old @ratings and is_part_of(old @plugs, @plugs)
-  claim every plug in @plugs {
-    if plug.is_left_out() {
-      every dimmer in 0..@ratings.size { is_barred(@ratings, @plugs, dimmer, plug.load) }
-    }
-  }
+  claim @is_full()
 
   for lamp in 0..@plugs.size {
     invariant is_part_of(old @plugs, @plugs)
