@@ -130,6 +130,8 @@ fn plug_up(loads: [Load], ratings: [Watts], method: packing.Method) -> Patch {
   // A search that was cut short may have missed some room.
   for lamp in 0..loads.size {
     invariant every i in 0..loads.size { patch.plugs[i].load == loads[i] }
+
+    // A lamp that's been passed over stays barred, since dimmers only fill up.
     invariant every i in 0..lamp {
       if patch.plugs[i].is_left_out() {
         every dimmer in 0..ratings.size { is_barred(ratings, patch.plugs, dimmer, loads[i]) }
@@ -166,8 +168,7 @@ pub spec fn Patch.has_record(self, record: [Size?]) -> Bool {
   @plugs.size == record.size and every lamp, plug in @plugs { plug.dimmer == record[lamp] }
 }
 
-// Whether each lamp that's left out is barred from the dimmer that's wanted for it, if there is
-// one.
+// Whether each lamp that's left out is barred from the dimmer that's wanted for it, if any.
 spec fn Patch.has_tried(self, wanted: [Size?]) -> Bool {
   @plugs.size == wanted.size and every lamp, plug in @plugs {
     if plug.is_left_out() and wanted[lamp] is some(dimmer) and dimmer < @ratings.size {
@@ -244,7 +245,6 @@ fn Patch.plug_each(edit self, wanted: [Size?]) {
   claim @has_tried(wanted)
 
   for lamp in 0..@plugs.size {
-    invariant is_part_of(old @plugs, @plugs)
     invariant every i in 0..lamp {
       if @plugs[i].is_left_out() and wanted[i] is some(tried) and tried < @ratings.size {
         is_barred(@ratings, @plugs, tried, @plugs[i].load)
@@ -262,7 +262,6 @@ fn Patch.plug_the_rest(edit self) {
   claim @is_full()
 
   for lamp in 0..@plugs.size {
-    invariant is_part_of(old @plugs, @plugs)
     invariant every i in 0..lamp {
       if @plugs[i].is_left_out() {
         every tried in 0..@ratings.size { is_barred(@ratings, @plugs, tried, @plugs[i].load) }

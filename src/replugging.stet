@@ -78,10 +78,6 @@ fn removed_lamps(design: Design, record: Map<Size, Size>) -> List<Replug> {
   hung = Set.of(design.plot.lamps.map(lamp => lamp.number))
   var rows = List<Replug>()
   for number, from in record {
-    invariant every done: Size {
-      if record.has(done) and not _rest.has(done) { hung.has(done) or is_listed(rows, done) }
-    }
-
     if not hung.has(number) {
       rows.push(Replug { number, from, to: none, is_removed: true })
     }

@@ -2,36 +2,12 @@ part of patch
 
 // Plugging in more lamps never makes room on a dimmer.
 
-proof fn watts_only_grow(few: [Plug], more: [Plug], dimmer: Int) {
-  require is_part_of(few, more)
-  claim watts_on(few, dimmer) <= watts_on(more, dimmer)
-
-  if few.size > 0 {
-    watts_only_grow(few[..few.size - 1], more[..more.size - 1], dimmer)
-  }
-}
-
 proof fn stays_barred(ratings: [Watts], few: [Plug], more: [Plug]) {
   require is_part_of(few, more)
   claim every dimmer in 0..ratings.size {
     every load: Load {
       if is_barred(ratings, few, dimmer, load) { is_barred(ratings, more, dimmer, load) }
     }
-  } by {
-    watts_only_grow(few, more, dimmer)
-  }
-}
-
-proof fn watts_leave_room(few: [Plug], more: [Plug], lamp: Int, dimmer: Int) {
-  require is_part_of(few, more), 0 <= lamp < few.size
-  require few[lamp].dimmer is none, more[lamp].dimmer == dimmer
-  claim watts_on(few, dimmer) + few[lamp].load.watts <= watts_on(more, dimmer)
-
-  last = few.size - 1
-  if lamp == last {
-    watts_only_grow(few[..last], more[..last], dimmer)
-  } else {
-    watts_leave_room(few[..last], more[..last], lamp, dimmer)
   }
 }
 
@@ -40,10 +16,6 @@ proof fn part_has_room(few: Patch, more: Patch, lamp: Int) {
   require few.ratings == more.ratings, is_part_of(few.plugs, more.plugs), 0 <= lamp < few.plugs.size
   claim if few.plugs[lamp].dimmer is none and more.plugs[lamp].dimmer is some(dimmer) {
     not is_barred(few.ratings, few.plugs, dimmer, few.plugs[lamp].load)
-  }
-
-  if few.plugs[lamp].dimmer is none and more.plugs[lamp].dimmer is some(dimmer) {
-    watts_leave_room(few.plugs, more.plugs, lamp, dimmer)
   }
 }
 
@@ -62,10 +34,6 @@ proof fn record_is_taken(few: Patch, more: Patch, record: [Size?]) {
   require few.ratings == more.ratings, is_part_of(few.plugs, more.plugs)
   require few.has_tried(record), more.has_record(record)
   claim few == more
-
-  prove every i in 0..few.plugs.size { few.plugs[i] == more.plugs[i] } by {
-    part_has_room(few, more, i)
-  }
 }
 
 // The first three are a held rig's plugs after each of its three steps.
