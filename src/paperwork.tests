@@ -249,6 +249,63 @@ test "a rig that's hung from the hanging plan is the one that was drawn" (seed: 
   expect hung.sorted_by(lamp => lamp.number) == show.lamps
 }
 
+// The plot's lamps, in the order that the hanging plan lists them.
+fn lamps_as_listed(show: Plot) -> List<Lamp> {
+  Paper.new(show).hanging.tables.flat_map(part => {
+    part.rows.map(row => lamp_numbered(show, part.cell(row, "Lamp")))
+  })
+}
+
+test "a renumbered hanging plan counts from 1, and has the same lamps in the same rows" (
+  seed: u64,
+) {
+  var show = each(random_show(seed, 24), held_show(seed, 24))
+
+  // This puts many lamps at the same place.
+  for index, lamp in copy show.lamps {
+    show.set_lamp(index, Lamp { ..lamp, offset: lamp.offset / 100 * 100 })
+  }
+
+  renumbered = show.renumbered()
+  (before, listed) = (lamps_as_listed(show), lamps_as_listed(renumbered))
+  expect listed == renumbered.lamps and listed.size == show.lamps.size
+  for row, lamp in before {
+    expect listed[row] == Lamp { ..lamp, number: row + 1 }
+    expect renumbered.pin(row + 1) == show.pin(lamp.number)
+  }
+}
+
+test "a crew that cabled the rig before it was renumbered can still follow the list" (seed: u64) {
+  show = held_show(seed, 24)
+  renumbered = show.renumbered()
+  (paper, before) = (Paper.new(renumbered), lamps_as_listed(show))
+
+  // The cables are known here by the lamps' old numbers. The crew finds a hung lamp by its place on
+  // the hanging plan, and a removed one by its dimmer.
+  hold = show.held else panic("the rig is held")
+  var cabled = Map.of_pairs(hold.record.map((lamp, dimmer) => (lamp, "{dimmer + 1}")))
+  for row in paper.dimmers.list?.rows else [] {
+    [name, from, to] = row else panic("the list has three columns")
+    lamp = if name.strip_suffix(" (removed)") is some(digits) {
+      expect number(digits) > before.size
+      cabled.keys()
+          .first_where(other => cabled[other] == from and before.all(hung => hung.number != other))
+        else panic("a removed lamp is on that dimmer")
+    } else {
+      before[number(name) - 1].number
+    }
+
+    expect from == (cabled.swap_remove(lamp) else "none")
+    if to != "none" { cabled[lamp] = to }
+  }
+
+  for row, lamp in renumbered.lamps {
+    expect cabled.swap_remove(before[row].number) == paper.dimmer_of(renumbered, lamp)
+  }
+
+  expect cabled.is_empty()
+}
+
 test "the filter list has one piece of the right color and size for each lamp" (seed: u64) {
   show = random_show(seed, 12)
   part = Paper.new(show).filters.tables[0]

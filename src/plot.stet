@@ -211,6 +211,50 @@ pub fn Plot.remove_lamp(edit self, index: Size) {
   @set_pin(removed.number, none)
 }
 
+// The lamps' indexes, bar by bar, and from each bar's left or front end.
+pub fn Plot.hanging_order(self) -> List<Size> {
+  indexes: List<Size> = List.filled_by(@lamps.size, index => index)
+  indexes.sorted_by(index => (@lamps[index].bar, @lamps[index].offset))
+}
+
+// The plot, with its lamps numbered from 1 in their hanging order.
+pub fn Plot.renumbered(self) -> Plot {
+  order = @hanging_order()
+  Plot {
+    ..self,
+    lamps: List.filled_by(order.size, at => Lamp { ..@lamps[order[at]], number: at + 1 }),
+    held: @held.map(hold => hold.renumbered(order.map(index => @lamps[index].number))),
+  }
+}
+
+// `numbers` has the old numbers of lamps 1, 2, 3 and so on.
+fn Hold.renumbered(self, numbers: [Size]) -> Hold {
+  var record = @record_of_removed(numbers), pins = Map<Size, Size>()
+  for index, number in numbers {
+    if @record.get(number) is some(dimmer) { record[index + 1] = dimmer }
+    if @pins.get(number) is some(dimmer) { pins[index + 1] = dimmer }
+  }
+
+  Hold { record, pins }
+}
+
+// The removed lamps are still cabled, so they stay in the record. One whose number goes to a hung
+// lamp gets a spare one, which the crew can't take for another lamp's old number or its new one.
+fn Hold.record_of_removed(self, hung: [Size]) -> Map<Size, Size> {
+  var record = Map<Size, Size>(), spare = hung.size + 1
+  for number in @record.keys().filter(number => not hung.has(number)).sorted() {
+    if number > hung.size {
+      record[number] = @record[number]
+    } else {
+      while hung.has(spare) or @record.has(spare) { spare += 1 }
+      record[spare] = @record[number]
+      spare += 1
+    }
+  }
+
+  record
+}
+
 pub fn Plot.add_bar(edit self, take bar: Bar) { @bars.push(bar) }
 
 // The bar's lamps move with it, and keep their aiming points.

@@ -1,5 +1,5 @@
 import ./sample { sample }
-import ./shows { random_show }
+import ./shows { held_show, random_show }
 
 test "lamps keep their numbers, and a new one fills the first gap" {
   var show = sample()
@@ -25,6 +25,31 @@ test "a new lamp has no pin, and passes over the numbers of removed lamps that a
   show.release()
   third = show.hang(show.lamps[0])
   expect show.lamps[third].number == 2 and show.pin(1) is none
+}
+
+test "renumbering takes each lamp's recorded dimmer and pin along, and leaves no other pin" {
+  var show = sample()
+  show.hold(Map.of_pairs([(2, 2), (3, 3), (5, 0)]))
+  show.remove_lamp(0)
+  show.set_pin(6, 1)
+
+  // Only a file that was edited by hand has a pin for a lamp that isn't hung.
+  show.set_pin(1, 3)
+  expect show.hanging_order().map(index => show.lamps[index].number) == [3, 2, 4, 6, 5, 7]
+  expect show.renumbered().held
+    == Hold { record: Map.of_pairs([(1, 3), (2, 2), (5, 0)]), pins: Map.of_pairs([(4, 1)]) }
+}
+
+test "a removed lamp that's still cabled keeps its number, or else gets one that no lamp had" {
+  var show = sample()
+  show.hold(Map.of_pairs([(9, 0), (6, 1), (4, 2), (1, 3)]))
+  for index in [5, 3, 0] { show.remove_lamp(index) }
+  expect show.renumbered().held?.record == Map.of_pairs([(9, 0), (6, 1), (10, 2), (8, 3)])
+}
+
+test "renumbering again changes nothing" (seed: u64) {
+  show = each(random_show(seed, 24), held_show(seed, 24)).renumbered()
+  expect show.renumbered() == show
 }
 
 test "a lamp can hang at the end of its bar, and no further" {
