@@ -106,6 +106,20 @@ pub fn App.change(edit self, make: fn(edit Plot) fails Refusal) {
   @commit(draft)
 }
 
+pub fn App.renumber(edit self) {
+  var count = 0
+  for at, index in @plot().hanging_order() {
+    if @plot().lamps[index].number != at + 1 { count += 1 }
+  }
+
+  if count == 0 {
+    @notice = "Nothing to renumber."
+  } else {
+    @commit(@plot().renumbered())
+    @notice = "Renumbered {count.with_noun("lamp", "lamps")}."
+  }
+}
+
 pub fn App.undo(edit self) {
   earlier = @past.pop() else return @notice.add("There's nothing to undo.")
   @future.push(@design)
@@ -126,6 +140,7 @@ pub fn App.redo(edit self) {
 
 // The new design may not have what was selected or shown.
 fn App.switch_to(edit self, take design: Frozen<Design>) {
+  @follow_renumbering(design.plot)
   @design = design
   for kind in Kind.all {
     @selected[Int(kind)] = min(@selected[Int(kind)], max(@count(kind) - 1, 0))
@@ -133,4 +148,14 @@ fn App.switch_to(edit self, take design: Frozen<Design>) {
 
   @follow_lamp()
   if @scene is some(scene) { @scene = min(scene, @plot().scenes.size - 1) }
+}
+
+// Renumbering reorders the lamps, and so does undoing it. This keeps the same one selected.
+fn App.follow_renumbering(edit self, next: Plot) {
+  index = @selection(:lamp) else return
+  if next == @plot().renumbered() {
+    @selected[Int(Kind.lamp)] = @plot().hanging_order().find(index) else panic("it has every lamp")
+  } else if next.renumbered() == @plot() {
+    @selected[Int(Kind.lamp)] = next.hanging_order()[index]
+  }
 }

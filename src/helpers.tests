@@ -25,6 +25,12 @@ pub fn Desk.press(edit self, keys: Str) {
   @screen = @frame.text()
 }
 
+pub fn Desk.on_lamp(edit self, number: Size, keys: Str) {
+  index = @app.plot().lamps.find_where(lamp => lamp.number == number) else panic("it's hung")
+  @app.select(:lamp, index)
+  @press(keys)
+}
+
 // Whether the screen has this text, however many spaces there are between its words.
 pub fn Desk.shows(self, text: Str) -> Bool { @screen.words().list().join(" ").contains(text) }
 

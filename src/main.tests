@@ -57,6 +57,23 @@ test "a held rig opens again with its list, and with a removed lamp's number sti
   })
 }
 
+test "a renumbered show opens again with the same sheets" with scenarios {
+  (keys, sheet) = (each("", "h\t\t\t\tx"), each(3..=5))
+  with_machine(() => {
+    first = open_sample()
+    press(first, "{keys}3r", "Renumbered 4 lamps.")
+    press(first, "{sheet}", "quit")
+    shown = screen(first)
+    first.type_text("q")
+    expect first.wait_for_exit(10s) == 0
+
+    second = open_sample()
+    press(second, "{sheet}", "scroll")
+    expect screen(second) == shown
+    press(second, "3r", "Nothing to renumber.")
+  })
+}
+
 test "a power cut leaves the plot as it was before a change or after it" with scenarios {
   delay = 100ms * each(0..15)
   with_machine(() => {

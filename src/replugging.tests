@@ -13,12 +13,6 @@ fn held_sample() -> Desk {
   desk
 }
 
-fn Desk.on_lamp(edit self, number: Size, keys: Str) {
-  index = @app.plot().lamps.find_where(lamp => lamp.number == number) else panic("it's hung")
-  @app.select(:lamp, index)
-  @press(keys)
-}
-
 fn Desk.set_rack(edit self, dimmers: Str) { @press("s\t\t\t\t\x15{dimmers}\r") }
 fn Desk.set_watts(edit self, lamp: Size, watts: Int) { @on_lamp(lamp, "1\r\t\x15{watts}\r") }
 

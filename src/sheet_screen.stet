@@ -65,7 +65,7 @@ fn show_line(line: Line) {
 }
 
 // `sheet_for` is told how many columns of the screen a table can have.
-pub fn show(sheet_for: fn(Int) -> Sheet) {
+pub fn show(keys: Str, sheet_for: fn(Int) -> Sheet) {
   ui.with_size((columns, _) => {
     room = columns - frame_width
     sheet = sheet_for(room)
@@ -73,5 +73,5 @@ pub fn show(sheet_for: fn(Int) -> Sheet) {
     ui.panel(sheet.title, () => ui.scroll_list("sheet", all.size, index => show_line(all[index])))
   })
 
-  key_list("↑↓ scroll")
+  key_list(keys)
 }

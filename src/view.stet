@@ -23,9 +23,12 @@ pub fn show(edit app: App) {
   ui.component(app.screen.name, () => match app.screen {
     :plan => plan_screen.show(edit app)
     :levels => levels_screen.show(edit app)
-    :hanging => sheet_screen.show(_ => sheets.hanging_plan(app.design))
-    :filters => sheet_screen.show(_ => sheets.filter_list(app.design))
-    :dimmers => sheet_screen.show(room => sheets.dimmer_sheet(app.design, room))
+    :hanging => {
+      sheet_screen.show("↑↓ scroll|r renumber the lamps", _ => sheets.hanging_plan(app.design))
+      if is_typed('r') { app.renumber() }
+    }
+    :filters => sheet_screen.show("↑↓ scroll", _ => sheets.filter_list(app.design))
+    :dimmers => sheet_screen.show("↑↓ scroll", room => sheets.dimmer_sheet(app.design, room))
   })
 
   if is_typed('s') { app.open_form(:stage) }
