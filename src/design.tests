@@ -63,3 +63,16 @@ test "holding changes no lamp's dimmer, whether or not the rig was held" (seed: 
   design = Design.new(each(random_show(seed, 24), held_show(seed, 24)))
   expect design.revised(design.held_plot()).patch == design.patch
 }
+
+test "renumbering moves no lamp of a held rig that has nothing to replug and no unmet pin" (
+  seed: u64,
+) {
+  design = Design.new(held_show(seed, 24))
+  var show = design.held_plot()
+  for index, lamp in design.plot.lamps {
+    if show.pin(lamp.number) != dimmers_of(design)[index] { show.set_pin(lamp.number, none) }
+  }
+
+  expect dimmers_of(Design.new(show).revised(show.renumbered()))
+    == show.hanging_order().map(index => dimmers_of(design)[index])
+}

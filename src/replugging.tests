@@ -178,3 +178,34 @@ test "a pin outlasts its dimmer, and has to be mended in the form" {
   desk.press("1\r\r")
   expect desk.shows("Pinned to dimmer needs")
 }
+
+test "a renumbered lamp keeps its dimmer and its pin" {
+  var desk = held_sample()
+  desk.set_pin(5, "1")
+  desk.press("3r1")
+  expect desk.shows("Lamp 6,") and desk.shows("Pinned to dimmer 1")
+  desk.check_list([])
+  expect desk.reads("1 2400 W 650 W 6 2 2400 W 1000 W 5 3 1200 W 1150 W 1, 3 4 1200 W 1150 W 2, 4")
+  desk.on_lamp(5, "1")
+  expect not desk.shows("Pinned")
+}
+
+test "a removed lamp stays on the list when renumbering gives its number to another" {
+  var desk = held_sample()
+  desk.on_lamp(5, "x3r")
+  expect desk.shows("Renumbered 4 lamps.")
+  desk.check_list(["6 none 1", "8 (removed) 1 none"])
+  desk.press("3ru")
+  desk.check_list(["5 (removed) 1 none", "7 none 1"])
+  desk.press("U1nn")
+  expect desk.app.plot().lamps.map(lamp => lamp.number) == [1, 2, 3, 4, 5, 6, 7, 9]
+}
+
+test "a dimmer that two lamps are pinned to goes by their new numbers, and the list says so" {
+  var desk = held_sample()
+  for lamp in [5, 6] { desk.set_pin(lamp, "1") }
+  desk.check_list([])
+  desk.press("3r")
+  desk.check_list(["5 2 1", "6 1 2"])
+  expect desk.shows("Lamp 6 is pinned to dimmer 1, which can't take it.")
+}

@@ -1,7 +1,8 @@
 #!/usr/bin/env python3
 # Opens a plot far larger than a community theater's in the built program, changes a level and
 # prints. It then checks the printed dimmer sheet and drawing against the saved plot. It does the
-# same after holding the rig and changing much of it, and follows the list of what to replug.
+# same after holding the rig and changing much of it, and follows the list of what to replug. Then
+# it does so again after renumbering.
 import fcntl, json, os, pty, random, re, select, struct, subprocess, sys, termios, time
 
 LAMPS, DIMMERS, GROUPS = map(int, sys.argv[1:] or (500, 96, 60))
@@ -120,3 +121,11 @@ edit_and_print(
     (f"s\t\t\t\t\x15{DIMMERS // 2}x1200, {DIMMERS // 2}x3000\r5", "Dimmer sheet"),
 )
 assert follow_list(record) == check_paperwork()
+
+# Lamp 2 was removed above, and is still cabled. It gets the first number that no lamp had.
+hung = sorted(json.load(open("show/plot.json"))["lamps"], key=lambda lamp: (lamp["bar"], lamp["offset"]))
+numbers = {2: LAMPS + 1} | {lamp["number"]: at + 1 for at, lamp in enumerate(hung)}
+assert 2 in record
+edit_and_print(("3", "renumber"), ("r", "Renumbered"), ("r", "Nothing"), ("5", "Dimmer sheet"))
+assert json.load(open("show/plot.json"))["lamps"] == [lamp | {"number": numbers[lamp["number"]]} for lamp in hung]
+assert follow_list({numbers[lamp]: dimmer for lamp, dimmer in record.items()}) == check_paperwork()
