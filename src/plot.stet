@@ -1,4 +1,6 @@
 // All that the designer has drawn. The dimmers' loads and the areas' light are worked out from it.
+part proofs/plot
+
 import json { Json }
 import ./beam { Beam }
 import ./units { BeamAngle, Coordinate, Length, Percent, Point, Position, Rectangle, Watts }
@@ -211,14 +213,52 @@ pub fn Plot.remove_lamp(edit self, index: Size) {
   @set_pin(removed.number, none)
 }
 
-// The lamps' indexes, bar by bar, and from each bar's left or front end.
+// A crew counts bar by bar, and from each bar's left or front end. Lamps at the same place keep
+// their order.
+spec fn is_counted_before(lamps: [Lamp], i: Int, j: Int) -> Bool {
+  (some(one), some(other)) = (lamps.get(i), lamps.get(j)) else return false
+  if one.bar != other.bar { return one.bar < other.bar }
+  if one.offset != other.offset { one.offset < other.offset } else { i < j }
+}
+
+// The lamps' indexes, in the order that the hanging plan lists them.
 pub fn Plot.hanging_order(self) -> List<Size> {
+  claim result.size == @lamps.size and every index in result { index < @lamps.size }
+  claim every j in 0..result.size {
+    every i in 0..j { is_counted_before(@lamps, result[i], result[j]) }
+  }
+
+  // No lamp is left out, or counted twice.
+  claim every index in 0..@lamps.size { result.has(index) }
+  claim every j in 0..result.size {
+    every i in 0..j { result[i] != result[j] }
+  }
+
   indexes: List<Size> = List.filled_by(@lamps.size, index => index)
   indexes.sorted_by(index => (@lamps[index].bar, @lamps[index].offset))
 }
 
 // The plot, with its lamps numbered from 1 in their hanging order.
 pub fn Plot.renumbered(self) -> Plot {
+  claim result.stage == @stage and result.areas == @areas and result.bars == @bars
+  claim result.scenes == @scenes and result.is_held() == @is_held()
+  claim result.lamps.size == @lamps.size
+  claim every at, index in @hanging_order() {
+    result.lamps[at] == Lamp { ..@lamps[index], number: at + 1 }
+      and result.recorded_dimmer(at + 1) == @recorded_dimmer(@lamps[index].number)
+      and result.pin(at + 1) == @pin(@lamps[index].number)
+  }
+
+  // Whatever the order is, no lamp is lost, or changed in anything but its number.
+  claim every lamp in @lamps {
+    any other in result.lamps { Lamp { ..other, number: lamp.number } == lamp }
+  }
+
+  // No removed lamp's cable is forgotten, or taken for a hung lamp's.
+  claim if @held is some(hold) and result.held is some(kept) {
+    hold.keeps_removed(@hanging_order().map(index => @lamps[index].number), kept.record)
+  }
+
   order = @hanging_order()
   Plot {
     ..self,
@@ -227,10 +267,62 @@ pub fn Plot.renumbered(self) -> Plot {
   }
 }
 
+pub proof fn renumbering_again_changes_nothing(before: Plot, once: Plot, twice: Plot) {
+  require identical(once, before.renumbered()), identical(twice, once.renumbered())
+  claim twice == once
+
+  order = once.hanging_order()
+  prove every j in 0..order.size {
+    every i in 0..j { is_counted_before(once.lamps, i, j) }
+  }
+
+  prove every j in 0..order.size {
+    every i in 0..j { order[i] < order[j] }
+  }
+
+  rising_indexes_are_in_place(order)
+  prove twice.lamps == once.lamps
+  prove every number in 1..=once.lamps.size {
+    once.lamps[number - 1].number == number and order[number - 1] == number - 1
+  }
+
+  prove every number: Size { twice.pin(number) == once.pin(number) }
+  if once.held is some(hold) and twice.held is some(again) {
+    numbers = order.map(index => once.lamps[index].number)
+    prove hold.keeps_removed(numbers, again.record)
+    prove not hold.record.has(0)
+    removed_lamps_stay(hold, numbers, again.record)
+  }
+
+  prove every number in 1..=once.lamps.size {
+    twice.recorded_dimmer(number) == once.recorded_dimmer(number)
+  }
+
+  prove every number: Size {
+    twice.recorded_dimmer(number) == once.recorded_dimmer(number)
+  }
+}
+
 // `numbers` has the old numbers of lamps 1, 2, 3 and so on.
 fn Hold.renumbered(self, numbers: [Size]) -> Hold {
+  claim every index, number in numbers {
+    result.record.get(index + 1) == @record.get(number)
+      and result.pins.get(index + 1) == @pins.get(number)
+  }
+
+  claim every number, _ in result.pins { 1 <= number <= numbers.size }
+  claim @keeps_removed(numbers, result.record)
+
   var record = @record_of_removed(numbers), pins = Map<Size, Size>()
   for index, number in numbers {
+    invariant every i in 0..index {
+      record.get(i + 1) == @record.get(numbers[i]) and pins.get(i + 1) == @pins.get(numbers[i])
+    }
+
+    invariant every i in index..numbers.size { not record.has(i + 1) }
+    invariant every other, _ in pins { 1 <= other <= index }
+    invariant @keeps_removed(numbers, record)
+
     if @record.get(number) is some(dimmer) { record[index + 1] = dimmer }
     if @pins.get(number) is some(dimmer) { pins[index + 1] = dimmer }
   }
@@ -238,11 +330,62 @@ fn Hold.renumbered(self, numbers: [Size]) -> Hold {
   Hold { record, pins }
 }
 
+// Whether a renumbered record has as many removed lamps on each dimmer as this one, under numbers
+// that no hung lamp has or had. Those only change if a hung lamp needs one of them.
+spec fn Hold.keeps_removed(self, hung: [Size], record: Map<Size, Size>) -> Bool {
+  is_needed = any number, _ in @record { number <= hung.size and not hung.has(number) }
+  (every dimmer: Size {
+    record.entry_list().count(entry => entry.key > hung.size and entry.value == dimmer)
+      == @record.keys().count(number => not hung.has(number) and @record.get(number) == dimmer)
+  })
+    and not record.has(0)
+    and (every number, _ in record {
+      number <= hung.size or (not hung.has(number) and (is_needed or @record.has(number)))
+    })
+    and every number, dimmer in @record {
+      if number > hung.size and not hung.has(number) { record.get(number) == dimmer }
+    }
+}
+
 // The removed lamps are still cabled, so they stay in the record. One whose number goes to a hung
 // lamp gets a spare one, which the crew can't take for another lamp's old number or its new one.
 fn Hold.record_of_removed(self, hung: [Size]) -> Map<Size, Size> {
-  var record = Map<Size, Size>(), spare = hung.size + 1
-  for number in @record.keys().filter(number => not hung.has(number)).sorted() {
+  claim every number, _ in result { number > hung.size }
+  claim @keeps_removed(hung, result)
+
+  var record = Map<Size, Size>(), spare: Size = hung.size + 1
+  removed = @record.keys().filter(number => not hung.has(number)).sorted()
+  prove every number in removed { @record.has(number) and not hung.has(number) }
+  prove every number, _ in @record { hung.has(number) or removed.has(number) }
+  prove every j in 0..removed.size {
+    every i in 0..j { removed[i] != removed[j] }
+  }
+
+  prove every dimmer: Size {
+    removed.count(number => @record.get(number) == dimmer)
+      == @record.keys().count(number => not hung.has(number) and @record.get(number) == dimmer)
+  }
+
+  for done, number in removed {
+    invariant spare > hung.size
+    invariant every given, _ in record { given > hung.size and not hung.has(given) }
+    invariant every given, _ in record {
+      if @record.has(given) {
+        removed[..done].has(given)
+      } else {
+        given < spare and any other in removed { other <= hung.size }
+      }
+    }
+
+    invariant every i in 0..done {
+      removed[i] <= hung.size or record.get(removed[i]) == @record.get(removed[i])
+    }
+
+    invariant every dimmer: Size {
+      record.entry_list().count(entry => entry.key > hung.size and entry.value == dimmer)
+        == removed[..done].count(other => @record.get(other) == dimmer)
+    }
+
     if number > hung.size {
       record[number] = @record[number]
     } else {
