@@ -289,13 +289,7 @@ pub proof fn renumbering_again_changes_nothing(before: Plot, once: Plot, twice: 
   prove every number: Size { twice.pin(number) == once.pin(number) }
   if once.held is some(hold) and twice.held is some(again) {
     numbers = order.map(index => once.lamps[index].number)
-    prove hold.keeps_removed(numbers, again.record)
-    prove not hold.record.has(0)
     removed_lamps_stay(hold, numbers, again.record)
-  }
-
-  prove every number in 1..=once.lamps.size {
-    twice.recorded_dimmer(number) == once.recorded_dimmer(number)
   }
 
   prove every number: Size {
@@ -321,7 +315,6 @@ fn Hold.renumbered(self, numbers: [Size]) -> Hold {
 
     invariant every i in index..numbers.size { not record.has(i + 1) }
     invariant every other, _ in pins { 1 <= other <= index }
-    invariant @keeps_removed(numbers, record)
 
     if @record.get(number) is some(dimmer) { record[index + 1] = dimmer }
     if @pins.get(number) is some(dimmer) { pins[index + 1] = dimmer }

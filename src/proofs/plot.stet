@@ -9,6 +9,8 @@ proof fn rising_indexes_are_in_place(order: [Size]) {
   claim every at, index in order { index == at }
 
   prove every at in 0..order.size { order[at] >= at }
+
+  // Each index also leaves room for those after it.
   prove every back in 0..order.size { order[order.size - 1 - back] <= order.size - 1 - back }
 }
 
