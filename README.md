@@ -18,12 +18,14 @@ Each screen lists its keys, and `?` explains the plan's marks. `u` undoes, and `
 3. `l` then `n` hangs a lamp. `,` and `.` slide it along its bar. The arrows or the mouse drag its aiming point, and `t` aims it at the faces in an area.
 4. `2` opens the levels for each scene. Lamps whose levels match are put on shared dimmers for you. If a lamp is left without one, select it there to see which levels would let it share.
 5. Back on the plan (`1`), `[` and `]` show each scene's light. `3`, `4` and `5` show the sheets.
+6. On the hanging plan (`3`), `r` renumbers the lamps 1, 2, 3 and so on, in the order that it lists them: bar by bar, from the left or front end. Lamps may then get other dimmers, so print again.
 
 ### Once the rig is cabled
 `h`, on any screen, holds the rig: it records where each lamp is plugged. Lamps then stay on their dimmers as far as the rules allow, and the screen's last row says "Held", or "Held, 2 to replug".
 
 - The dimmer sheet's first table is what to replug, with the power off. It includes any cabled lamp that you've removed. Everything else shows the rig as it will be afterward. Press `h` again when the crew has done it.
 - To choose a lamp's dimmer, press Enter on the plan and fill in "Pinned to dimmer". The sidebar shows the pin, and so does the levels screen's Pin column. The dimmer sheet warns if that dimmer can't take the lamp.
+- If you renumber, each lamp takes its recorded dimmer and its pin along. Where lamps compete for a dimmer, the new numbers decide, so look at the list again. A removed lamp whose number is needed is listed under a spare one, as "8 (removed)", so it's simplest to renumber after the crew has unplugged it and you've pressed `h`.
 - `H` releases the rig. It drops the record and the pins, and shares the lamps out afresh. The dimmer sheet says if that would power more of them.
 
 NOTES.md has the three steps by which a held rig is shared out.
@@ -34,13 +36,20 @@ The proofs are about calls that finish. They don't rule out a panic.
 **Dimmers**
 - No dimmer carries more watts than its rating, and lamps share a dimmer only if their levels match in every scene. That holds for the plot as it is after every change.
 - A lamp that's used goes without a dimmer only if no dimmer could take it as well as what it already has.
-- The sharing depends only on the rack, on the lamps' watts and levels and, while held, on the record and the pins. It doesn't depend on the edits that led there, so aiming and moving never change it.
+- The sharing depends only on the rack, on the lamps' watts and levels in the order of their numbers and, while held, on the record and the pins. It doesn't depend on the edits that led there, so aiming and moving never change it.
 
 **Holding**
 - Holding never changes any lamp's dimmer or pin, and leaves nothing to replug.
 - While held, a used lamp leaves its recorded dimmer only for its own pin, or because that dimmer is gone or can't take it along with the lamps that it now has. Which lamps move, and where to, is only tested, and so is that a pin is met whenever it can be.
 - Each row of the list takes a lamp from its recorded dimmer to the one that it now has. Every lamp whose dimmer differs from the record has a row, and so does every recorded lamp that's been removed. Those rows are the dimmer sheet's first table. That they rise, with no lamp twice, is only tested, and so is writing out a removed lamp's number.
 - A new or copied lamp has no pin, and never takes a number that's in the record.
+
+**Renumbering**
+- Renumbering a plot never loses or doubles a lamp, and changes nothing about one but its number. Its pin and its recorded dimmer go with it. The stage, the bars, the areas and the scenes stay as they were.
+- The new numbers count from 1 with no gaps, bar by bar and along each bar. Lamps at the same place keep their order. That this is the order of the hanging plan's rows is only tested.
+- Renumbering again straight away gives the same plot.
+- While held, the record keeps as many removed lamps on each dimmer as it had, under numbers that no hung lamp has or just had. Which spare number each gets is only tested.
+- The key `r`, its message, its step for undo and that the same lamp stays selected are only tested.
 
 **Light**
 - If an area is called lit from a side, or 100%, then at every centimeter of it, rim included, the cone of a lamp on that side reaches a face at the chosen height. So does one in each tile that counts in a partly lit area. That lamp has a dimmer, and in a scene it's above 0%.
@@ -66,7 +75,7 @@ The proofs are about calls that finish. They don't rule out a panic.
 
 ## What else is only tested
 - That a show that isn't held powers as many lamps as possible, on the fewest dimmers. It matches an exhaustive search on rigs of up to seven lamps and three dimmers. It powers as many as an exhaustive search does on sixteen rigs of some 40 to 80 lamps. At that size the search is cut short, and can still miss the best way, as it has with 40 lamps in two groups. A miss is likely on a rack of many more than 48 dimmers of two ratings, or 24 of three.
-- A held rig's three steps, which match a plain version that tries every set of lamps, on made-up shows of some 20 lamps. A crew follows the printed list from the record, and has to end up with the printed dimmer sheet's rig. The line about releasing is tested on examples.
+- A held rig's three steps, which match a plain version that tries every set of lamps, on made-up shows of some 20 lamps. A crew follows the printed list from the record, and has to end up with the printed dimmer sheet's rig, even if the lamps were renumbered in between. The line about releasing is tested on examples.
 - The printed page. For made-up shows, it's read back as a crew would read it, and has to give the rig that was drawn, safe loads, each lamp's levels and its filter. The drawing, the hanging plan, the plan's sidebar and the levels screen have to give the same dimmers as the dimmer sheet. The drawing's labels are checked against its sides, the lamps and each other, by an estimate of their size. Each has to be true of the lamp or aim that it's nearest, and the page has to say if one is left off. No test opens the page in a browser.
 - The sheets on the screen. For made-up shows with long names, at 80 to 129 columns, each value is read back from under its heading.
 - The plan. For made-up shows, its pools are compared cell by cell with trigonometry at the height in the caption, and so are the areas' percentages. On crowded ones, every number is read back and clicked on. Its colors and other marks are tested on examples.
