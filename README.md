@@ -35,34 +35,36 @@ The proofs are about calls that finish. They don't rule out a panic.
 
 **Dimmers**
 - No dimmer carries more watts than its rating, and lamps share a dimmer only if their levels match in every scene. That holds for the plot as it is after every change.
-- A lamp that's used goes without a dimmer only if no dimmer could take it as well as what it already has.
+- A lamp that's on in some scene goes without a dimmer only if no dimmer could add it to the lamps that it already has. Another way of sharing might still power it.
 - The sharing depends only on the rack, on the lamps' watts and levels in the order of their numbers and, while held, on the record and the pins. It doesn't depend on the edits that led there, so aiming and moving never change it.
 
 **Holding**
 - Holding never changes any lamp's dimmer or pin, and leaves nothing to replug.
-- While held, a used lamp leaves its recorded dimmer only for its own pin, or because that dimmer is gone or can't take it along with the lamps that it now has. Which lamps move, and where to, is only tested, and so is that a pin is met whenever it can be.
-- Each row of the list takes a lamp from its recorded dimmer to the one that it now has. Every lamp whose dimmer differs from the record has a row, and so does every recorded lamp that's been removed. Those rows are the dimmer sheet's first table. That they rise, with no lamp twice, is only tested, and so is writing out a removed lamp's number.
-- A new or copied lamp has no pin, and never takes a number that's in the record.
+- While held, a used lamp leaves its recorded dimmer only for its own pin, or because that dimmer is gone or can't take it along with the lamps that it now has. Which lamps move, and where to, is only tested. So is looking up each lamp's pin, and meeting it whenever that can be done.
+- The list of what to replug is the dimmer sheet's first table. Each row takes a lamp from its recorded dimmer to the one that it now has. Every lamp whose dimmer differs from the record has a row, and so does every removed lamp that's in the record. That the rows are in number order, with no lamp twice, is only tested, and so is writing out a removed lamp's number.
+- A new or copied lamp has no pin and no recorded dimmer.
+- That hanging, removing and editing lamps leave the record alone is only tested. That includes keeping a removed lamp on the list, and never giving its number to a new one.
 
 **Renumbering**
 - Renumbering a plot never loses or doubles a lamp, and changes nothing about one but its number. Its pin and its recorded dimmer go with it. The stage, the bars, the areas and the scenes stay as they were.
 - The new numbers count from 1 with no gaps, bar by bar and along each bar. Lamps at the same place keep their order. That this is the order of the hanging plan's rows is only tested.
 - Renumbering again straight away gives the same plot.
-- While held, the record keeps as many removed lamps on each dimmer as it had, under numbers that no hung lamp has or just had. Which spare number each gets is only tested.
+- While held, the record keeps as many removed lamps on each dimmer as it had. None has a number that a hung lamp has just before or just after that renumbering. Which spare number each gets is only tested, and an older printout may show that number on another lamp.
 - The key `r`, its message, its step for undo and that the same lamp stays selected are only tested.
 
 **Light**
-- If an area is called lit from a side, or 100%, then at every centimeter of it, rim included, the cone of a lamp on that side reaches a face at the chosen height. So does one in each tile that counts in a partly lit area. That lamp has a dimmer, and in a scene it's above 0%.
+- If an area is called lit from a side, or 100%, then at every centimeter of it, rim included, the cone of a lamp on that side reaches a face at the chosen height. That lamp has a dimmer, and in a scene it's above 0%. An area is measured in 100 tiles, and the same holds of each tile that's counted in a partly lit one.
 - If one such lamp covers a whole area, with its edges rounded outward to the centimeter, the area is never said to lack light from that side.
 - Each cone starts where its lamp hangs, and points at its aim. Which places are inside it, and how far round a lamp has to be to count for a side, are only tested, against trigonometry.
 - The color that's chosen for an area is green just when it's lit from both sides. The beams that are picked for a scene's picture are just those of the lamps that are on. Putting either on the screen is only tested.
 
 **Paperwork**
-- The dimmer sheet has a row for each dimmer. The lamps that are gathered for that row include all of the dimmer's, and keep both rules. There are as many warnings as lamps with no dimmer, plus those about pins. A pin calls for one just when its lamp is used and isn't on that dimmer, though gathering those is only tested. Writing out the lamps' numbers, the watts and the warnings is only tested.
+- The dimmer sheet has a row for each dimmer. The lamps in that row include all of the dimmer's, are within its rating, and have matching levels. Writing out their numbers and watts is only tested.
+- The dimmer sheet has as many warnings as there are lamps with no dimmer, plus those about pins. A pin calls for a warning just when its lamp is used and isn't on that dimmer. That those all reach the sheet, and what each warning says, are only tested.
 - For each lamp that has a dimmer, the dimmer sheet has its levels under that dimmer's number, however many dimmers there are.
 - The hanging plan has each lamp in its own bar's table, with its number, its dimmer's number, and which way it is from the middle.
 - Unless one of the hanging plan's warnings names an area, some one scene lights all of it from both sides. The warnings' order and wording are only tested, and so is that a well-lit area gets none.
-- These stop at the sheets' cells. Laying those out, on the screen and on paper, is only tested.
+- These proofs stop at the sheets' cells. Laying those out, on the screen and on paper, is only tested. So are the hanging plan's other columns, its drawing and the color filter list.
 
 **The plot and its file**
 - Every lamp hangs within the length of a bar that exists, and has its own number and a level in every scene. Hanging a lamp changes no other, removing a bar moves no lamp, and adding or removing a scene keeps the other levels.
@@ -74,7 +76,7 @@ The proofs are about calls that finish. They don't rule out a panic.
 - The search for a good sharing isn't proved. Each dimmer that it proposes is checked against both rules, by proved code, before the lamp is plugged in.
 
 ## What else is only tested
-- That a show that isn't held powers as many lamps as possible, on the fewest dimmers. It matches an exhaustive search on rigs of up to seven lamps and three dimmers. It powers as many as an exhaustive search does on sixteen rigs of some 40 to 80 lamps. At that size the search is cut short, and can still miss the best way, as it has with 40 lamps in two groups. A miss is likely on a rack of many more than 48 dimmers of two ratings, or 24 of three.
+- That a show that isn't held powers as many lamps as possible, on the fewest dimmers. It matches an exhaustive search on rigs of up to seven lamps and three dimmers. It powers as many as an exhaustive search does on sixteen rigs of some 40 to 80 lamps. At that size the search is cut short, and can still miss the best way, as it has with 40 lamps in two groups. A miss is likely on a rack of many more than 48 dimmers of two ratings, or 24 of three, and has been seen on 26 dimmers of four.
 - A held rig's three steps, which match a plain version that tries every set of lamps, on made-up shows of some 20 lamps. A crew follows the printed list from the record, and has to end up with the printed dimmer sheet's rig, even if the lamps were renumbered in between. The line about releasing is tested on examples.
 - The printed page. For made-up shows, it's read back as a crew would read it, and has to give the rig that was drawn, safe loads, each lamp's levels and its filter. The drawing, the hanging plan, the plan's sidebar and the levels screen have to give the same dimmers as the dimmer sheet. The drawing's labels are checked against its sides, the lamps and each other, by an estimate of their size. Each has to be true of the lamp or aim that it's nearest, and the page has to say if one is left off. No test opens the page in a browser.
 - The sheets on the screen. For made-up shows with long names, at 80 to 129 columns, each value is read back from under its heading.
