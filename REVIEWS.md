@@ -32,3 +32,46 @@ README.md or NOTES.md names each of these, and I saw each happen.
 
 ### What's called proved
 In a scratch copy, I made three slips, and every claim was still proved: removing a lamp dropped it from the record, a new lamp took a cabled lamp's number and dropped that entry, and a held rig's sharing was handed the wrong lamp's pin. The committed code has none of them. README.md now says that those parts are only tested.
+
+## 2027-01-08, a second look (a23e928)
+
+The code is the same as above. I ran the built program in a terminal, and tried:
+- 456 pieces of advice, in rigs of 4 to 80 lamps that aren't held. Each found its lamp a dimmer, and powered more lamps in all.
+- 800 rigs of 8 to 36 lamps, on up to 14 dimmers of two ratings, against an exhaustive search. All had the most lamps on the fewest dimmers.
+- Keys that are held down on rigs of 30 to 150 lamps, with signals while the program is busy.
+- Up to 18 areas at 80 by 24, 256 colors, drags that leave the plan, and keys and clicks behind a dialog.
+- A show inside another, a renamed folder, links and pipes in place of its files, and a plot.json with markup, escapes and a made-up record.
+
+I had no browser either, so nobody has yet seen the printed page in one.
+
+### Bugs
+These are numbered on from the two above, which are still open.
+
+**3. Holding down a level's key freezes the screen and the saving, and closing the terminal can then lose the change.**
+- Input: the rack is `12x2400, 12x1200`. There are 72 lamps, whose watts go round 300, 500, 575, 650, 750, 1000 and 1200, and whose levels go round 100, 80, 60 and 40, the same in both of two scenes. Press `2`, and hold `-` to take lamp 1 from 100 to off. That's 20 keys in under a second.
+- Right answer: the level follows the key. NOTES.md says "A change is saved within about half a second, so a crash can lose that much."
+- What it did: it showed 95, and then neither drew nor saved for 12 seconds. In other runs, the 95 was on the screen for 5 to 7 seconds while plot.json still had 100.
+- On a similar rig of 60 lamps, I closed the terminal after 3 seconds, or sent SIGTERM or SIGHUP. Each time the program ended 5 seconds later without its last save, and the show kept 95. After the signals it said "stopped: the grace period after a signal ran out". On the 72 lamps it did save in time, with the level at 25 or 35, so this part depends on the machine's speed.
+- Even 30 lamps on `12x2400` take 3 seconds for 20 keys. A held rig is as slow as one that isn't.
+
+**4. In a rig of five lamps that isn't held, taking the advice costs an unrelated lamp its dimmer.**
+- Input: the rack is `1x2400, 1x1200`, and there's one scene. Lamps 1 to 5 are 500 W at 100%, 500 W at 50%, 650 W at 30%, 750 W at 50%, and 1200 W at 100%. Lamps 1 and 5 are on dimmer 1, and lamp 4 is on dimmer 2. On the levels screen, lamp 2's advice is "It could share lamp 1's". Press `m`.
+- Right answer: lamp 2 joins dimmer 1, and lamp 4 stays on dimmer 2. NOTES.md only allows the advice to cost another lamp its dimmer "on a large rig". It also lets the program choose who goes without, so the owner may prefer to change that sentence.
+- What it did: lamp 2 joins dimmer 1, but dimmer 2 goes to lamp 3, and lamp 4 has none. That swap gains nothing. The screen does show it. Unlike bug 2, this needs no hold, and it happened for 4 of 231 pieces of advice in rigs of 4 to 7 lamps.
+
+**5. After the folder is renamed, `p` names the wrong paperwork.**
+- Input: open the sample as `hamlet`, and rename that folder to `draft`. Start another show as `hamlet`, remove three of its lamps, and print it. Press `p` in the first show.
+- Right answer: it names draft/paperwork.html, which is the file that it wrote. NOTES.md says "Saves follow the folder if it's renamed."
+- What it did: it says "Open hamlet/paperwork.html in a browser to print the three sheets." That's the other show's, with other dimmers.
+
+**6. At 80 by 24, the sidebar drops the selected lamp's pin, and then its dimmer, as areas are added.**
+- Input: open the sample, and add four areas, to make seven. Press `l` and `h`, and pin lamp 1 to dimmer 3.
+- Right answer: "Pinned to dimmer 3". README.md says that the sidebar shows the pin, and recommends this size.
+- What it did: the lamp's details end in "…" before the pin, while the key to the marks still gets a row. The line with the dimmer, or "No dimmer!", goes too at nine areas if the rig is held, and at ten if it isn't. The levels screen still has both.
+
+### Gaps, for the owner to decide
+README.md or NOTES.md names each of these, and I saw each happen.
+- **`H` drops the record and the pins with no question or message, and undo ends with the program.** It's also what `h` types with Caps Lock on. The only signs are that the "Held" row goes and that lamps may move. After `q`, nothing in plot.json says how the rig is cabled.
+- **A plot.json that's replaced while the show is open is overwritten with no warning.** I put another version in its place, as restoring a backup would, and the next edit saved over it.
+- **The paperwork doesn't warn of a scene that lights an area from just one side.** Turn the sample's lamp 4 off in Midnight. The plan gives the desk 100% and 0% in that scene, and the hanging plan has no warning about it.
+- **With 256 colors, pools are nearly all gray.** A lone Primary Red, Dark Blue or Primary Green pool at 100% is the same dark gray. At 30% or less, each is just one step of gray above the unlit stage.
