@@ -1,10 +1,11 @@
 #!/usr/bin/env python3
 # Holds down a level's key in the built program, on a rig whose sharing takes a long search. The
 # level has to be shown and saved in time, however the program then ends.
-import contextlib, fcntl, json, os, pty, select, signal, struct, subprocess, tempfile, termios, time
+import contextlib, fcntl, json, os, pty, random, select, signal, struct, subprocess, tempfile, termios, time
 
 WATTS, LEVELS = [300, 500, 575, 650, 750, 1000, 1200], [100, 80, 60, 40]
 ENDINGS = ["none", "close", signal.SIGTERM, signal.SIGHUP]
+FADES = [("-", 100, 0, "[off]"), ("+", 0, 100, "[100]")]
 
 
 def make_plot(lamp_count):
@@ -79,8 +80,22 @@ def lamp_1_is_faded_out(lamp_count, start, ending):
     check(plot, start, "-" * 20, levels, "[off]", ending)
 
 
+# Any lamp is faded up or down in either scene, and may come to match others on the way.
+def any_fade(rng, ending):
+    plot = make_plot(rng.randint(30, 72))
+    lamp, scene, (key, first, last, cell) = rng.randrange(len(plot["lamps"])), rng.randrange(2), rng.choice(FADES)
+    faded = plot["lamps"][lamp]["levels"]
+    faded[scene], faded[1 - scene] = first, rng.choice([0, *LEVELS])
+    levels = [list(other["levels"]) for other in plot["lamps"]]
+    levels[lamp][scene] = last
+    start = rng.choice(["2", "2h"]) + "\x1b[B" * lamp + "\x1b[C" * scene
+    check(plot, start, key * rng.randint(20, 25), levels, cell, ending)
+
+
 with contextlib.ExitStack() as cleanup:
     lamp_1_is_faded_out(48, "2", "none")
     for ending in ENDINGS:
         for start in ["2", "2h"]:
             lamp_1_is_faded_out(72, start, ending)
+    for seed in range(8):
+        any_fade(random.Random(seed), ENDINGS[seed % len(ENDINGS)])
