@@ -177,3 +177,23 @@ test "a rig keeps its dimmers from one version of the program to the next" {
   expect share_out(loads, ratings).plugs[..13].map(plug => plug.dimmer)
     == [2, 4, 4, 1, 7, 6, 10, 16, 9, none, 11, 8, none]
 }
+
+// Changes if any lamp of a made-up rig is proposed for another dimmer.
+fn fingerprint(seed: u64, method: Method) -> Int {
+  var rng = random.new(seed), sum = 0
+  rating_count = 2 + rng.below(2)
+  ratings: List<Watts> = List.filled_by(20, _ => 1200 * (1 + rng.below(rating_count)))
+  loads = List.filled_by(72, _ => load(300 + 25 * rng.below(37), rng.below(5)))
+  for dimmer in propose(loads, ratings, method) { sum = (sum * 31 + (dimmer else 30)) % 1_000_003 }
+  sum
+}
+
+// These searches are cut short, so even the order of equally good states shows in the dimmers.
+test fingerprint {
+  1, :whole_rig => 714_815
+  2, :whole_rig => 920_568
+  3, :whole_rig => 64_051
+  1, :by_groups => 979_588
+  2, :by_groups => 717_691
+  3, :by_groups => 769_133
+}
