@@ -1,7 +1,8 @@
 // A plot together with its patch, and the light that the two give in each scene.
 import ./beam { Beam, Side }
 import ./coverage { Coverage }
-import ./patch { Load, Patch, share_held, share_out }
+import ./packing { Problem, Proposals }
+import ./patch { Load, Patch, share_by, share_held, share_out }
 import ./plot { Area, Plot }
 import ./units { Position }
 
@@ -9,6 +10,7 @@ pub type Design {
   pub readonly plot: Plot,
   pub readonly patch: Patch,
   pub readonly left_out_if_released: Size,
+  proposals: Proposals,
 }
   // The patch is never out of date, so its rules hold of the plot's own lamps and dimmers.
   claim @patch.ratings == @plot.stage.dimmers and @patch.plugs.size == @plot.lamps.size
@@ -29,10 +31,13 @@ pub type Design {
 
   claim @patch.is_full()
   claim @left_out_if_released == share_out(loads_of(@plot), @plot.stage.dimmers).left_out_count()
+  claim @proposals == problem_of(@plot).proposals()
 
 fn loads_of(plot: Plot) -> List<Load> {
   plot.lamps.map(lamp => Load { watts: lamp.watts, levels: lamp.levels })
 }
+
+fn problem_of(plot: Plot) -> Problem { Problem.new(loads_of(plot), plot.stage.dimmers) }
 
 fn pins_of(plot: Plot) -> List<Size?> { plot.lamps.map(lamp => plot.pin(lamp.number)) }
 
@@ -43,7 +48,15 @@ fn record_of(plot: Plot) -> List<Size?> {
 pub fn Design.new(take plot: Plot) -> Design {
   claim result.plot == old plot
 
-  released = share_out(loads_of(plot), plot.stage.dimmers)
+  proposals = problem_of(plot).proposals()
+  Design.from_search(plot, proposals)
+}
+
+fn Design.from_search(take plot: Plot, take proposals: Proposals) -> Design {
+  proved require proposals == problem_of(plot).proposals()
+  claim result.plot == old plot
+
+  released = share_by(loads_of(plot), plot.stage.dimmers, proposals)
   left_out_if_released = released.left_out_count()
   patch = if plot.is_held() {
     share_held(loads_of(plot), plot.stage.dimmers, pins_of(plot), record_of(plot))
@@ -51,10 +64,11 @@ pub fn Design.new(take plot: Plot) -> Design {
     released
   }
 
-  Design { plot, patch, left_out_if_released }
+  Design { plot, patch, left_out_if_released, proposals }
 }
 
-// Like `new`, but skips the search after a change that the dimmers can't notice, such as aiming.
+// Like `new`, but keeps the patch after a change that the dimmers can't notice, such as aiming. It
+// only searches again if the rack, the watts or which lamps match has changed.
 pub fn Design.revised(self, take plot: Plot) -> Design {
   claim result.plot == old plot
 
@@ -63,7 +77,9 @@ pub fn Design.revised(self, take plot: Plot) -> Design {
     and plot.is_held() == @plot.is_held()
     and pins_of(plot) == pins_of(@plot)
     and record_of(plot) == record_of(@plot)
-  if is_same { Design { ..self, plot } } else { Design.new(plot) }
+  if is_same { return Design { ..self, plot } }
+  if problem_of(plot) == problem_of(@plot) { return Design.from_search(plot, @proposals) }
+  Design.new(plot)
 }
 
 // The plot, with each lamp's present dimmer recorded as where it's plugged.

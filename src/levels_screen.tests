@@ -1,6 +1,9 @@
+import ./design { Design }
 import ./helpers { Desk, after, down, right }
 import ./plot { Plot }
 import ./sample { sample }
+import ./shows { rig_of }
+import ./units { Percent, Watts }
 
 test "the table has each lamp's dimmer and levels" {
   desk = after(sample(), "2")
@@ -11,6 +14,21 @@ test "levels are set by keys, and stop at off and full" {
   expect after(sample(), "2{down}--{right}+{right}-").app.plot().lamps[1].levels == [70, 100, 0]
   expect after(sample(), "2o{right}\r\x1533\r{right}f").app.plot().lamps[0].levels == [0, 33, 100]
   expect after(sample(), "2\r\x15101\r").shows("Level needs a whole number from 0 to 100")
+}
+
+test "on a rig of 72 lamps, each key of a fade is a step, and the dimmers are a fresh search's" {
+  stock: [Watts; 7] = [300, 500, 575, 650, 750, 1000, 1200]
+  levels: [Percent; 4] = [100, 80, 60, 40]
+  rack = List<Watts>.filled(12, 2400) + List<Watts>.filled(12, 1200)
+  var desk = Desk.new(rig_of(rack, 2, List.filled_by(72, at => (stock[at % 7], levels[at % 4]))))
+  desk.press(each("2", "2h"))
+  var typed = copy desk.app.plot()
+  typed.set_level(0, 0, 0)
+  desk.press("-".repeat(20))
+  expect desk.shows("[off] 100") and desk.app.plot() == typed
+  expect desk.app.design.patch == Design.new(typed).patch
+  desk.press("u")
+  expect desk.shows("[5] 100")
 }
 
 test "a lamp that's turned off everywhere gives up its dimmer" {

@@ -11,7 +11,7 @@
 import ./patch { Load }
 import ./units { Watts }
 
-// About how many states a search keeps in all. It runs at each change of a level.
+// About how many states a search keeps in all. A key may have to wait for it.
 const effort = 200_000
 
 // A rack is only divided among the groups if there are at most this many ways to take a part of it.
@@ -34,6 +34,13 @@ data Plan { spare: List<Size>, powered: Size, moves: List<Move> }
 
 // `lightest_after` is the least watts among the lamps of the same group that are still to come.
 data Turn { lamp: Size, watts: Watts, lightest_after: Watts? }
+
+// All that a search reads. It knows which lamps' levels match, and not what they are.
+pub type Problem { lamp_count: Size, turns: List<Turn>, ratings: List<Watts> }
+
+pub fn Problem.new(loads: [Load], ratings: [Watts]) -> Problem {
+  Problem { lamp_count: loads.size, turns: turns(loads), ratings }
+}
 
 // Takes the heaviest of a group first, since those are the ones to leave out.
 fn turns(loads: [Load]) -> List<Turn> {
@@ -244,13 +251,22 @@ fn Rack.has_few_parts(self) -> Bool {
   true
 }
 
-pub type Method = whole_rig | by_groups
+type Method = whole_rig | by_groups
+
+// `by_groups` is empty if the first proposal powers every lamp.
+pub data Proposals { whole_rig: List<Size?>, by_groups: List<Size?> }
+
+pub fn Problem.proposals(self) -> Proposals {
+  whole_rig = @propose(:whole_rig)
+  powers_all = @turns.all(turn => whole_rig[turn.lamp] is not none)
+  Proposals { whole_rig, by_groups: if powers_all { [] } else { @propose(:by_groups) } }
+}
 
 // Returns a dimmer, or none, for each load. A rack with too many parts gets no lamps `by_groups`.
-pub fn propose(loads: [Load], ratings: [Watts], method: Method) -> List<Size?> {
+fn Problem.propose(self, method: Method) -> List<Size?> {
+  (all, ratings) = (@turns[..], @ratings[..])
   var sizes = ratings.sorted()
   sizes.dedup()
-  all = turns(loads)
   empty = Rack { spare: sizes.map(size => ratings.count(rating => rating == size)), open: [] }
   moves: List<Move> = match method {
     :whole_rig => plan_whole_rig(all, sizes, empty).moves
@@ -258,7 +274,7 @@ pub fn propose(loads: [Load], ratings: [Watts], method: Method) -> List<Size?> {
     :by_groups => []
   }
 
-  var dimmers = List<Size?>.filled(loads.size, none)
+  var dimmers = List<Size?>.filled(@lamp_count, none)
   var is_taken = List.filled(ratings.size, false), open = List<(Size, Int)>()
   for at, move in moves {
     turn = all[at]

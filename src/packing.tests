@@ -4,6 +4,10 @@ import ./units { Percent }
 
 fn load(watts: Watts, level: Percent) -> Load { Load { watts, levels: [level] } }
 
+fn propose(loads: [Load], ratings: [Watts], method: Method) -> List<Size?> {
+  Problem.new(loads, ratings).propose(method)
+}
+
 // The patch has to accept all that's proposed, and keep to the first proposal in a tie.
 fn dimmers(loads: [Load], ratings: [Watts]) -> List<Size?> {
   plugged = share_out(loads, ratings).plugs.map(plug => plug.dimmer)

@@ -2,7 +2,7 @@
 part proofs/patch
 
 import ./keeping
-import ./packing
+import ./packing { Problem, Proposals }
 import ./units { Percent, Watts }
 
 // All that a dimmer needs to know of a lamp. There's a level for each scene.
@@ -93,6 +93,11 @@ fn Patch.try_plug(edit self, lamp: Size, dimmer: Size) -> Bool {
 
 // Shares the lamps out among dimmers of these ratings.
 pub fn share_out(loads: [Load], ratings: [Watts]) -> Patch {
+  share_by(loads, ratings, Problem.new(loads, ratings).proposals())
+}
+
+// Like `share_out`, for a search that's already been made.
+pub fn share_by(loads: [Load], ratings: [Watts], proposals: Proposals) -> Patch {
   claim result.ratings == ratings and result.plugs.size == loads.size
   claim every lamp in 0..loads.size { result.plugs[lamp].load == loads[lamp] }
 
@@ -103,15 +108,15 @@ pub fn share_out(loads: [Load], ratings: [Watts]) -> Patch {
     }
   }
 
-  first = plug_up(loads, ratings, :whole_rig)
+  first = plug_up(loads, ratings, proposals.whole_rig)
   if first.left_out_count() == 0 { return first }
 
   // Shows have been printed with the first sharing, so it only gives way to one that powers more.
-  second = plug_up(loads, ratings, :by_groups)
+  second = plug_up(loads, ratings, proposals.by_groups)
   if second.left_out_count() < first.left_out_count() { second } else { first }
 }
 
-fn plug_up(loads: [Load], ratings: [Watts], method: packing.Method) -> Patch {
+fn plug_up(loads: [Load], ratings: [Watts], proposal: [Size?]) -> Patch {
   claim result.ratings == ratings and result.plugs.size == loads.size
   claim every lamp in 0..loads.size { result.plugs[lamp].load == loads[lamp] }
   claim every plug in result.plugs {
@@ -121,7 +126,7 @@ fn plug_up(loads: [Load], ratings: [Watts], method: packing.Method) -> Patch {
   }
 
   var patch = Patch { ratings, plugs: loads.map(load => Plug { load, dimmer: none }) }
-  for lamp, proposed in packing.propose(loads, ratings, method) {
+  for lamp, proposed in proposal {
     if proposed is some(dimmer) and patch.plugs[lamp].is_left_out() {
       _ = patch.try_plug(lamp, dimmer)
     }

@@ -112,6 +112,22 @@ pub fn row_of(count: Size) -> Plot {
   show
 }
 
+// The sample's stage, with this rack and these scenes, and a lamp for each of these loads.
+pub fn rig_of(dimmers: [Watts], scene_count: Size, loads: [(Watts, Percent)]) -> Plot {
+  var show = row_of(0)
+  show.stage.dimmers = dimmers
+  {
+    while show.scenes.size > scene_count { show.remove_scene(0) }
+    for (watts, level) in loads {
+      _ = show.hang(Lamp { ..sample().lamps[0], watts, levels: List.filled(scene_count, level) })
+    }
+  } catch _ {
+    panic("the changes keep the plot's rules")
+  }
+
+  show
+}
+
 // A show whose lamps have numbers of up to three digits, and are often aimed at one spot, straight
 // down, at an area's name or at the plan's edge. The only digits in the areas' names are zeros.
 pub fn crowded_show(seed: u64) -> Plot {
