@@ -8,6 +8,7 @@
 //
 // There are two proposals. One comes from a search of the whole rig. For the other, each group is
 // searched alone, which takes far fewer states, and the rack is then divided among the groups.
+import parallel
 import ./patch { Load }
 import ./units { Watts }
 
@@ -20,17 +21,21 @@ const most_parts = 750
 
 // `spare` counts the unused dimmers of each size. `open` has the watts that are left on each dimmer
 // of the current group, in rising order.
-data Rack { spare: List<Size>, open: List<Int> }
+data Rack { spare: [Int], open: [Int] }
 
 type Move = leave_out | start(size: Size) | join(room: Int)
 
 // How a state was reached from state number `parent` of the lamp before.
 data Step { parent: Size, move: Move }
 
-data State { rack: Rack, powered: Size, step: Step }
+// A state's rack is `start..end` of its layer's numbers, with the spare counts first.
+data State { start: Size, end: Size, powered: Size, step: Step }
+
+// The states after a turn. It takes about three times as long to give each rack lists of its own.
+data Layer { numbers: List<Int>, states: List<State> }
 
 // Where a search ends up, and the move for each turn that leads there.
-data Plan { spare: List<Size>, powered: Size, moves: List<Move> }
+data Plan { spare: List<Int>, powered: Size, moves: List<Move> }
 
 // `lightest_after` is the least watts among the lamps of the same group that are still to come.
 data Turn { lamp: Size, watts: Watts, lightest_after: Watts? }
@@ -64,64 +69,43 @@ fn turns(loads: [Load]) -> List<Turn> {
   all
 }
 
-fn Rack.moves(self, sizes: [Watts], watts: Watts) -> List<Move> {
-  var moves = @open.filter(room => room >= watts).map(room => Move.join(room))
-  moves.dedup()
-  can_join = not moves.is_empty()
-  for size, rating in sizes {
-    if @spare[size] > 0 and rating >= watts { moves.push(:start(size)) }
+fn Rack.for_each_move(self, sizes: [Watts], watts: Watts, visit: fn(Move)) {
+  var last_room = 0
+  for room in @open {
+    if room >= watts and room != last_room { visit(:join(room)) }
+    last_room = room
   }
 
-  if not can_join { moves.push(:leave_out) }
-  moves
+  for size, rating in sizes {
+    if @spare[size] > 0 and rating >= watts { visit(:start(size)) }
+  }
+
+  if last_room < watts { visit(:leave_out) }
 }
 
-fn Rack.after(self, move: Move, sizes: [Watts], turn: Turn) -> Rack {
-  var rack = copy self
-  match move {
-    :leave_out => {}
-    :start(size) => {
-      rack.spare[size] -= 1
-      rack.open.push(sizes[size] - turn.watts)
-    }
-    :join(room) =>
-      rack.open[@open.find(room) else panic("a move joins an open dimmer")] -= turn.watts
+// Appends the numbers of the rack that this move leads to.
+fn Rack.write_after(self, move: Move, sizes: [Watts], turn: Turn, edit numbers: List<Int>) {
+  for size, count in @spare {
+    numbers.push(if move == :start(size) { count - 1 } else { count })
   }
 
   // Forgetting the room that no lamp can use lets more states merge.
-  rack.open.retain(room => turn.lightest_after is some(lightest) and room >= lightest)
-  rack.open.sort()
-  rack
-}
+  lightest = turn.lightest_after else return
 
-fn best_first(states: [State], sizes: [Watts]) -> List<State> {
-  states.sorted_by(state => (-state.powered, -state.rack.free_watts(sizes)))
-}
-
-// Keeps the best `width` states for each count of spare dimmers. Ranking them all together would
-// drop the ones that save dimmers for a larger group later.
-fn best_for_each_count(states: [State], sizes: [Watts], width: Int) -> List<State> {
-  var kept = List<State>(), counts = Map<Int, Int>()
-  for state in best_first(states, sizes) {
-    edit count = counts.get_or_insert(state.rack.spare.sum(), 0)
-    count += 1
-    if count <= width { kept.push(state) }
+  // The room that goes from the list, and the one that comes into it. Each is 0 once that's done.
+  var joined = 0, left = 0
+  match move {
+    :leave_out => {}
+    :start(size) => left = sizes[size] - turn.watts
+    :join(room) => (joined, left) = (room, room - turn.watts)
   }
 
-  kept
-}
-
-// Keeps the best state for each set of spare dimmers, and then the runners-up, to about `total`.
-fn best_for_each_set(states: [State], sizes: [Watts], total: Size) -> List<State> {
-  var placed = List<(Int, State)>(), counts = Map<List<Size>, Int>()
-  for state in best_first(states, sizes) {
-    edit count = counts.get_or_insert(state.rack.spare, 0)
-    count += 1
-    placed.push((count, state))
+  for room in @open {
+    if lightest <= left <= room { numbers.push(replace(edit left, 0)) }
+    if room == joined { joined = 0 } else { numbers.push(room) }
   }
 
-  placed.sort_by_int(((place, _)) => place)
-  placed.first_items(max(total, counts.size)).map(((_, state)) => state)
+  if lightest <= left { numbers.push(left) }
 }
 
 fn Rack.free_watts(self, sizes: [Watts]) -> Int {
@@ -130,39 +114,97 @@ fn Rack.free_watts(self, sizes: [Watts]) -> Int {
   watts
 }
 
-fn next_states(states: [State], sizes: [Watts], turn: Turn) -> List<State> {
-  var best = Map<Rack, State>()
-  for parent, state in states {
-    for move in state.rack.moves(sizes, turn.watts) {
-      rack = state.rack.after(move, sizes, turn)
-      powered = if move is :leave_out { state.powered } else { state.powered + 1 }
-      if best.get(rack) is some(rival) and rival.powered >= powered { continue }
-      best[rack] = State { rack, powered, step: Step { parent, move } }
-    }
+fn Layer.rack(self, state: State, sizes: [Watts]) -> Rack {
+  numbers = @numbers[state.start..state.end]
+  Rack { spare: numbers[..sizes.size], open: numbers[sizes.size..] }
+}
+
+// The states' indexes, by the most lamps and then the most free watts.
+fn Layer.best_first(self, sizes: [Watts]) -> List<Size> {
+  var order: List<Size> = List.filled_by(@states.size, at => at)
+  order.sort_by_int(at => -@rack(@states[at], sizes).free_watts(sizes))
+  order.sort_by_int(at => -@states[at].powered)
+  order
+}
+
+// Keeps the best `width` states for each count of spare dimmers. Ranking them all together would
+// drop the ones that save dimmers for a larger group later.
+fn Layer.best_for_each_count(self, sizes: [Watts], width: Int) -> List<State> {
+  var kept = List<State>(), counts = Map<Int, Int>()
+  for at in @best_first(sizes) {
+    edit count = counts.get_or_insert(@rack(@states[at], sizes).spare.sum(), 0)
+    count += 1
+    if count <= width { kept.push(@states[at]) }
   }
 
-  best.values()
+  kept
+}
+
+// Keeps the best state for each set of spare dimmers, and then the runners-up, to about `total`.
+fn Layer.best_for_each_set(self, sizes: [Watts], total: Size) -> List<State> {
+  var placed = List<(Int, Size)>(), counts = Map<List<Int>, Int>()
+  for at in @best_first(sizes) {
+    edit count = counts.get_or_insert(@rack(@states[at], sizes).spare, 0)
+    count += 1
+    placed.push((count, at))
+  }
+
+  placed.sort_by_int(((place, _)) => place)
+  placed.first_items(max(total, counts.size)).map(((_, at)) => @states[at])
+}
+
+// Adds a state whose rack has just been written. If an earlier one has that rack, the better of the
+// two takes its place. `indexes` has each state under its rack's hash, or the next key that's free.
+fn Layer.add(edit self, state: State, edit indexes: Map<Int, Size>) {
+  var key = 0
+  for number in @numbers[state.start..] { key = key *% 1_000_003 +% number }
+  loop {
+    at = indexes.get_or_insert(key, @states.size)
+    edit rival = @states.get(at) else return @states.push(state)
+    if @numbers[rival.start..rival.end] == @numbers[state.start..] {
+      if state.powered > rival.powered { (rival.powered, rival.step) = (state.powered, state.step) }
+      return @numbers.truncate(state.start)
+    }
+
+    key = key +% 1
+  }
+}
+
+fn Layer.after(self, turn: Turn, sizes: [Watts]) -> Layer {
+  var next = Layer { numbers: [], states: [] }, indexes = Map<Int, Size>()
+  for parent, state in @states {
+    rack = @rack(state, sizes)
+    rack.for_each_move(sizes, turn.watts, move => {
+      start = next.numbers.size
+      rack.write_after(move, sizes, turn, edit next.numbers)
+      powered = if move is :leave_out { state.powered } else { state.powered + 1 }
+      step = Step { parent, move }
+      next.add(State { start, end: next.numbers.size, powered, step }, edit indexes)
+    })
+  }
+
+  next
 }
 
 // Returns a plan for each set of dimmers that can be left spare.
-fn search(
-  all: [Turn],
-  sizes: [Watts],
-  empty: Rack,
-  keep: fn([State]) -> List<State>,
-) -> List<Plan> {
-  var states: List<State> = [
-    State { rack: empty, powered: 0, step: Step { parent: 0, move: :leave_out } },
-  ]
-  var steps = List<List<Step>>()
-  for turn in all {
-    states = keep(next_states(states, sizes, turn))
-    steps.push(states.map(state => state.step))
+fn search(all: [Turn], sizes: [Watts], empty: Rack, keep: fn(Layer) -> List<State>) -> List<Plan> {
+  first = State {
+    start: 0,
+    end: sizes.size,
+    powered: 0,
+    step: Step { parent: 0, move: :leave_out },
   }
 
-  List.filled_by(states.size, at => Plan {
-    spare: states[at].rack.spare,
-    powered: states[at].powered,
+  var layer = Layer { numbers: empty.spare, states: [first] }, steps = List<List<Step>>()
+  for turn in all {
+    layer = layer.after(turn, sizes)
+    layer.states = keep(layer)
+    steps.push(layer.states.map(state => state.step))
+  }
+
+  List.filled_by(layer.states.size, at => Plan {
+    spare: layer.rack(layer.states[at], sizes).spare,
+    powered: layer.states[at].powered,
     moves: moves_to(steps, at),
   })
 }
@@ -183,21 +225,24 @@ fn best_of(plans: [Plan]) -> Plan {
 
 fn plan_whole_rig(all: [Turn], sizes: [Watts], empty: Rack) -> Plan {
   width = 1 + effort / (1 + all.size * min(all.size, empty.spare.sum()))
-  best_of(search(all, sizes, empty, states => best_for_each_count(states, sizes, width)))
+  best_of(search(all, sizes, empty, layer => layer.best_for_each_count(sizes, width)))
 }
 
 fn plan_by_groups(all: [Turn], sizes: [Watts], empty: Rack) -> Plan {
-  var plans: List<Plan> = [Plan { spare: empty.spare, powered: 0, moves: [] }]
-  var group = List<Turn>()
+  var groups = List<List<Turn>>(), group = List<Turn>()
   for turn in all {
     group.push(turn)
-    if turn.lightest_after is not none { continue }
-    alone =
-      search(group, sizes, empty, states => best_for_each_set(states, sizes, effort / all.size))
-    plans = without_waste(combined(plans, without_waste(alone), empty))
-    group.clear()
+    if turn.lightest_after is none { groups.push(replace(edit group, [])) }
   }
 
+  each_alone = parallel.map(groups, alone => {
+    without_waste(
+      search(alone, sizes, empty, layer => layer.best_for_each_set(sizes, effort / all.size))
+    )
+  })
+
+  var plans: List<Plan> = [Plan { spare: empty.spare, powered: 0, moves: [] }]
+  for alone in each_alone { plans = without_waste(combined(plans, alone, empty)) }
   best_of(plans)
 }
 
@@ -218,7 +263,7 @@ fn without_waste(plans: [Plan]) -> List<Plan> {
 // The best way to follow one of the first plans with one of the second, for each set of dimmers
 // that the two can leave spare. Each plan starts from the empty rack.
 fn combined(firsts: [Plan], seconds: [Plan], empty: Rack) -> List<Plan> {
-  var best = Map<List<Size>, Plan>()
+  var best = Map<List<Int>, Plan>()
   for first in firsts {
     for second in seconds {
       spare = empty.spare_after(first, second) else continue
@@ -232,8 +277,8 @@ fn combined(firsts: [Plan], seconds: [Plan], empty: Rack) -> List<Plan> {
 }
 
 // None if there aren't enough dimmers for both plans.
-fn Rack.spare_after(self, first: Plan, second: Plan) -> List<Size>? {
-  var left = List<Size>()
+fn Rack.spare_after(self, first: Plan, second: Plan) -> List<Int>? {
+  var left = List<Int>()
   for size, count in @spare {
     left.push(try Size.of(first.spare[size] + second.spare[size] - count))
   }
@@ -267,7 +312,8 @@ fn Problem.propose(self, method: Method) -> List<Size?> {
   (all, ratings) = (@turns[..], @ratings[..])
   var sizes = ratings.sorted()
   sizes.dedup()
-  empty = Rack { spare: sizes.map(size => ratings.count(rating => rating == size)), open: [] }
+  spare: List<Int> = sizes.map(size => ratings.count(rating => rating == size))
+  empty = Rack { spare, open: [] }
   moves: List<Move> = match method {
     :whole_rig => plan_whole_rig(all, sizes, empty).moves
     :by_groups if empty.has_few_parts() => plan_by_groups(all, sizes, empty).moves
