@@ -31,7 +31,7 @@ data Step { parent: Size, move: Move }
 // A state's rack is `start..end` of its layer's numbers, with the spare counts first.
 data State { start: Size, end: Size, powered: Size, step: Step }
 
-// The states after a turn. It takes about three times as long to give each rack lists of its own.
+// The states after a turn. Their racks share one list, which is much faster than two each.
 data Layer { numbers: List<Int>, states: List<State> }
 
 // Where a search ends up, and the move for each turn that leads there.
@@ -121,8 +121,9 @@ fn Layer.rack(self, state: State, sizes: [Watts]) -> Rack {
 
 // The states' indexes, by the most lamps and then the most free watts.
 fn Layer.best_first(self, sizes: [Watts]) -> List<Size> {
+  free_watts = @states.map(state => @rack(state, sizes).free_watts(sizes))
   var order: List<Size> = List.filled_by(@states.size, at => at)
-  order.sort_by_int(at => -@rack(@states[at], sizes).free_watts(sizes))
+  order.sort_by_int(at => -free_watts[at])
   order.sort_by_int(at => -@states[at].powered)
   order
 }
