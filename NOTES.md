@@ -54,5 +54,6 @@
 - A bar can't be removed, or shortened, from under its lamps. Lamps less than 30 cm apart on one bar get a warning on the hanging plan.
 - Any filter code can be typed. Thirteen of Lee's are known by name and color, and the others are drawn white.
 - A change is saved within about half a second, so a crash can lose that much. If the last save fails, the plot is printed on the terminal.
+- On a rig of 72 lamps and 24 dimmers, held or not, a level whose key is held down is shown and saved within two seconds of the last key. Closing the terminal a second later, or a signal to stop, loses none of those keys. Each is one step for undo.
 - Undo lasts until the program ends. A drag is one step, and one that ends where it began leaves undo and redo as they were.
 - The program owns plot.json while the show is open, and its next save replaces an edit made by hand. Saves follow the folder if it's renamed. The folder may be a link, but a plot.json that's a link is refused.

@@ -30,13 +30,18 @@ Each screen lists its keys, and `?` explains the plan's marks. `u` undoes, and `
 
 NOTES.md has the three steps by which a held rig is shared out.
 
+### On a large rig
+A level follows its key, even one that's held down, on rigs of up to about 300 lamps and 96 dimmers. Beyond that it gets slower: with 200 scenes, a fade from full to off ends a second late on 500 lamps, and nine seconds late on 1,000 lamps and 200 dimmers.
+
+A change of which lamps' levels match, of their watts or number, or of the rack needs a new search for the best sharing. From about 40 lamps up, each takes 0.1 to 0.4 s, so a quick run of such keys falls behind. Keys that are still waiting are lost if the program is stopped.
+
 ## What's proved, and where each proof stops
 The proofs are about calls that finish. They don't rule out a panic.
 
 **Dimmers**
 - No dimmer carries more watts than its rating, and lamps share a dimmer only if their levels match in every scene. That holds for the plot as it is after every change.
 - A lamp that's on in some scene goes without a dimmer only if no dimmer could add it to the lamps that it already has. Another way of sharing might still power it.
-- The sharing depends only on the rack, on the lamps' watts and levels in the order of their numbers and, while held, on the record and the pins. It doesn't depend on the edits that led there, so aiming and moving never change it.
+- The sharing depends only on the rack, on the lamps' watts and levels in the order of their numbers and, while held, on the record and the pins. It doesn't depend on the edits that led there, so aiming and moving never change it, and a search that's reused is never out of date.
 
 **Holding**
 - Holding never changes any lamp's dimmer or pin, and leaves nothing to replug.
@@ -81,5 +86,6 @@ The proofs are about calls that finish. They don't rule out a panic.
 - The printed page. For made-up shows, it's read back as a crew would read it, and has to give the rig that was drawn, safe loads, each lamp's levels and its filter. The drawing, the hanging plan, the plan's sidebar and the levels screen have to give the same dimmers as the dimmer sheet. The drawing's labels are checked against its sides, the lamps and each other, by an estimate of their size. Each has to be true of the lamp or aim that it's nearest, and the page has to say if one is left off. No test opens the page in a browser.
 - The sheets on the screen. For made-up shows with long names, at 80 to 129 columns, each value is read back from under its heading.
 - The plan. For made-up shows, its pools are compared cell by cell with trigonometry at the height in the caption, and so are the areas' percentages. On crowded ones, every number is read back and clicked on. Its colors and other marks are tested on examples.
+- That a key that's held down on a level is shown and saved in time, on rigs of 30 to 72 lamps with two scenes, however the program then ends.
 - The keys, the mouse, the forms and undo, and that taking the advice finds a lamp a dimmer.
 - Saving, through signals, kills, power cuts, a full or failing disk, a damaged file, a renamed folder, Ctrl-Z and other copies of the program, and that a saved show reads back the same.

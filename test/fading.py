@@ -4,8 +4,9 @@
 import contextlib, fcntl, json, os, pty, random, select, signal, struct, subprocess, tempfile, termios, time
 
 WATTS, LEVELS = [300, 500, 575, 650, 750, 1000, 1200], [100, 80, 60, 40]
+DOWN, RIGHT = "\x1b[B", "\x1b[C"
 ENDINGS = ["none", "close", signal.SIGTERM, signal.SIGHUP]
-FADES = [("-", 100, 0, "[off]"), ("+", 0, 100, "[100]")]
+FADES = [("-", 100, 0, "[off"), ("+", 0, 100, "[100")]
 
 
 def make_plot(lamp_count):
@@ -48,9 +49,10 @@ class Show:
             return [lamp["levels"] for lamp in json.load(file)["lamps"]]
 
 
-# After `start`, types the keys at thirty a second. They should lead to these levels and this cell.
+# After `start`, types the keys at thirty a second. They should lead to these levels and this cell,
+# whose closing bracket never moves, and so isn't sent again.
 def check(plot, start, keys, levels, cell, ending):
-    show, case = Show(plot), f"{len(levels)} lamps, {start!r}, {keys!r}, ending {ending}"
+    show, case = Show(plot), f"{len(levels)} lamps, {start.replace(DOWN, '↓')!r}, {keys!r}, ending {ending}"
     assert show.wait(30, lambda: b"quit" in show.output)
     os.write(show.terminal, f"{start}?".encode())
     assert show.wait(30, lambda: b"Help" in show.output)
@@ -77,7 +79,7 @@ def check(plot, start, keys, levels, cell, ending):
 def lamp_1_is_faded_out(lamp_count, start, ending):
     plot = make_plot(lamp_count)
     levels = [[0, 100]] + [lamp["levels"] for lamp in plot["lamps"][1:]]
-    check(plot, start, "-" * 20, levels, "[off]", ending)
+    check(plot, start, "-" * 20, levels, "[off", ending)
 
 
 # Any lamp is faded up or down in either scene, and may come to match others on the way.
@@ -88,7 +90,7 @@ def any_fade(rng, ending):
     faded[scene], faded[1 - scene] = first, rng.choice([0, *LEVELS])
     levels = [list(other["levels"]) for other in plot["lamps"]]
     levels[lamp][scene] = last
-    start = rng.choice(["2", "2h"]) + "\x1b[B" * lamp + "\x1b[C" * scene
+    start = rng.choice(["2", "2h"]) + DOWN * lamp + RIGHT * scene
     check(plot, start, key * rng.randint(20, 25), levels, cell, ending)
 
 
