@@ -209,3 +209,18 @@ test "a dimmer that two lamps are pinned to goes by their new numbers, and the l
   desk.check_list(["5 2 1", "6 1 2"])
   expect desk.shows("Lamp 6 is pinned to dimmer 1, which can't take it.")
 }
+
+test "after two renumberings, the removed lamps aren't listed under numbers that others had" {
+  var desk = Desk.new(sample(), (80, 30))
+  desk.on_lamp(7, "2mh")
+  desk.on_lamp(1, "1x3r")
+  expect desk.app.plot().lamps[3].filter == "L158"
+  desk.on_lamp(4, "1x3r")
+  desk.check_list([
+    "PAR L158, Middle, 3.75 left (removed) 2 none",
+    "Profile L103, Front, 4.50 left (removed) 3 none",
+  ])
+
+  desk.press("1nn")
+  expect desk.app.plot().lamps.map(lamp => lamp.number) == [1, 2, 3, 4, 5, 6, 7]
+}
