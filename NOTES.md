@@ -1,7 +1,7 @@
 # Notes
 
 ## Open questions about the spec
-- What should the list call a removed lamp that's still cabled, once renumbering has given its number to another? The new numbers have no gaps, and rule 10 needs that lamp to stay on the list without being taken for the other. For now it gets an unused number: in the held sample, "5 (removed)" becomes "8 (removed)". No earlier printout has that number, so the crew has to find the lamp by its dimmer.
+- Should the list warn if a lamp that's staying has the same kind, filter and place as a removed one? That happens if one is hung or moved into the other's place, or if the removed one was moved first. For now it doesn't, and the crew has only the row's dimmer to tell them apart.
 
 ## Rules that must always hold
 1. No dimmer carries more watts than its rating.
@@ -18,6 +18,7 @@
 12. While held, a used lamp leaves its recorded dimmer only for its own pin, or because that dimmer is gone or can't take it along with the lamps that it now has.
 13. Renumbering never loses or doubles a lamp, and never changes where one hangs, its aim or its levels.
 14. Renumbering again straight away changes nothing.
+15. However I renumber, a crew that follows the list never takes a removed lamp for one that's staying.
 
 ## Other rules that a user would notice
 - Distances are meters, to the centimeter, and at most 1,000. Left and right are the audience's. The stage and the areas are rectangles, and a bar runs across the stage or up it.
@@ -35,14 +36,14 @@
   1. Pinned lamps go on their dimmers, in rising number. One whose dimmer can't take it, or is gone, is treated as unpinned for now, and the dimmer sheet warns of it.
   2. Each dimmer keeps as many as it can take of its recorded lamps that aren't yet placed. Between equally many, it keeps the set with the lowest number, then the next lowest, and so on.
   3. Each remaining lamp, in rising number, joins the lowest-numbered dimmer in use that can take it, or else the lowest-rated empty one that can, the lowest-numbered among equals. Otherwise it goes without.
-- While held, the dimmer sheet's first table lists every lamp whose dimmer differs from the record, in rising number, or the sheet says "Nothing to replug." It also says if releasing would power more lamps. Everything else shows the rig as it will be after the replugging.
+- While held, the dimmer sheet's first table lists the removed lamps, and then every lamp whose dimmer differs from the record, in rising number, or the sheet says "Nothing to replug." It also says if releasing would power more lamps. Everything else shows the rig as it will be after the replugging.
 - While held, every screen ends with a row of its own that says "Held", or "Held, 2 to replug".
-- A recorded lamp that's removed is listed as "5 (removed)", and no new lamp takes its number until the next `h` or `H`. A lamp that had no dimmer at `h` isn't cabled, so it isn't in the record: removing it lists nothing, and frees its number.
+- A recorded lamp that's removed is listed with no number, as "PAR L158, Middle, 3.75 left (removed)". That's its kind, its filter if it has one, its bar and its "From middle", as they were when it was removed. One that an earlier version of the program removed is "Unknown lamp (removed)". These rows go by rising dimmer, and then alphabetically, whatever their capitals.
+- New lamps skip a removed lamp's number until `h`, `H` or a renumbering that gives it to another lamp. A lamp that had no dimmer at `h` isn't cabled, so it isn't in the record: removing it lists nothing, and frees its number.
 - A lamp can only be pinned while the rig is held, and a new or copied lamp has no pin and isn't in the record. A pinned lamp that's off in every scene keeps its pin, and gets no dimmer and no warning about the pin.
 - The record and the pins know a dimmer by its number, whatever is then typed for the rack. A pin outlasts its dimmer, and that lamp's form can't be kept until the pin is changed or cleared.
 - Lamps are only renumbered by `r` on the hanging plan. They become 1, 2, 3 and so on in that sheet's order, and those at the same place on a bar keep their order. It's one step for undo, if any number changes. The same lamp stays selected, also when that step is undone or redone.
 - Renumbering a held rig leaves it held, and each lamp takes its recorded dimmer and its pin to its new number. The three steps then go by the new numbers, so where lamps compete for a dimmer, another may get it, and the list says so.
-- When a held rig is renumbered, a removed lamp that's still cabled keeps its number unless a hung lamp needs it. Those that have to give way take, in rising order, the lowest numbers that no hung or listed lamp has or just had. They aren't counted in "Renumbered 4 lamps."
 - The levels screen shows five rows of advice, and the dimmer sheet has all of it. On a large rig, taking the advice for a lamp that has no dimmer may cost another lamp its own.
 - On a screen of 80 columns or more, each value in the three sheets is under its own heading, and nothing is lost. Long text continues within its column. A table of levels has as many dimmers as fit, up to the twelve that it has on paper.
 - On the printed drawing, lamps with the same aiming point share one label, in rising order, and a lamp that has no dimmer is marked "none". No aim, dimmer or filter label is printed on other text, a lamp, an aim or a bar, or nearer to another lamp or aim than to its own. It may go on the other side. One that still has no room is left off, and a line under the drawing says that the tables give it.

@@ -23,9 +23,9 @@ Each screen lists its keys, and `?` explains the plan's marks. `u` undoes, and `
 ### Once the rig is cabled
 `h`, on any screen, holds the rig: it records where each lamp is plugged. Lamps then stay on their dimmers as far as the rules allow, and the screen's last row says "Held", or "Held, 2 to replug".
 
-- The dimmer sheet's first table is what to replug, with the power off. It includes any cabled lamp that you've removed. Everything else shows the rig as it will be afterward. Press `h` again when the crew has done it.
+- The dimmer sheet's first table is what to replug, with the power off. It starts with any cabled lamps that you've removed, which have no numbers, as in "PAR L158, Middle, 3.75 left (removed)". Everything else shows the rig as it will be afterward. Press `h` again when the crew has done it.
 - To choose a lamp's dimmer, press Enter on the plan and fill in "Pinned to dimmer". The sidebar shows the pin, and so does the levels screen's Pin column. The dimmer sheet warns if that dimmer can't take the lamp.
-- If you renumber, each lamp takes its recorded dimmer and its pin along. Where lamps compete for a dimmer, the new numbers decide, so look at the list again. A removed lamp whose number is needed is listed under a spare one, as "8 (removed)", so it's simplest to renumber after the crew has unplugged it and you've pressed `h`.
+- If you renumber, each lamp takes its recorded dimmer and its pin along. Where lamps compete for a dimmer, the new numbers decide, so look at the list again.
 - `H` releases the rig. It drops the record and the pins, and shares the lamps out afresh. The dimmer sheet says if that would power more of them.
 
 NOTES.md has the three steps by which a held rig is shared out.
@@ -46,15 +46,15 @@ The proofs are about calls that finish. They don't rule out a panic.
 **Holding**
 - Holding never changes any lamp's dimmer or pin, and leaves nothing to replug.
 - While held, a used lamp leaves its recorded dimmer only for its own pin, or because that dimmer is gone or can't take it along with the lamps that it now has. Which lamps move, and where to, is only tested. So is looking up each lamp's pin, and meeting it whenever that can be done.
-- The list of what to replug is the dimmer sheet's first table. Each row takes a lamp from its recorded dimmer to the one that it now has. Every lamp whose dimmer differs from the record has a row, and so does every removed lamp that's in the record. That the rows are in number order, with no lamp twice, is only tested, and so is writing out a removed lamp's number.
+- The list of what to replug is the dimmer sheet's first table. It starts with one row for each removed lamp that the plot keeps, which gives its saved name and takes it off its dimmer. Each other row gives a hung lamp's number, and takes it from its recorded dimmer to the one that it now has. Every hung lamp whose dimmer differs from the record has a row. The order within each part, and that no hung lamp has two rows, are only tested.
 - A new or copied lamp has no pin and no recorded dimmer.
-- That hanging, removing and editing lamps leave the record alone is only tested. That includes keeping a removed lamp on the list, and never giving its number to a new one.
+- That hanging, removing and editing lamps leave the other lamps' record alone is only tested. So is that removing a cabled lamp puts it on the list, under the right name, and that new lamps then skip its number.
 
 **Renumbering**
 - Renumbering a plot never loses or doubles a lamp, and changes nothing about one but its number. Its pin and its recorded dimmer go with it. The stage, the bars, the areas and the scenes stay as they were.
 - The new numbers count from 1 with no gaps, bar by bar and along each bar. Lamps at the same place keep their order. That this is the order of the hanging plan's rows is only tested.
 - Renumbering again straight away gives the same plot.
-- While held, the record keeps as many removed lamps on each dimmer as it had. None has a number that a hung lamp has just before or just after that renumbering. Which spare number each gets is only tested, and an older printout may show that number on another lamp.
+- While held, each removed lamp that's still cabled keeps its name and its dimmer.
 - The key `r`, its message, its step for undo and that the same lamp stays selected are only tested.
 
 **Light**

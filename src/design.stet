@@ -2,7 +2,7 @@
 import ./beam { Beam, Side }
 import ./coverage { Coverage }
 import ./packing { Problem, Proposals }
-import ./patch { Load, Patch, share_by, share_held, share_out }
+import ./patch { Load, Patch, share_held, share_out }
 import ./plot { Area, Plot }
 import ./units { Position }
 
@@ -21,17 +21,18 @@ pub type Design {
 
   // The patch isn't saved, so it mustn't depend on the order of the edits. Otherwise a show that
   // was opened again wouldn't match its paperwork.
+  claim @proposals == problem_of(@plot).proposals()
   claim if @plot.is_held() {
     share_held(loads_of(@plot), @plot.stage.dimmers, pins_of(@plot), record_of(@plot)) returns _
       and @patch
         == share_held(loads_of(@plot), @plot.stage.dimmers, pins_of(@plot), record_of(@plot))
   } else {
-    @patch == share_out(loads_of(@plot), @plot.stage.dimmers)
+    @patch == share_out(loads_of(@plot), @plot.stage.dimmers, @proposals)
   }
 
   claim @patch.is_full()
-  claim @left_out_if_released == share_out(loads_of(@plot), @plot.stage.dimmers).left_out_count()
-  claim @proposals == problem_of(@plot).proposals()
+  claim @left_out_if_released
+    == share_out(loads_of(@plot), @plot.stage.dimmers, @proposals).left_out_count()
 
 fn loads_of(plot: Plot) -> List<Load> {
   plot.lamps.map(lamp => Load { watts: lamp.watts, levels: lamp.levels })
@@ -56,7 +57,7 @@ fn Design.from_search(take plot: Plot, take proposals: Proposals) -> Design {
   proved require proposals == problem_of(plot).proposals()
   claim result.plot == old plot
 
-  released = share_by(loads_of(plot), plot.stage.dimmers, proposals)
+  released = share_out(loads_of(plot), plot.stage.dimmers, proposals)
   left_out_if_released = released.left_out_count()
   patch = if plot.is_held() {
     share_held(loads_of(plot), plot.stage.dimmers, pins_of(plot), record_of(plot))
@@ -72,14 +73,12 @@ fn Design.from_search(take plot: Plot, take proposals: Proposals) -> Design {
 pub fn Design.revised(self, take plot: Plot) -> Design {
   claim result.plot == old plot
 
-  is_same = plot.stage.dimmers == @patch.ratings
-    and loads_of(plot) == @patch.plugs.map(plug => plug.load)
+  if problem_of(plot) != problem_of(@plot) { return Design.new(plot) }
+  is_same = loads_of(plot) == @patch.plugs.map(plug => plug.load)
     and plot.is_held() == @plot.is_held()
     and pins_of(plot) == pins_of(@plot)
     and record_of(plot) == record_of(@plot)
-  if is_same { return Design { ..self, plot } }
-  if problem_of(plot) == problem_of(@plot) { return Design.from_search(plot, @proposals) }
-  Design.new(plot)
+  if is_same { Design { ..self, plot } } else { Design.from_search(plot, @proposals) }
 }
 
 // The plot, with each lamp's present dimmer recorded as where it's plugged.
@@ -93,6 +92,8 @@ pub fn Design.held_plot(self) -> Plot {
   claim every number: Size {
     result.recorded_dimmer(number) is none or any lamp in @plot.lamps { lamp.number == number }
   }
+
+  claim result.held is some(hold) and hold.removed.is_empty()
 
   var record = Map<Size, Size>(), plot = copy @plot
   for index, lamp in @plot.lamps {

@@ -57,6 +57,22 @@ test "a held rig opens again with its list, and with a removed lamp's number sti
   })
 }
 
+test "removed lamps are listed the same when a renumbered show opens again" with scenarios {
+  with_machine(() => {
+    first = open_sample()
+    press(first, "\x1b[Z2mh1\tx3r1\t\tx3r5", "PAR L158, Middle, 3.75 left (removed)")
+    sheet = screen(first)
+    first.type_text("q")
+    expect first.wait_for_exit(10s) == 0
+
+    second = open_sample()
+    press(second, "5", "Profile L103, Front, 4.50 left (removed)")
+    expect screen(second) == sheet
+    press(second, "1n", "Lamp 6,")
+    press(second, "n", "Lamp 7,")
+  })
+}
+
 test "a renumbered show opens again with the same sheets" with scenarios {
   (keys, sheet) = (each("", "h\t\t\t\tx"), each(3..=5))
   with_machine(() => {

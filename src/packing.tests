@@ -1,8 +1,12 @@
 import random
-import ./patch { share_out }
+import ./patch { Patch, share_out }
 import ./units { Percent }
 
 fn load(watts: Watts, level: Percent) -> Load { Load { watts, levels: [level] } }
+
+fn shared_out(loads: [Load], ratings: [Watts]) -> Patch {
+  share_out(loads, ratings, Problem.new(loads, ratings).proposals())
+}
 
 fn propose(loads: [Load], ratings: [Watts], method: Method) -> List<Size?> {
   Problem.new(loads, ratings).propose(method)
@@ -10,7 +14,7 @@ fn propose(loads: [Load], ratings: [Watts], method: Method) -> List<Size?> {
 
 // The patch has to accept all that's proposed, and keep to the first proposal in a tie.
 fn dimmers(loads: [Load], ratings: [Watts]) -> List<Size?> {
-  plugged = share_out(loads, ratings).plugs.map(plug => plug.dimmer)
+  plugged = shared_out(loads, ratings).plugs.map(plug => plug.dimmer)
   (first, second) = (propose(loads, ratings, :whole_rig), propose(loads, ratings, :by_groups))
   expect plugged == if score(second).0 > score(first).0 { second } else { first }
   plugged
@@ -170,7 +174,7 @@ fn theater_rig(seed: u64) -> (List<Load>, List<Watts>) {
 // The seeds are fixed, since a search that's cut short isn't promised to find the best.
 test "a theater's rig with too few dimmers has as many lamps powered as it can" {
   (loads, ratings) = theater_rig(u64(each(0..16)))
-  expect share_out(loads, ratings).plugs.count(plug => plug.dimmer is not none)
+  expect shared_out(loads, ratings).plugs.count(plug => plug.dimmer is not none)
     == most_lamps(loads, ratings)
 }
 
@@ -178,7 +182,7 @@ test "a theater's rig with too few dimmers has as many lamps powered as it can" 
 // On this rig the second proposal is better, but only ties once the first has been topped up.
 test "a rig keeps its dimmers from one version of the program to the next" {
   (loads, ratings) = theater_rig(4)
-  expect share_out(loads, ratings).plugs[..13].map(plug => plug.dimmer)
+  expect shared_out(loads, ratings).plugs[..13].map(plug => plug.dimmer)
     == [2, 4, 4, 1, 7, 6, 10, 16, 9, none, 11, 8, none]
 }
 

@@ -4,7 +4,7 @@ import json
 import random
 import ./design { Design }
 import ./helpers { Desk, after, down }
-import ./plot { Bar, Lamp, Plot }
+import ./plot { Bar, Hold, Lamp, Plot }
 import ./printout
 import ./sample { sample }
 import ./shows { held_show, random_show }
@@ -149,6 +149,13 @@ test "a rack that's plugged up and set from the dimmer sheet plays the show safe
   check_levels(show, paper)
 }
 
+// The rest of the list, once its first rows have unplugged each of the removed lamps.
+fn hung_rows(hold: Hold, rows: [List<Text>]) -> [List<Text>] {
+  expect rows[..hold.removed.size].map(row => row.join("|")).sorted()
+    == hold.removed.map(lamp => "{lamp.name} (removed)|{lamp.dimmer + 1}|none").sorted()
+  rows[hold.removed.size..]
+}
+
 test "a crew that follows the list ends up with the dimmer sheet's rig" (seed: u64) {
   show = held_show(seed, 24)
   sheet = Paper.new(show).dimmers
@@ -156,10 +163,9 @@ test "a crew that follows the list ends up with the dimmer sheet's rig" (seed: u
   var cabled = Map.of_pairs(hold.record.map((lamp, dimmer) => (Int(lamp), "{dimmer + 1}")))
   rows = sheet.list?.rows else []
   var last = 0
-  for row in rows {
+  for row in hung_rows(hold, rows) {
     [name, from, to] = row else panic("the list has three columns")
-    lamp = number(name.trim_suffix(" (removed)"))
-    expect name.ends_with(" (removed)") == show.lamps.all(hung => hung.number != lamp)
+    lamp = lamp_numbered(show, name).number
     expect lamp > last and from != to and from == (cabled.swap_remove(lamp) else "none")
     if to != "none" { cabled[lamp] = to }
     last = lamp
@@ -283,20 +289,13 @@ test "a crew that cabled the rig before it was renumbered can still follow the l
   (paper, before) = (Paper.new(renumbered), lamps_as_listed(show))
 
   // The cables are known here by the lamps' old numbers. The crew finds a hung lamp by its place on
-  // the hanging plan, and a removed one by its dimmer.
+  // the hanging plan, and a removed one by its name.
   hold = show.held else panic("the rig is held")
   var cabled = Map.of_pairs(hold.record.map((lamp, dimmer) => (lamp, "{dimmer + 1}")))
-  for row in paper.dimmers.list?.rows else [] {
+  rows = paper.dimmers.list?.rows else []
+  for row in hung_rows(hold, rows) {
     [name, from, to] = row else panic("the list has three columns")
-    lamp = if name.strip_suffix(" (removed)") is some(digits) {
-      expect number(digits) > before.size
-      cabled.keys()
-          .first_where(other => cabled[other] == from and before.all(hung => hung.number != other))
-        else panic("a removed lamp is on that dimmer")
-    } else {
-      before[number(name) - 1].number
-    }
-
+    lamp = before[number(name) - 1].number
     expect from == (cabled.swap_remove(lamp) else "none")
     if to != "none" { cabled[lamp] = to }
   }

@@ -2,7 +2,7 @@
 part proofs/patch
 
 import ./keeping
-import ./packing { Problem, Proposals }
+import ./packing { Proposals }
 import ./units { Percent, Watts }
 
 // All that a dimmer needs to know of a lamp. There's a level for each scene.
@@ -91,13 +91,8 @@ fn Patch.try_plug(edit self, lamp: Size, dimmer: Size) -> Bool {
   true
 }
 
-// Shares the lamps out among dimmers of these ratings.
-pub fn share_out(loads: [Load], ratings: [Watts]) -> Patch {
-  share_by(loads, ratings, Problem.new(loads, ratings).proposals())
-}
-
-// Like `share_out`, for a search that's already been made.
-pub fn share_by(loads: [Load], ratings: [Watts], proposals: Proposals) -> Patch {
+// Shares the lamps out among dimmers of these ratings, as far as it can in the way that's proposed.
+pub fn share_out(loads: [Load], ratings: [Watts], proposals: Proposals) -> Patch {
   claim result.ratings == ratings and result.plugs.size == loads.size
   claim every lamp in 0..loads.size { result.plugs[lamp].load == loads[lamp] }
 

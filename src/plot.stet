@@ -3,7 +3,7 @@ part proofs/plot
 
 import json { Json }
 import ./beam { Beam }
-import ./units { BeamAngle, Coordinate, Length, Percent, Point, Position, Rectangle, Watts }
+import ./units { BeamAngle, Coordinate, Length, Percent, Point, Position, Rectangle, Watts, meters }
 
 // `dimmers` has the rating of each dimmer, from number 1 up.
 pub data Stage {
@@ -34,10 +34,13 @@ pub data Lamp {
   levels: List<Percent>,
 }
 
+// A lamp that's been removed, and is still cabled to `dimmer`. `name` says what and where it was.
+// New lamps skip its `number`, which it loses if renumbering gives that to another.
+pub data Removed { name: Text, dimmer: Size, number: Size? }
+
 // `record` says where each cabled lamp is plugged, and `pins` where the designer wants some to be.
-// Both go from a lamp's number to an index in the stage's dimmers. That dimmer may since have gone,
-// and so may a recorded lamp.
-pub data Hold { record: Map<Size, Size>, pins: Map<Size, Size> }
+// Both go from a lamp's number to an index in the stage's dimmers. That dimmer may since have gone.
+pub data Hold { record: Map<Size, Size>, pins: Map<Size, Size>, removed: List<Removed> = [] }
 
 pub table Refusal | message: Str {
   no_bar          | "A lamp needs a bar to hang on."
@@ -79,6 +82,27 @@ pub fn Bar.position(self, offset: Coordinate) -> Position {
     :across => Position { x: @center.x + offset, y: @center.y, z: @height }
     :upstage => Position { x: @center.x, y: @center.y + offset, z: @height }
   }
+}
+
+// The way to go from the middle, to get to this offset.
+pub fn Bar.way_along(self, offset: Coordinate) -> Text {
+  spec place = @position(offset)
+  claim (result == " left") == (place.x < @center.x)
+  claim (result == " right") == (place.x > @center.x)
+  claim (result == " down") == (place.y < @center.y)
+  claim (result == " up") == (place.y > @center.y)
+
+  match (@runs, offset.sign()) {
+    (_, 0) => ""
+    (:across, -1) => " left"
+    (:across, _) => " right"
+    (:upstage, -1) => " down"
+    (:upstage, _) => " up"
+  }
+}
+
+pub fn Bar.from_middle(self, offset: Coordinate) -> Text {
+  meters(offset.abs()) + @way_along(offset)
 }
 
 pub fn Bar.outline(self) -> Rectangle {
@@ -150,9 +174,49 @@ pub fn Plot.recorded_dimmer(self, number: Size) -> Size? { try (try @held).recor
 
 pub fn Plot.pin(self, number: Size) -> Size? { try (try @held).pins.get(number) }
 
-// Replaces any earlier record, and keeps the pins.
+// The lamps that have been removed, and are still cabled. Earlier versions of the program left
+// those in the record, and saved nothing else about them.
+pub fn Plot.removed_lamps(self) -> List<Removed> {
+  claim @is_held() or result.is_empty()
+
+  // No cable is forgotten, and none is made up.
+  claim if @held is some(hold) and @has_every_recorded_lamp() { result == hold.removed }
+  claim if @held is some(hold) {
+    result.starts_with(hold.removed) and every number, dimmer in hold.record {
+      (any lamp in @lamps { lamp.number == number })
+        or any lamp in result { lamp.number == number and lamp.dimmer == dimmer }
+    }
+  }
+
+  hold = @held else return []
+  hung = Set.of(@lamps.map(lamp => lamp.number))
+  var removed = copy hold.removed
+  for number, dimmer in hold.record {
+    invariant if @has_every_recorded_lamp() { removed == hold.removed }
+
+    if not hung.has(number) {
+      removed.push(Removed { name: "Unknown lamp", dimmer, number })
+    }
+  }
+
+  removed
+}
+
+pub spec fn Plot.has_every_recorded_lamp(self) -> Bool {
+  hold = @held else return true
+  every number, _ in hold.record {
+    any lamp in @lamps { lamp.number == number }
+  }
+}
+
+fn Plot.is_cabled(self, number: Size) -> Bool {
+  hold = @held else return false
+  hold.record.has(number) or hold.removed.any(lamp => lamp.number == number)
+}
+
+// Replaces any earlier record, with its removed lamps, and keeps the pins.
 pub fn Plot.hold(edit self, take record: Map<Size, Size>) {
-  @held = Hold { record, pins: @held?.pins else Map() }
+  @held = Hold { record, pins: @held?.pins else Map(), removed: [] }
 }
 
 pub fn Plot.release(edit self) { @held = none }
@@ -183,14 +247,16 @@ pub fn Plot.hang(edit self, lamp: Lamp) -> Size {
 
   // A new lamp is never taken for one that's already cabled or pinned.
   claim if succeeds {
-    @recorded_dimmer(@lamps[result].number) is none and @pin(@lamps[result].number) is none
+    @recorded_dimmer(@lamps[result].number) is none
+      and not @is_cabled(@lamps[result].number)
+      and @pin(@lamps[result].number) is none
   }
 
   check_place(@bars, lamp)
   var index: Size = 0, number: Size = 1
   loop {
     is_hung = index < @lamps.size and @lamps[index].number == number
-    if not is_hung and @recorded_dimmer(number) is none { break }
+    if not is_hung and not @is_cabled(number) { break }
     if is_hung { index += 1 }
     number += 1
   }
@@ -209,8 +275,17 @@ pub fn Plot.set_lamp(edit self, index: Size, lamp: Lamp) {
 }
 
 pub fn Plot.remove_lamp(edit self, index: Size) {
-  removed = @lamps.remove(index)
-  @set_pin(removed.number, none)
+  lamp = @lamps.remove(index)
+  @set_pin(lamp.number, none)
+  edit hold = @held else return
+  dimmer = hold.record.swap_remove(lamp.number) else return
+  hold.removed.push(Removed { name: lamp.name(@bars[lamp.bar]), dimmer, number: lamp.number })
+}
+
+// How a crew can find the lamp, whichever numbers its printout has.
+fn Lamp.name(self, bar: Bar) -> Text {
+  what = if @filter.is_empty() { @kind } else { "{@kind} {@filter}" }
+  "{what}, {bar.name}, {bar.from_middle(@offset)}"
 }
 
 // A crew counts bar by bar, and from each bar's left or front end. Lamps at the same place keep
@@ -255,15 +330,18 @@ pub fn Plot.renumbered(self) -> Plot {
   }
 
   // No removed lamp's cable is forgotten, or taken for a hung lamp's.
-  claim if @held is some(hold) and result.held is some(kept) {
-    hold.keeps_removed(@hanging_order().map(index => @lamps[index].number), kept.record)
+  claim result.has_every_recorded_lamp()
+  claim if result.held is some(hold) {
+    hold.removed == @removed_lamps().map(lamp => lamp.renumbered(@lamps.size))
   }
 
   order = @hanging_order()
   Plot {
     ..self,
     lamps: List.filled_by(order.size, at => Lamp { ..@lamps[order[at]], number: at + 1 }),
-    held: @held.map(hold => hold.renumbered(order.map(index => @lamps[index].number))),
+    held: @held.map(
+      hold => hold.renumbered(order.map(index => @lamps[index].number), @removed_lamps())
+    ),
   }
 }
 
@@ -286,109 +364,50 @@ pub proof fn renumbering_again_changes_nothing(before: Plot, once: Plot, twice: 
     once.lamps[number - 1].number == number and order[number - 1] == number - 1
   }
 
+  prove if once.held is some(hold) and twice.held is some(again) { again.removed == hold.removed }
   prove every number: Size { twice.pin(number) == once.pin(number) }
-  if once.held is some(hold) and twice.held is some(again) {
-    numbers = order.map(index => once.lamps[index].number)
-    removed_lamps_stay(hold, numbers, again.record)
-  }
-
   prove every number: Size {
     twice.recorded_dimmer(number) == once.recorded_dimmer(number)
   }
 }
 
 // `numbers` has the old numbers of lamps 1, 2, 3 and so on.
-fn Hold.renumbered(self, numbers: [Size]) -> Hold {
+fn Hold.renumbered(self, numbers: [Size], removed: [Removed]) -> Hold {
   claim every index, number in numbers {
     result.record.get(index + 1) == @record.get(number)
       and result.pins.get(index + 1) == @pins.get(number)
   }
 
   claim every number, _ in result.pins { 1 <= number <= numbers.size }
-  claim @keeps_removed(numbers, result.record)
+  claim every number, _ in result.record { 1 <= number <= numbers.size }
+  claim result.removed == removed.map(lamp => lamp.renumbered(numbers.size))
 
-  var record = @record_of_removed(numbers), pins = Map<Size, Size>()
+  var record = Map<Size, Size>(), pins = Map<Size, Size>()
   for index, number in numbers {
     invariant every i in 0..index {
       record.get(i + 1) == @record.get(numbers[i]) and pins.get(i + 1) == @pins.get(numbers[i])
     }
 
-    invariant every i in index..numbers.size { not record.has(i + 1) }
+    invariant every other, _ in record { 1 <= other <= index }
     invariant every other, _ in pins { 1 <= other <= index }
 
     if @record.get(number) is some(dimmer) { record[index + 1] = dimmer }
     if @pins.get(number) is some(dimmer) { pins[index + 1] = dimmer }
   }
 
-  Hold { record, pins }
+  Hold { record, pins, removed: removed.map(lamp => lamp.renumbered(numbers.size)) }
 }
 
-// Whether a renumbered record has as many removed lamps on each dimmer as this one, under numbers
-// that no hung lamp has or had. Those only change if a hung lamp needs one of them.
-spec fn Hold.keeps_removed(self, hung: [Size], record: Map<Size, Size>) -> Bool {
-  is_needed = any number, _ in @record { number <= hung.size and not hung.has(number) }
-  (every dimmer: Size {
-    record.entry_list().count(entry => entry.key > hung.size and entry.value == dimmer)
-      == @record.keys().count(number => not hung.has(number) and @record.get(number) == dimmer)
-  })
-    and not record.has(0)
-    and (every number, _ in record {
-      number <= hung.size or (not hung.has(number) and (is_needed or @record.has(number)))
-    })
-    and every number, dimmer in @record {
-      if number > hung.size and not hung.has(number) { record.get(number) == dimmer }
-    }
-}
+// The hung lamps take the numbers up to `hung_count`.
+fn Removed.renumbered(self, hung_count: Size) -> Removed {
+  claim result.name == @name and result.dimmer == @dimmer
+  claim if result.number is some(number) { number > hung_count }
 
-// The removed lamps are still cabled, so they stay in the record. One whose number goes to a hung
-// lamp gets a spare one, which the crew can't take for another lamp's old number or its new one.
-fn Hold.record_of_removed(self, hung: [Size]) -> Map<Size, Size> {
-  claim every number, _ in result { number > hung.size }
-  claim @keeps_removed(hung, result)
-
-  var record = Map<Size, Size>(), spare: Size = hung.size + 1
-  removed = @record.keys().filter(number => not hung.has(number)).sorted()
-  prove every number in removed { @record.has(number) and not hung.has(number) }
-  prove every number, _ in @record { hung.has(number) or removed.has(number) }
-  prove every j in 0..removed.size {
-    every i in 0..j { removed[i] != removed[j] }
+  if @number is some(number) and number <= hung_count {
+    Removed { ..self, number: none }
+  } else {
+    self
   }
-
-  prove every dimmer: Size {
-    removed.count(number => @record.get(number) == dimmer)
-      == @record.keys().count(number => not hung.has(number) and @record.get(number) == dimmer)
-  }
-
-  for done, number in removed {
-    invariant spare > hung.size
-    invariant every given, _ in record { given > hung.size and not hung.has(given) }
-    invariant every given, _ in record {
-      if @record.has(given) {
-        removed[..done].has(given)
-      } else {
-        given < spare and any other in removed { other <= hung.size }
-      }
-    }
-
-    invariant every i in 0..done {
-      removed[i] <= hung.size or record.get(removed[i]) == @record.get(removed[i])
-    }
-
-    invariant every dimmer: Size {
-      record.entry_list().count(entry => entry.key > hung.size and entry.value == dimmer)
-        == removed[..done].count(other => @record.get(other) == dimmer)
-    }
-
-    if number > hung.size {
-      record[number] = @record[number]
-    } else {
-      while hung.has(spare) or @record.has(spare) { spare += 1 }
-      record[spare] = @record[number]
-      spare += 1
-    }
-  }
-
-  record
 }
 
 pub fn Plot.add_bar(edit self, take bar: Bar) { @bars.push(bar) }

@@ -40,11 +40,12 @@ test "renumbering takes each lamp's recorded dimmer and pin along, and leaves no
     == Hold { record: Map.of_pairs([(1, 3), (2, 2), (5, 0)]), pins: Map.of_pairs([(4, 1)]) }
 }
 
-test "a removed lamp that's still cabled keeps its number, or else gets one that no lamp had" {
+test "a removed lamp that's still cabled keeps its number, unless renumbering gives that to another" {
   var show = sample()
-  show.hold(Map.of_pairs([(9, 0), (6, 1), (4, 2), (1, 3)]))
-  for index in [5, 3, 0] { show.remove_lamp(index) }
-  expect show.renumbered().held?.record == Map.of_pairs([(9, 0), (6, 1), (10, 2), (8, 3)])
+  show.hold(Map.of_pairs([(9, 0), (5, 1), (4, 2), (1, 3)]))
+  for index in [4, 3, 0] { show.remove_lamp(index) }
+  expect show.renumbered().removed_lamps().map(lamp => (lamp.dimmer, lamp.number))
+    == [(1, 5), (2, none), (3, none), (0, 9)]
 }
 
 test "renumbering again changes nothing" (seed: u64) {

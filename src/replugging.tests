@@ -1,9 +1,12 @@
 // These tests work the keys on the sample, just after `h`. Dimmer 1 has lamp 5, dimmer 2 has lamp
 // 6, dimmer 3 has lamps 1 and 2, dimmer 4 has lamps 3 and 4, and lamp 7 has none.
+import json
 import ./helpers { Desk, left, right }
 import ./paperwork { Paper }
+import ./plot { Lamp, Plot }
 import ./sample { sample }
 
+const fresnel = "Fresnel L152, Middle, 3.00 left (removed)"
 const one_more = "Releasing the rig would power 1 more lamp."
 
 // The screen is tall enough for the warnings, the list and the start of the next table.
@@ -87,10 +90,10 @@ test "a lamp leaves a dimmer that's overloaded or gone" {
 test "a removed lamp is listed, and keeps its number until the next hold" {
   var desk = held_sample()
   desk.on_lamp(5, "x")
-  desk.check_list(["5 (removed) 1 none", "7 none 1"])
+  desk.check_list(["{fresnel} 1 none", "7 none 1"])
   desk.press("1n")
   expect desk.shows("Lamp 8,") and desk.shows("No dimmer!")
-  desk.check_list(["5 (removed) 1 none", "7 none 1"])
+  desk.check_list(["{fresnel} 1 none", "7 none 1"])
   desk.press("h1n")
   expect desk.shows("Lamp 5,")
   desk.check_list([], one_more)
@@ -194,11 +197,11 @@ test "a removed lamp stays on the list when renumbering gives its number to anot
   var desk = held_sample()
   desk.on_lamp(5, "x3r")
   expect desk.shows("Renumbered 4 lamps.")
-  desk.check_list(["6 none 1", "8 (removed) 1 none"])
+  desk.check_list(["{fresnel} 1 none", "6 none 1"])
   desk.press("3ru")
-  desk.check_list(["5 (removed) 1 none", "7 none 1"])
+  desk.check_list(["{fresnel} 1 none", "7 none 1"])
   desk.press("U1nn")
-  expect desk.app.plot().lamps.map(lamp => lamp.number) == [1, 2, 3, 4, 5, 6, 7, 9]
+  expect desk.app.plot().lamps.map(lamp => lamp.number) == [1, 2, 3, 4, 5, 6, 7, 8]
 }
 
 test "a dimmer that two lamps are pinned to goes by their new numbers, and the list says so" {
@@ -223,4 +226,41 @@ test "after two renumberings, the removed lamps aren't listed under numbers that
 
   desk.press("1nn")
   expect desk.app.plot().lamps.map(lamp => lamp.number) == [1, 2, 3, 4, 5, 6, 7]
+}
+
+test "a removed lamp is listed as it was then, with no filter if it had none" {
+  var desk = held_sample()
+  desk.on_lamp(5, "\r\t\t\t\x15\rx")
+  rows: List<Text> = ["Fresnel, Middle, 3.00 left (removed) 1 none", "7 none 1"]
+  desk.check_list(rows)
+  desk.press("1b\r\x15Second\r")
+  expect desk.app.plot().bars[1].name == "Second"
+  desk.check_list(rows)
+  desk.press("1ln")
+  expect desk.shows("Lamp 8,")
+}
+
+test "removed lamps on one dimmer are in alphabetical order, whatever their capitals and accents" {
+  var show = sample()
+  show.hold(Map.of_pairs([(1, 1), (2, 1), (3, 1), (4, 1), (5, 0)]))
+  for kind in ["PC", "Par", "flood", "Écran", "Zoom"] {
+    show.set_lamp(0, Lamp { ..show.lamps[0], kind })
+    show.remove_lamp(0)
+  }
+
+  rows = Paper.new(show).dimmers.list?.rows else []
+  expect rows[..5].map(row => row[0].cut(' ').0) == ["Zoom", "Écran", "flood", "Par", "PC"]
+}
+
+test "a lamp that an earlier version removed is unknown, and keeps its number from new lamps" {
+  var show = sample()
+  show.remove_lamp(4)
+  held = `"held":{"record":[[1,2],[2,2],[3,3],[4,3],[5,0],[6,1]],"pins":[]},"scenes"`
+  saved = json.encode(show).replace(`,"held":null`, "").replace(`"scenes"`, held)
+  var desk = Desk.new(json.decode_saved<Plot>(saved), (80, 30))
+  desk.check_list(["Unknown lamp (removed) 1 none", "7 none 1"])
+  desk.press("1n")
+  expect desk.shows("Lamp 8,")
+  desk.press("x3r")
+  desk.check_list(["Unknown lamp (removed) 1 none", "6 none 1"])
 }

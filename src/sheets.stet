@@ -3,9 +3,9 @@ import unicode
 import ./advice
 import ./design { Design }
 import ./filters
-import ./plot { Area, Bar, Lamp }
+import ./plot { Area, Lamp }
 import ./replugging { Replug, replugs }
-import ./units { Coordinate, Percent, describe_place, meters }
+import ./units { Percent, describe_place, meters }
 
 // Lamps that are closer than this on a bar would hit each other.
 const lamp_clearance = 30
@@ -112,37 +112,19 @@ fn area_warning(design: Design, area: Area) -> Text? {
   never_lit
 }
 
-// The way to go from the middle of a bar, to get to this offset.
-fn way_along(bar: Bar, offset: Coordinate) -> Text {
-  spec place = bar.position(offset)
-  claim (result == " left") == (place.x < bar.center.x)
-  claim (result == " right") == (place.x > bar.center.x)
-  claim (result == " down") == (place.y < bar.center.y)
-  claim (result == " up") == (place.y > bar.center.y)
-
-  match (bar.runs, offset.sign()) {
-    (_, 0) => ""
-    (:across, -1) => " left"
-    (:across, _) => " right"
-    (:upstage, -1) => " down"
-    (:upstage, _) => " up"
-  }
-}
-
 fn hanging_row(design: Design, index: Size) -> List<Text> {
   require index < design.plot.lamps.size
 
   // The row gives the lamp's number, its place and its dimmer's number, if it has one.
   spec hung = design.plot.lamps[index]
   claim result.size == 7 and result[0].to_int() == hung.number
-  claim result[1] == meters(hung.offset.abs()) + way_along(design.plot.bars[hung.bar], hung.offset)
+  claim result[1] == meters(hung.offset.abs()) + design.plot.bars[hung.bar].way_along(hung.offset)
   claim match design.patch.plugs[index].dimmer {
     some(dimmer) => result[5].to_int() == dimmer + 1
     none => result[5].to_int() is none
   }
 
   (lamp, plug) = (design.plot.lamps[index], design.patch.plugs[index])
-  way = way_along(design.plot.bars[lamp.bar], lamp.offset)
   dimmer: Text = match plug.dimmer {
     some(found) => "{found + 1}"
     none if plug.is_left_out() => "NONE"
@@ -151,7 +133,7 @@ fn hanging_row(design: Design, index: Size) -> List<Text> {
 
   [
     "{lamp.number}",
-    meters(lamp.offset.abs()) + way,
+    design.plot.bars[lamp.bar].from_middle(lamp.offset),
     "{lamp.kind} {lamp.watts} W",
     "{lamp.angle}°",
     if lamp.filter.is_empty() { "open" } else { lamp.filter },
@@ -291,13 +273,17 @@ fn replug_row(replug: Replug) -> List<Text> {
   claim result.size == 3
     and names_dimmer(result[1], replug.from)
     and names_dimmer(result[2], replug.to)
-  claim replug.is_removed or result[0].to_int() == replug.number
+  claim match replug.lamp {
+    :hung(number) => result[0].to_int() == number
+    :removed(name) => result[0] == "{name} (removed)"
+  }
 
-  [
-    if replug.is_removed { "{replug.number} (removed)" } else { "{replug.number}" },
-    dimmer_name(replug.from),
-    dimmer_name(replug.to),
-  ]
+  lamp: Text = match replug.lamp {
+    :hung(number) => "{number}"
+    :removed(name) => "{name} (removed)"
+  }
+
+  [lamp, dimmer_name(replug.from), dimmer_name(replug.to)]
 }
 
 fn dimmer_name(dimmer: Size?) -> Text {

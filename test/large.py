@@ -90,13 +90,15 @@ def check_paperwork():
     return rig
 
 
-def follow_list(record):
+# `removed` is the list's name for the one lamp that's been removed, which the record has as None.
+def follow_list(record, removed):
     rig, paper = dict(record), open("show/paperwork.html", encoding="utf-8").read()
     [table] = re.findall(r"To replug, with the power off</caption>(.*?)</table>", paper, re.S)
-    for number, start, end in re.findall(r"<tr><td>(\d+)[^<]*</td><td>(\w+)</td><td>(\w+)<", table):
-        assert rig.pop(int(number), "none") == start
+    for name, start, end in re.findall(r"<tr><td>([^<]*)</td><td>(\w+)</td><td>(\w+)<", table):
+        number = None if name == removed else int(name)
+        assert rig.pop(number, "none") == start
         if end != "none":
-            rig[int(number)] = end
+            rig[number] = end
     return rig
 
 
@@ -114,18 +116,20 @@ edit_and_print(
 )
 record = check_paperwork()
 
+# Lamp 2 is about to be removed.
+record[None] = record.pop(2)
+removed = f"Profile L103, B1, {(1000 - 2000 // LAMPS) / 100:.2f} left (removed)"
+
 edit_and_print(
     ("h", "Held"),
     ("\tx\r" + "\t" * 7 + "1", "Pinned to dimmer"),
     ("\r2", "rename"),
     (f"s\t\t\t\t\x15{DIMMERS // 2}x1200, {DIMMERS // 2}x3000\r5", "Dimmer sheet"),
 )
-assert follow_list(record) == check_paperwork()
+assert follow_list(record, removed) == check_paperwork()
 
-# Lamp 2 was removed above, and is still cabled. It gets the first number that no lamp had.
 hung = sorted(json.load(open("show/plot.json"))["lamps"], key=lambda lamp: (lamp["bar"], lamp["offset"]))
-numbers = {2: LAMPS + 1} | {lamp["number"]: at + 1 for at, lamp in enumerate(hung)}
-assert 2 in record
+numbers = {None: None} | {lamp["number"]: at + 1 for at, lamp in enumerate(hung)}
 edit_and_print(("3", "renumber"), ("r", "Renumbered"), ("r", "Nothing"), ("5", "Dimmer sheet"))
 assert json.load(open("show/plot.json"))["lamps"] == [lamp | {"number": numbers[lamp["number"]]} for lamp in hung]
-assert follow_list({numbers[lamp]: dimmer for lamp, dimmer in record.items()}) == check_paperwork()
+assert follow_list({numbers[lamp]: dimmer for lamp, dimmer in record.items()}, removed) == check_paperwork()
