@@ -242,6 +242,31 @@ test "a plot that can't be saved at the end is printed" with scenarios {
   })
 }
 
+// Opens the sample, removes a lamp, and waits for that to be saved.
+fn open_and_save() -> HostProcess {
+  process = open_sample()
+  press(process, "x", "Lamp 2,")
+  scenarios.wait(1s)
+  process
+}
+
+test "a saved plot that's been deleted or cut short is saved again at the end" with scenarios {
+  (is_deleted, is_signal) = (each(true, false), each(true, false))
+  with_machine(() => {
+    process = open_and_save()
+    saved = read_file("show/plot.json") else panic("it's been saved")
+    if is_deleted {
+      scenarios.remove_file("show/plot.json")
+    } else {
+      scenarios.write_file("show/plot.json", saved[..200])
+    }
+
+    if is_signal { process.signal(:term) } else { process.type_text("q") }
+    expect process.wait_for_exit(10s) == if is_signal { 143 } else { 0 }
+    expect read_file("show/plot.json") == saved
+  })
+}
+
 test "it says so if there's no terminal" with scenarios {
   with_machine(() => {
     outcome = run_command("show")

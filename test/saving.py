@@ -1,6 +1,6 @@
 #!/usr/bin/env python3
 # Tries the built program's saving against what a real system can do to it while a show is open.
-import contextlib, fcntl, json, os, pty, select, struct, subprocess, termios
+import contextlib, fcntl, json, os, pty, select, shutil, struct, subprocess, termios
 
 LEAVE_SCREEN = "\x1b[?1049l"
 
@@ -50,6 +50,15 @@ def a_change_is_saved_before_the_program_is_suspended():
     assert lamp_count("lear") == 6, "the change wasn't saved"
 
 
+def a_show_whose_folder_is_deleted_is_printed():
+    Show("medea").quit_after("x")
+    show = Show("medea")
+    shutil.rmtree("medea")
+    show.press("q", '"title": "The Late Guest"')
+    assert show.child.wait(30) == 1
+
+
 with contextlib.ExitStack() as cleanup:
     a_renamed_show_is_saved_in_its_own_folder()
     a_change_is_saved_before_the_program_is_suspended()
+    a_show_whose_folder_is_deleted_is_printed()
