@@ -115,6 +115,15 @@ fn run_on_screen(folder: io.Folder, edit state: State) -> ui.Ending {
 }
 
 fn run(path: Path, wants_sample: Bool) -> ui.Ending {
+  // However the screen ends, the show is then saved or printed, or a sound plot is found in place.
+  claim after run_on_screen(_, _) returned _ {
+    io.Folder.save returned _ or Console.print called or load returned some(_)
+  }
+
+  claim after run_on_screen(_, _) failed _ {
+    io.Folder.save returned _ or Console.print called or load returned some(_)
+  }
+
   (folder, _lock) = {
     opened = io.Folder.open_or_create(path)
     lock = opened.lock(0s)

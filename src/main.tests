@@ -267,6 +267,56 @@ test "a saved plot that's been deleted or cut short is saved again at the end" w
   })
 }
 
+// What can happen to the saved plot while its show is open. A number is a place in the file.
+type Mishap = deleted | cut(u16) | overwritten(u16, u8) | replaced | made_a_folder | made_unreadable
+
+fn Mishap.happen(self) {
+  var bytes = scenarios.read_file_bytes("show/plot.json") else panic("it's been saved")
+  scenarios.remove_file("show/plot.json")
+  match self {
+    :deleted => return
+    :made_a_folder => return scenarios.write_file("show/plot.json/notes", "")
+    :cut(at) => bytes.truncate(at % bytes.size)
+    :overwritten(at, byte) => bytes[at % bytes.size] = byte
+    :replaced | :made_unreadable => bytes = copy sample().to_json().bytes
+  }
+
+  scenarios.write_file("show/plot.json", bytes)
+  if self is :made_unreadable {
+    scenarios.main_host().edit_disk(disk => disk.denied.push("show/plot.json"))
+  }
+}
+
+test "whatever became of the file, the show is saved or printed, or a sound plot is left alone" (
+  mishap: Mishap,
+  changes_again: Bool,
+) with scenarios {
+  (key, usual_code) = each(("q", 0), ("\x03", 130), ("", 143))
+  var show = sample()
+  show.remove_lamp(0)
+  with_machine(() => {
+    process = open_and_save()
+    mishap.happen()
+    found = scenarios.read_file_bytes("show/plot.json")
+    is_sound = found?.utf8() is some(text) and json.try_decode<Plot>(text) is not none
+    if changes_again {
+      press(process, "x", "Lamp 3,")
+      show.remove_lamp(0)
+    }
+
+    if key.is_empty() { process.signal(:term) } else { process.type_text(key) }
+    exit_code = process.wait_for_exit(10s)
+    is_printed = process.terminal_output().replace("\r", "").contains(show.to_json())
+    expect is_printed == (mishap is :made_a_folder | :made_unreadable)
+    expect exit_code == if is_printed and not key.is_empty() { 1 } else { usual_code }
+    if is_printed or (is_sound and not changes_again) {
+      expect scenarios.read_file_bytes("show/plot.json") == found
+    } else {
+      expect read_file("show/plot.json") == show.to_json()
+    }
+  })
+}
+
 test "it says so if there's no terminal" with scenarios {
   with_machine(() => {
     outcome = run_command("show")
