@@ -19,6 +19,7 @@
 13. Renumbering never loses or doubles a lamp, and never changes where one hangs, its aim or its levels.
 14. Renumbering again straight away changes nothing.
 15. However I renumber, a crew that follows the list never takes a removed lamp for one that's staying.
+16. When the program ends, my show is saved or is printed on the terminal, unless someone put another sound plot in its place.
 
 ## Other rules that a user would notice
 - Distances are meters, to the centimeter, and at most 1,000. Left and right are the audience's. The stage and the areas are rectangles, and a bar runs across the stage or up it.
@@ -55,6 +56,7 @@
 - A bar can't be removed, or shortened, from under its lamps. Lamps less than 30 cm apart on one bar get a warning on the hanging plan.
 - Any filter code can be typed. Thirteen of Lee's are known by name and color, and the others are drawn white.
 - A change is saved within about half a second, so a crash can lose that much. If the last save fails, the plot is printed on the terminal.
+- If plot.json is missing or damaged when the program ends, the open show is saved again. If it can't be read at all, it may be a sound plot, so it's left alone and the show is printed, as for a failed save.
 - On a rig of 72 lamps and 24 dimmers, held or not, a level whose key is held down is shown and saved within two seconds of the last key. Closing the terminal a second later, or a signal to stop, loses none of those keys. Each is one step for undo.
 - Undo lasts until the program ends. A drag is one step, and one that ends where it began leaves undo and redo as they were.
-- The program owns plot.json while the show is open, and its next save replaces an edit made by hand. Saves follow the folder if it's renamed. The folder may be a link, but a plot.json that's a link is refused.
+- The program owns plot.json while the show is open, and the next change replaces a sound plot that's been put there. Saves follow the folder if it's renamed. The folder may be a link, but a plot.json that's a link is refused.

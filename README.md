@@ -75,6 +75,7 @@ The proofs are about calls that finish. They don't rule out a panic.
 - Every lamp hangs within the length of a bar that exists, and has its own number and a level in every scene. Hanging a lamp changes no other, removing a bar moves no lamp, and adding or removing a scene keeps the other levels.
 - The stage's form never accepts a face height above 3 m. That it accepts the rest, and that a show saved with a greater one opens, are only tested.
 - No file is saved until the folder has been locked, and its plot has been read or found missing. A read that fails in any other way is never taken for a new show. Files are only written by Stet's `save`, which replaces them whole, and only in the one folder that was opened. What's saved, when it's saved, and that the lock is kept are only tested.
+- After the screen closes, the program saves or prints something, or else has read a sound plot from the file. That it's the open show that's saved or printed, and that a sound plot is then left alone, are only tested.
 
 ## What's checked as it runs
 - A plot.json is checked against the plot's rules when it's opened, and refused if it breaks one.
@@ -88,4 +89,4 @@ The proofs are about calls that finish. They don't rule out a panic.
 - The plan. For made-up shows, its pools are compared cell by cell with trigonometry at the height in the caption, and so are the areas' percentages. On crowded ones, every number is read back and clicked on. Its colors and other marks are tested on examples.
 - That a key that's held down on a level is shown and saved in time, on rigs of 30 to 72 lamps with two scenes, however the program then ends.
 - The keys, the mouse, the forms and undo, and that taking the advice finds a lamp a dimmer.
-- Saving, through signals, kills, power cuts, a full or failing disk, a damaged file, a renamed folder, Ctrl-Z and other copies of the program, and that a saved show reads back the same.
+- Saving, through signals, kills, power cuts, a full or failing disk, a file that's damaged, deleted or replaced, a renamed or deleted folder, Ctrl-Z and other copies of the program, and that a saved show reads back the same.

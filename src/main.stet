@@ -28,7 +28,7 @@ const save_delay = 500ms
 
 type Failure { message: LogLine }
 
-// `saved` is the plot that the file is known to hold.
+// `saved` is the plot that was last read from the file, or saved in it.
 type State { app: App, saved: Plot?, save_problem: Text = "" }
 
 // Nothing is written until the folder has been locked, and its plot has been read or found missing.
@@ -49,14 +49,8 @@ fn load(folder: io.Folder) -> Plot? {
   // A plot that can't be read is never taken for a new show, which would be saved over it.
   claim if succeeds and result is none { io.Folder.read failed io.Error { reason: :missing, .. } }
 
-  bytes = folder.read("plot.json") catch e {
-    if e.reason is :missing { return none }
-    fail Failure { message: "can't read the plot: {e}" }
-  }
-
-  json.decode_saved<Plot>(bytes) catch e {
-    fail Failure { message: "plot.json isn't a valid plot: {e}" }
-  }
+  bytes = folder.read("plot.json") catch io.Error { reason: :missing, .. } { return none }
+  json.decode_saved<Plot>(bytes)
 }
 
 fn save_changes(folder: io.Folder, edit state: State) {
@@ -66,6 +60,27 @@ fn save_changes(folder: io.Folder, edit state: State) {
   state.saved = none
   folder.save("plot.json", state.app.plot().to_json())
   state.saved = state.app.plot()
+}
+
+// The file may have been deleted or damaged since it was saved. If it can't be read, this fails and
+// leaves it alone, since it may be a sound plot that someone else put there.
+fn save_at_end(folder: io.Folder, edit state: State) {
+  if state.saved == state.app.plot() {
+    found = load(folder) catch json.Error(_) { none }
+    if found is none { state.saved = none }
+  }
+
+  save_changes(folder, edit state)
+}
+
+fn keep_show(folder: io.Folder, edit state: State) {
+  // The show is saved or printed, unless a sound plot is found in its place.
+  claim io.Folder.save returned _ or Console.print called or load returned some(_)
+
+  save_at_end(folder, edit state) catch e {
+    Console.print(state.app.plot().to_json())
+    fail Failure { message: "can't save the plot, so it's printed above: {e}" }
+  }
 }
 
 // After a failure, the work goes on and the save is tried again.
@@ -115,14 +130,9 @@ fn run_on_screen(folder: io.Folder, edit state: State) -> ui.Ending {
 }
 
 fn run(path: Path, wants_sample: Bool) -> ui.Ending {
-  // However the screen ends, the show is then saved or printed, or a sound plot is found in place.
-  claim after run_on_screen(_, _) returned _ {
-    io.Folder.save returned _ or Console.print called or load returned some(_)
-  }
-
-  claim after run_on_screen(_, _) failed _ {
-    io.Folder.save returned _ or Console.print called or load returned some(_)
-  }
+  // However the screen ends, the show is then kept.
+  claim after run_on_screen(_, _) returned _ { keep_show called }
+  claim after run_on_screen(_, _) failed _ { keep_show called }
 
   (folder, _lock) = {
     opened = io.Folder.open_or_create(path)
@@ -133,7 +143,13 @@ fn run(path: Path, wants_sample: Bool) -> ui.Ending {
     fail Failure { message: "can't use the folder: {e}" }
   }
 
-  saved = load(folder)
+  saved = load(folder) catch e {
+    fail match e {
+      io.Error(cause) => Failure { message: "can't read the plot: {cause}" }
+      json.Error(cause) => Failure { message: "plot.json isn't a valid plot: {cause}" }
+    }
+  }
+
   plot = saved else if wants_sample { sample() } else { Plot.new() }
   var state = State { app: App.new(plot), saved }
   var ending = ui.Ending.interrupted, terminal_failure: Failure? = none
@@ -143,12 +159,7 @@ fn run(path: Path, wants_sample: Bool) -> ui.Ending {
     terminal_failure = Failure { message: "can't use the terminal: {e}" }
   }
 
-  // The work is saved however the screen ended.
-  save_changes(folder, edit state) catch e {
-    Console.print(state.app.plot().to_json())
-    fail Failure { message: "can't save the plot, so it's printed above: {e}" }
-  }
-
+  keep_show(folder, edit state)
   if terminal_failure is some(failure) { fail failure }
   ending
 }

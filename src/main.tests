@@ -267,6 +267,15 @@ test "a saved plot that's been deleted or cut short is saved again at the end" w
   })
 }
 
+test "a sound plot that someone put in its place is left alone at the end" with scenarios {
+  with_machine(() => {
+    process = open_and_save()
+    scenarios.write_file("show/plot.json", sample().to_json())
+    process.type_text("q")
+    expect process.wait_for_exit(10s) == 0 and saved_lamp_count() == 7
+  })
+}
+
 // What can happen to the saved plot while its show is open. A number is a place in the file.
 type Mishap = deleted | cut(u16) | overwritten(u16, u8) | replaced | made_a_folder | made_unreadable
 
