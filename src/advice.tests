@@ -1,8 +1,8 @@
 import random
-import ./helpers { after, down }
+import ./helpers { Desk, after, down, right }
 import ./plot { Lamp, Plot }
 import ./sample { sample }
-import ./shows { held_show, random_show }
+import ./shows { held_show, random_show, rig_of }
 import ./units { Watts }
 
 fn advice_with(dimmers: [Watts]) -> Text {
@@ -69,4 +69,34 @@ test "with 80 lamps on 24 dimmers, the advice still leaves fewer without" {
   outcomes = advised_designs(design)
   expect outcomes.size > 0
   for outcome in outcomes { expect left_out_count(outcome) < left_out_count(design) }
+}
+
+fn Desk.dimmers(self) -> List<Size?> { @app.design.patch.plugs.map(plug => plug.dimmer) }
+
+test "while held, m pins the lamp to the dimmer that was named, if it would go elsewhere" {
+  var show = rig_of([2400, 2400], 2, [(1200, 100), (1800, 100)])
+  show.hold(Map.of_pairs([(1, 0), (2, 1)]))
+  var desk = Desk.new(show)
+  desk.on_lamp(1, "d\r\t\x15500\r2{right}o1")
+  desk.on_lamp(1, "d")
+  desk.on_lamp(3, "2")
+  expect desk.dimmers() == [0, 1, none, 0] and desk.shows("It could share lamp 2's")
+  before = copy desk.app.plot()
+  desk.press("m")
+  expect desk.dimmers() == [0, 1, 1, 0] and desk.app.plot().pin(3) == 1 and not desk.shows("lost")
+  desk.press("u")
+  expect desk.app.plot() == before
+}
+
+test "while held, m leaves no pin if the lamp goes to that dimmer anyway" {
+  desk = after(sample(), "h2{down.repeat(6)}m")
+  expect desk.dimmers()[6] == 1 and desk.app.plot().pin(7) is none
+}
+
+test "the screen says so if m costs another lamp its dimmer" {
+  show = rig_of([2400, 1200], 1, [(500, 100), (500, 50), (650, 30), (750, 50), (1200, 100)])
+  var desk = after(show, "2{down}m")
+  expect desk.dimmers() == [0, 0, 1, none, 0] and desk.status() == "Lamp 4 lost its dimmer."
+  desk.press("u")
+  expect desk.dimmers()[3] == 1 and not desk.shows("lost")
 }
