@@ -1,9 +1,10 @@
 import random
+import ./held_model { held_dimmers }
 import ./helpers { Desk, after, down, right }
 import ./plot { Lamp, Plot }
 import ./sample { sample }
 import ./shows { held_show, random_show, rig_of }
-import ./units { Watts }
+import ./units { Percent, Watts }
 
 fn advice_with(dimmers: [Watts]) -> Text {
   var plot = sample()
@@ -99,4 +100,64 @@ test "the screen says so if m costs another lamp its dimmer" {
   expect desk.dimmers() == [0, 0, 1, none, 0] and desk.status() == "Lamp 4 lost its dimmer."
   desk.press("u")
   expect desk.dimmers()[3] == 1 and not desk.shows("lost")
+}
+
+// A rig with too few dimmers. If it's held, its record and pins are made up, and many are unmet.
+fn tight_rig(edit rng: random.Rng, is_held: Bool) -> Plot {
+  rack: List<Watts> = List.filled_by(2 + rng.below(3), _ => 600 * (1 + rng.below(4)))
+  loads: List<(Watts, Percent)> =
+    List.filled_by(5 + rng.below(8), _ => (100 * (2 + rng.below(9)), 10 * (1 + rng.below(4))))
+  var show = rig_of(rack, 1, loads), record = Map<Size, Size>()
+  if not is_held { return show }
+  for number in 1..=loads.size {
+    if rng.below(3) == 0 { record[number] = rng.below(rack.size) }
+  }
+
+  show.hold(record)
+  for _ in 0..rng.below(4) {
+    show.set_pin(1 + rng.below(loads.size), rng.below(rack.size))
+  }
+
+  show
+}
+
+// Presses `m` if the screen names a lamp to share with, and checks all that comes of it.
+fn Desk.check_advice(edit self, number: Size) {
+  @on_lamp(number, "2")
+  digits = (@screen.cut_text("could share lamp ").1 else return).cut('\'').0
+  named = (digits.to_int() else panic("it's a number")) - 1
+  (show, before, lamp) = (copy @app.plot(), @dimmers(), number - 1)
+  var wanted = copy show
+  wanted.set_level(lamp, 0, show.lamps[named].levels[0])
+  if show.is_held() and held_dimmers(wanted)[lamp] != before[named] {
+    wanted.set_pin(number, before[named])
+  }
+
+  @press("m")
+  now = @dimmers()
+  expect @app.plot() == wanted and (now[lamp] == before[named] or not show.is_held())
+  losers = show.lamps.filter(
+    other => before[other.number - 1] is not none and now[other.number - 1] is none
+  )
+  numbers = losers.map(other => "{other.number}").join(", ")
+  expect match losers.size {
+    0 => not @shows("lost")
+    1 => @shows("Lamp {numbers} lost its dimmer.")
+    else => @shows("Lamps {numbers} lost their dimmers.")
+  }
+
+  @press("u")
+  expect @app.plot() == show and @dimmers() == before
+}
+
+test "m keeps to the advice in a held rig, and the screen names each lamp that it costs" (
+  seed: u64,
+) {
+  var rng = random.new(seed)
+  for round in 0..12 {
+    var desk = Desk.new(tight_rig(edit rng, round % 3 > 0), (70, 12))
+    for index, dimmer in desk.dimmers() {
+      if dimmer is none { desk.check_advice(index + 1) }
+    }
+  }
 }
