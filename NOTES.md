@@ -45,7 +45,9 @@
 - The record and the pins know a dimmer by its number, whatever is then typed for the rack. A pin outlasts its dimmer, and that lamp's form can't be kept until the pin is changed or cleared.
 - Lamps are only renumbered by `r` on the hanging plan. They become 1, 2, 3 and so on in that sheet's order, and those at the same place on a bar keep their order. It's one step for undo, if any number changes. The same lamp stays selected, also when that step is undone or redone.
 - Renumbering a held rig leaves it held, and each lamp takes its recorded dimmer and its pin to its new number. The three steps then go by the new numbers, so where lamps compete for a dimmer, another may get it, and the list says so.
-- The levels screen shows five rows of advice, and the dimmer sheet has all of it. On a large rig, taking the advice for a lamp that has no dimmer may cost another lamp its own.
+- The levels screen shows five rows of advice, and the dimmer sheet has all of it.
+- While held, `m` puts the lamp on the dimmer that the lamp named in the advice is on just then. If it would otherwise go elsewhere, `m` also pins it there, in place of any pin that it had. That's one step for undo. The three steps still place the others, so even the named lamp may move.
+- Held or not, and on a rig of any size, `m` may cost other lamps their dimmers. The screen then says "Lamp 4 lost its dimmer." or, in rising order, "Lamps 4, 9 lost their dimmers."
 - On a screen of 80 columns or more, each value in the three sheets is under its own heading, and nothing is lost. Long text continues within its column. A table of levels has as many dimmers as fit, up to the twelve that it has on paper.
 - On the printed drawing, lamps with the same aiming point share one label, in rising order, and a lamp that has no dimmer is marked "none". No aim, dimmer or filter label is printed on other text, a lamp, an aim or a bar, or nearer to another lamp or aim than to its own. It may go on the other side. One that still has no room is left off, and a line under the drawing says that the tables give it.
 - Where two lamps' own numbers would run together on the drawing, the lower number is left off in the same way, with its dimmer and filter.

@@ -16,7 +16,7 @@ Each screen lists its keys, and `?` explains the plan's marks. `u` undoes, and `
 1. `s` sets the stage's size, the height of a face, and the dimmers, as in `6x2400, 4x1200`.
 2. `b` then `n` adds a bar, and `a` then `n` an acting area. Move them with the arrows or the mouse, or press Enter to type exact values.
 3. `l` then `n` hangs a lamp. `,` and `.` slide it along its bar. The arrows or the mouse drag its aiming point, and `t` aims it at the faces in an area.
-4. `2` opens the levels for each scene. Lamps whose levels match are put on shared dimmers for you. If a lamp is left without one, select it there to see which levels would let it share.
+4. `2` opens the levels for each scene. Lamps whose levels match are put on shared dimmers for you. If a lamp is left without one, select it there to see which levels would let it share. `m` sets them, and says if that costs another lamp its dimmer.
 5. Back on the plan (`1`), `[` and `]` show each scene's light. `3`, `4` and `5` show the sheets.
 6. On the hanging plan (`3`), `r` renumbers the lamps 1, 2, 3 and so on, in the order that it lists them: bar by bar, from the left or front end. Lamps may then get other dimmers, so print again.
 
@@ -25,6 +25,7 @@ Each screen lists its keys, and `?` explains the plan's marks. `u` undoes, and `
 
 - The dimmer sheet's first table is what to replug, with the power off. It starts with any cabled lamps that you've removed, which have no numbers, as in "PAR L158, Middle, 3.75 left (removed)". Everything else shows the rig as it will be afterward. Press `h` again when the crew has done it.
 - To choose a lamp's dimmer, press Enter on the plan and fill in "Pinned to dimmer". The sidebar shows the pin, and so does the levels screen's Pin column. The dimmer sheet warns if that dimmer can't take the lamp.
+- `m` on the levels screen puts a lamp on the dimmer that the advice offered, and pins it there if it would otherwise go elsewhere.
 - If you renumber, each lamp takes its recorded dimmer and its pin along. Where lamps compete for a dimmer, the new numbers decide, so look at the list again.
 - `H` releases the rig. It drops the record and the pins, and shares the lamps out afresh. The dimmer sheet says if that would power more of them.
 
@@ -88,5 +89,5 @@ The proofs are about calls that finish. They don't rule out a panic.
 - The sheets on the screen. For made-up shows with long names, at 80 to 129 columns, each value is read back from under its heading.
 - The plan. For made-up shows, its pools are compared cell by cell with trigonometry at the height in the caption, and so are the areas' percentages. On crowded ones, every number is read back and clicked on. Its colors and other marks are tested on examples.
 - That a key that's held down on a level is shown and saved in time, on rigs of 30 to 72 lamps with two scenes, however the program then ends.
-- The keys, the mouse, the forms and undo, and that taking the advice finds a lamp a dimmer.
+- The keys, the mouse, the forms and undo, and taking the advice: that it finds a lamp a dimmer, that in a held rig it's the one that was offered, and that the screen names each lamp that lost its own.
 - Saving, through signals, kills, power cuts, a full or failing disk, a file that's damaged, deleted or replaced, a renamed or deleted folder, Ctrl-Z and other copies of the program, and that a saved show reads back the same.

@@ -1,5 +1,6 @@
 // What the designer can do about a lamp that has no dimmer.
-import ./design { Design }
+import ./design { Design, held_patch }
+import ./plot { Lamp, Plot }
 import ./units { Percent }
 
 fn distance(one: [Percent], other: [Percent]) -> Int {
@@ -49,4 +50,33 @@ pub fn explain(design: Design, index: Size) -> Text {
   }
 
   "{problem} It could share lamp {other.number}'s, at {changes.join(", ")}."
+}
+
+// The plot in which the lamp has its partner's levels. In a held rig, it's also pinned to the
+// partner's dimmer, if it would otherwise go elsewhere.
+pub fn followed(design: Design, index: Size, other: Size) -> Plot {
+  (lamp, dimmer) = (design.plot.lamps[index], design.patch.plugs[other].dimmer)
+  var plot = copy design.plot
+  plot.set_lamp(index, Lamp { ..lamp, levels: plot.lamps[other].levels })
+  if plot.is_held() and held_patch(plot).plugs[index].dimmer != dimmer {
+    plot.set_pin(lamp.number, dimmer)
+  }
+
+  plot
+}
+
+// Names the lamps that had a dimmer and now have none. The two designs have the same lamps.
+pub fn losses(before: Design, after: Design) -> Text? {
+  var numbers = List<Text>()
+  for index, lamp in after.plot.lamps {
+    if before.patch.plugs[index].dimmer is not none and after.patch.plugs[index].dimmer is none {
+      numbers.push("{lamp.number}")
+    }
+  }
+
+  match numbers {
+    [] => none
+    [number] => "Lamp {number} lost its dimmer."
+    else => "Lamps {numbers.join(", ")} lost their dimmers."
+  }
 }

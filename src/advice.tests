@@ -102,6 +102,14 @@ test "the screen says so if m costs another lamp its dimmer" {
   expect desk.dimmers()[3] == 1 and not desk.shows("lost")
 }
 
+test "several lamps that lose their dimmers are named by their numbers, in rising order" {
+  var show = sample()
+  show.remove_lamp(0)
+  before = Design.new(show)
+  show.stage.dimmers = [1200]
+  expect losses(before, Design.new(show)) == "Lamps 2, 5, 6 lost their dimmers."
+}
+
 // A rig with too few dimmers. If it's held, its record and pins are made up, and many are unmet.
 fn tight_rig(edit rng: random.Rng, is_held: Bool) -> Plot {
   rack: List<Watts> = List.filled_by(2 + rng.below(3), _ => 600 * (1 + rng.below(4)))

@@ -46,6 +46,11 @@ fn record_of(plot: Plot) -> List<Size?> {
   plot.lamps.map(lamp => plot.recorded_dimmer(lamp.number))
 }
 
+// The sharing for a held rig, which needs no search.
+pub fn held_patch(plot: Plot) -> Patch {
+  share_held(loads_of(plot), plot.stage.dimmers, pins_of(plot), record_of(plot))
+}
+
 pub fn Design.new(take plot: Plot) -> Design {
   claim result.plot == old plot
 
@@ -59,12 +64,7 @@ fn Design.from_search(take plot: Plot, take proposals: Proposals) -> Design {
 
   released = share_out(loads_of(plot), plot.stage.dimmers, proposals)
   left_out_if_released = released.left_out_count()
-  patch = if plot.is_held() {
-    share_held(loads_of(plot), plot.stage.dimmers, pins_of(plot), record_of(plot))
-  } else {
-    released
-  }
-
+  patch = if plot.is_held() { held_patch(plot) } else { released }
   Design { plot, patch, left_out_if_released, proposals }
 }
 

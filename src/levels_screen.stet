@@ -4,7 +4,6 @@ import extra/tui { Style }
 import ./advice
 import ./app { App }
 import ./edits
-import ./plot { Lamp }
 import ./widgets { alarm, is_typed, key_list, muted }
 
 const lamp_width = 20
@@ -86,10 +85,9 @@ fn offer_advice(edit app: App, lamp: Size) {
   partner = advice.partner(app.design, lamp) else return
   key_list("m match those levels")
   if is_typed('m') {
-    app.change((edit plot) => plot.set_lamp(lamp, Lamp {
-      ..plot.lamps[lamp],
-      levels: plot.lamps[partner].levels,
-    }))
+    before = app.design
+    app.change((edit plot) => plot = advice.followed(before, lamp, partner))
+    if advice.losses(before, app.design) is some(notice) { app.notice = notice }
   }
 }
 
