@@ -81,3 +81,20 @@ test "the largest and smallest measures can be drawn" {
   expect desk.app.form is none and desk.shows("Lamp 1, on Bar 1")
   expect printout.page(desk.app.design).contains("<td>179°</td>")
 }
+
+// The sample, with three more lamps, and lamp 1 selected.
+fn with_lamp_10() -> Desk {
+  var desk = after(sample(), "nnn\r\t\t\t\t\t\x15-3.80\t\x153.75\r")
+  desk.on_lamp(1, "")
+  desk
+}
+
+test "a number that a form partly covers isn't shown, and one that's clear of it is" {
+  var desk = with_lamp_10()
+  expect desk.shows("+10") and desk.shows("2.00 out") and desk.shows("═6═")
+  desk.press("\r")
+  expect desk.shows("│ │ Kind Profile │ out") and not desk.shows(".00 out")
+  expect desk.shows("═6═│")
+  desk.press("\x1b")
+  expect desk.shows("+10")
+}
