@@ -4,7 +4,7 @@ import extra/tui { Style }
 import ./advice
 import ./app { App }
 import ./edits
-import ./widgets { alarm, is_typed, key_list, muted }
+import ./widgets { alarm, is_typed, key_list, main_list, muted }
 
 const lamp_width = 20
 const dimmer_width = 6
@@ -48,7 +48,7 @@ fn level_table(edit app: App, scene: Size, width: Size) {
   }
 
   before = app.selection(:lamp) else 0
-  selected = ui.table_list("levels", columns, app.count(:lamp), before, (row, column) => {
+  selected = ui.table_list(main_list, columns, app.count(:lamp), before, (row, column) => {
     lamp = app.plot().lamps[row]
     match column {
       0 => ui.label("{lamp.number} {lamp.kind} {lamp.filter}")

@@ -7,6 +7,9 @@ pub const muted = Style { dim: true }
 pub const warning = Style { color: :yellow }
 pub const alarm = Style { color: :red, bold: true }
 
+// The name of the list on a screen that scrolls.
+pub const main_list = "main"
+
 pub fn is_typed(char: Char) -> Bool { ui.is_pressed(:char(char)) }
 
 // Lists keys and what they do, such as "u undo|q quit", on as many rows as that takes.
