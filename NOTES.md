@@ -53,7 +53,8 @@
 - Where two lamps' own numbers would run together on the drawing, the lower number is left off in the same way, with its dimmer and filter.
 - A lamp that's off in every scene gets no dimmer.
 - On the plan, a lamp's or an aiming point's number is shown only if it's whole, touches no other digits on its row and hides no other lamp. Otherwise there's a ● for the lamp, or a ○ for the aim. A digit in an area's name gives way to a number beside it, and becomes "…".
-- The selected lamp always shows its number on its bar, and at its aim unless the two would run together. It may hide other marks, and at the plan's right edge its number moves left to stay whole. A lamp hides any aiming point in its own cell.
+- On every screen, a number that a form or the help partly covers isn't shown at all. A decimal point, and the + of an aiming point, are part of the number. One that's clear of the form still shows.
+- Unless a form or the help covers it, the selected lamp always shows its number on its bar, and at its aim unless the two would run together. It may hide other marks, and at the plan's right edge its number moves left to stay whole. A lamp hides any aiming point in its own cell.
 - A new lamp hangs on the bar that was last selected, by itself or by working on one of its lamps. It takes the lowest free number, and is at full in the scene that's shown, or in all of them under "All lamps on". A new scene starts as a copy of the current one.
 - A bar can't be removed, or shortened, from under its lamps. Lamps less than 30 cm apart on one bar get a warning on the hanging plan.
 - Any filter code can be typed. Thirteen of Lee's are known by name and color, and the others are drawn white.

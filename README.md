@@ -88,6 +88,7 @@ The proofs are about calls that finish. They don't rule out a panic.
 - The printed page. For made-up shows, it's read back as a crew would read it, and has to give the rig that was drawn, safe loads, each lamp's levels and its filter. The drawing, the hanging plan, the plan's sidebar and the levels screen have to give the same dimmers as the dimmer sheet. The drawing's labels are checked against its sides, the lamps and each other, by an estimate of their size. Each has to be true of the lamp or aim that it's nearest, and the page has to say if one is left off. No test opens the page in a browser.
 - The sheets on the screen. For made-up shows with long names, at 80 to 129 columns, each value is read back from under its heading.
 - The plan. For made-up shows, its pools are compared cell by cell with trigonometry at the height in the caption, and so are the areas' percentages. On crowded ones, every number is read back and clicked on. Its colors and other marks are tested on examples.
+- The screen around a form or the help. On every screen, for made-up shows, each number has to be whole or gone, and all other text as it was.
 - That a key that's held down on a level is shown and saved in time, on rigs of 30 to 72 lamps with two scenes, however the program then ends.
 - The keys, the mouse, the forms and undo, and taking the advice: that it finds a lamp a dimmer, that in a held rig it's the one that was offered, and that the screen names each lamp that lost its own.
 - Saving, through signals, kills, power cuts, a full or failing disk, a file that's damaged, deleted or replaced, a renamed or deleted folder, Ctrl-Z and other copies of the program, and that a saved show reads back the same.

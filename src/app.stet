@@ -1,4 +1,5 @@
 // The state of the interface. This module knows nothing about keys or the screen.
+import extra/tui { Frame }
 import ./design { Design }
 import ./dragging { Drag }
 import ./form { Form, Subject }
@@ -30,9 +31,13 @@ pub data App {
   form: Form? = none,
   shows_floor: Bool = false,
   shows_help: Bool = false,
+  // The screen as it is behind the open form or the help, once that's been drawn.
+  behind_dialog: Frozen<Frame>? = none,
   has_color: Bool = true,
   // Shown until the next key.
   notice: Text = "",
+  // Shown until a save works.
+  save_problem: Text = "",
 }
 
 pub fn App.new(take plot: Plot) -> App {

@@ -1,7 +1,10 @@
 // These tests compare the screen around a form or the help with what was there before it opened.
 import random
-import ./helpers { Desk, Glyph, down }
+import extra/tui
+import ./cut_numbers
+import ./helpers { Desk, Glyph, after, down }
 import ./plot { Lamp, Plot }
+import ./sample { sample }
 import ./shows { crowded_show, held_show }
 
 data Box { left: Int, right: Int, top: Int, bottom: Int }
@@ -80,4 +83,23 @@ test "around a dialog, each number is whole or gone, and all else is as it was" 
       expect desk.glyphs() == before
     }
   }
+}
+
+test "the screen behind a dialog follows a resize, and a save that fails" {
+  var desk = after(sample(), "{each(1..=5)}s"), fresh = Desk.new(sample(), (100, 30))
+  desk.session.resize((100, 30))
+  desk.press("")
+  fresh.press("{desk.app.screen.key}s")
+  expect desk.screen == fresh.screen
+  desk.app.save_problem = "Not saved"
+  desk.press("")
+  expect desk.status() == "Not saved"
+}
+
+test "a number is found after wide letters, and the rest of the row stays in its place" {
+  var screen = tui.Frame.new((16, 1)), dialog = tui.Frame.new((16, 1))
+  screen.put(0, 0, "舞台 125 4.50 7.", tui.Style {})
+  dialog.put(7, 0, "│  │", tui.Style {})
+  cut_numbers.erase(edit screen, dialog)
+  expect screen.text().trim_end() == "舞台          7."
 }

@@ -12,7 +12,7 @@ import ./plot { Plot }
 import ./printout
 import ./sample { sample }
 import ./view
-import ./widgets { alarm, is_typed }
+import ./widgets { is_typed }
 
 // Plans the lighting for a small stage. The show is kept in FOLDER, which is made if it's new.
 data Options {
@@ -29,7 +29,7 @@ const save_delay = 500ms
 type Failure { message: LogLine }
 
 // `saved` is the plot that was last read from the file, or saved in it.
-type State { app: App, saved: Plot?, save_problem: Text = "" }
+type State { app: App, saved: Plot? }
 
 // Nothing is written until the folder has been locked, and its plot has been read or found missing.
 // A file is only ever replaced whole, by `save`. The folder is held open and never looked up again,
@@ -85,8 +85,8 @@ fn keep_show(folder: io.Folder, edit state: State) {
 
 // After a failure, the work goes on and the save is tried again.
 fn try_to_save(folder: io.Folder, edit state: State) {
-  state.save_problem.clear()
-  save_changes(folder, edit state) catch e { state.save_problem = "Not saved: {e}" }
+  state.app.save_problem.clear()
+  save_changes(folder, edit state) catch e { state.app.save_problem = "Not saved: {e}" }
 }
 
 fn autosave(folder: io.Folder, edit state: State) {
@@ -99,8 +99,6 @@ fn autosave(folder: io.Folder, edit state: State) {
     if event is :key(:char('z'), :ctrl) { try_to_save(folder, edit state) }
     false
   })
-
-  if not state.save_problem.is_empty() { ui.text(state.save_problem, alarm) }
 }
 
 fn print_paperwork(folder: io.Folder, edit app: App) {

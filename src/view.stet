@@ -1,7 +1,8 @@
 // The frame around the screens, and the keys that work on all of them.
 import extra/term_ui as ui
-import extra/tui
+import extra/tui { Frame }
 import ./app { App, Screen }
+import ./cut_numbers
 import ./form_dialog
 import ./help_dialog
 import ./levels_screen
@@ -9,9 +10,10 @@ import ./plan_screen
 import ./replugging { replugs }
 import ./sheet_screen
 import ./sheets
-import ./widgets { alarm, heading, is_typed, key_list, warning }
+import ./widgets { alarm, heading, is_typed, key_list, main_list, warning }
 
-// This runs again after every key or timer, so it changes the state only inside a handler.
+// This runs again after every key or timer, so it changes the state only inside a handler. The one
+// exception is `behind_dialog`, which only saves work.
 pub fn show(edit app: App) {
   ui.intercept_keys(_ => {
     app.notice.clear()
@@ -19,6 +21,54 @@ pub fn show(edit app: App) {
     false
   })
 
+  screen(edit app)
+  if app.form is none and not app.shows_help {
+    app.behind_dialog = none
+    return
+  }
+
+  ui.overlay(:top_left, width: :fill, height: :fill, () => {
+    ui.with_size((columns, rows) => backdrop(edit app, (columns, rows)))
+  })
+
+  dialog(edit app)
+}
+
+// Covers the screen with a copy that lacks the numbers that the dialog would cut short.
+fn backdrop(edit app: App, size: (Int, Int)) {
+  first_row = ui.visible_items(main_list).0
+
+  // Nothing else on the screen changes while a dialog is open, and a large plan is slow to draw.
+  if ui.has_changed("backdrop", "{size} {first_row} {app.notice} {app.save_problem}") {
+    app.behind_dialog = none
+  }
+
+  behind = app.behind_dialog else Frozen.of(draw_screen(app, size, first_row))
+  ui.canvas((edit frame) => {
+    frame.put_frame(0, 0, behind)
+    cut_numbers.erase(edit frame, draw_dialog(app, size))
+  })
+
+  app.behind_dialog = behind
+}
+
+// A widget can't see the cells under it, so the screen is drawn again, with no terminal.
+fn draw_screen(take app: App, size: (Int, Int), first_row: Size) -> Frame {
+  var session = ui.Session.new(size)
+  session.render((edit provider) => with ui.View = edit provider {
+    // This takes the focus from the screen, as the dialog does.
+    ui.control("dialog", height: :fixed(0), _ => {})
+    screen(edit app)
+    if ui.visible_items(main_list).0 != first_row { ui.scroll_to(main_list, first_row) }
+  })
+}
+
+fn draw_dialog(take app: App, size: (Int, Int)) -> Frame {
+  var session = ui.Session.new(size)
+  session.render((edit provider) => with ui.View = edit provider { dialog(edit app) })
+}
+
+fn screen(edit app: App) {
   top_row(edit app)
   ui.component(app.screen.name, () => match app.screen {
     :plan => plan_screen.show(edit app)
@@ -45,6 +95,10 @@ pub fn show(edit app: App) {
   }
 
   if app.plot().is_held() { held_row(app) }
+  if not app.save_problem.is_empty() { ui.text(app.save_problem, alarm) }
+}
+
+fn dialog(edit app: App) {
   form_dialog.show(edit app)
   if app.shows_help { help_dialog.show(edit app) }
 }
