@@ -72,6 +72,7 @@ test "around a dialog, each number is whole or gone, and all else is as it was" 
         var shown = "", wanted = ""
         for column in 0..line.size {
           if dialog.has(column, row) { continue }
+          expect now[row][column].style.background == line[column].style.background
           shown.push_char(now[row][column].char)
           wanted.push_char(wanted_at(line, column, row, dialog))
         }
