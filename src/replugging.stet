@@ -24,6 +24,9 @@ spec fn is_listed(rows: [Replug], number: Int) -> Bool {
 }
 
 fn unplugging(lamp: Removed) -> Replug {
+  claim result.lamp is :removed(name) and name == lamp.name
+  claim result.from == lamp.dimmer and result.to is none
+
   Replug { lamp: :removed(lamp.name), from: lamp.dimmer, to: none }
 }
 
