@@ -34,7 +34,7 @@ NOTES.md has the three steps by which a held rig is shared out.
 ### On a large rig
 A level follows its key, even one that's held down, on rigs of up to about 300 lamps and 96 dimmers. Beyond that it gets slower: with 200 scenes, a fade from full to off ends a second late on 500 lamps, and nine seconds late on 1,000 lamps and 200 dimmers.
 
-A change of which lamps' levels match, of their watts or number, or of the rack needs a new search for the best sharing. From about 40 lamps up, each takes 0.1 to 0.4 s, so a quick run of such keys falls behind. Keys that are still waiting are lost if the program is stopped.
+A change of which lamps' levels match, of their watts or number, or of the rack needs a new search for the best sharing. From about 40 lamps up, each takes 0.1 to 0.4 s, so a quick run of such keys falls behind. So does a fade in a show of one scene, by about a second if it passes through the levels of three other groups of lamps. Keys that are still waiting are lost if the program is stopped.
 
 ## What's proved, and where each proof stops
 The proofs are about calls that finish. They don't rule out a panic.

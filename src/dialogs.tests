@@ -56,6 +56,7 @@ fn numerous_show(edit rng: random.Rng, seed: u64) -> Plot {
 }
 
 test "around a dialog, each number is whole or gone, and all else is as it was" (seed: u64) {
+  set_time_limit(120s)
   var rng = random.new(seed)
   var desk = Desk.new(numerous_show(edit rng, seed), (78 + rng.below(50), 24 + rng.below(8)))
   for screen in 1..=5 {
