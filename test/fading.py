@@ -1,12 +1,12 @@
 #!/usr/bin/env python3
 # Holds down a level's key in the built program, on a rig whose sharing takes a long search. The
 # level has to be shown and saved in time, however the program then ends.
-import contextlib, fcntl, json, os, pty, random, select, signal, struct, subprocess, tempfile, termios, time
+import contextlib, fcntl, json, os, pty, random, re, select, signal, struct, subprocess, tempfile, termios, time
 
 WATTS, LEVELS = [300, 500, 575, 650, 750, 1000, 1200], [100, 80, 60, 40]
 DOWN, RIGHT = "\x1b[B", "\x1b[C"
 ENDINGS = ["none", "close", signal.SIGTERM, signal.SIGHUP]
-FADES = [("-", 100, 0, "[off"), ("+", 0, 100, "[100")]
+FADES = [("-", 100, 0, "[off]"), ("+", 0, 100, "[100]")]
 
 
 def make_plot(lamp_count):
@@ -44,13 +44,24 @@ class Show:
                 self.output += os.read(self.terminal, 1 << 16)
         return is_done()
 
+    # Plays the output back, since only the cells that change are sent.
+    def screen(self):
+        rows, row, column = [[" "] * 80 for _ in range(24)], 0, 0
+        for values, command, char in re.findall(r"\x1b\[([^A-Za-z]*)([A-Za-z])|(.)", self.output.decode(errors="ignore")):
+            if command == "H":
+                row, column = (int(value) - 1 for value in values.split(";"))
+            elif command == "K":
+                rows[row] = [" "] * 80
+            elif char and column < 80:
+                rows[row][column], column = char, column + 1
+        return "\n".join(map("".join, rows))
+
     def saved_levels(self):
         with open(f"{self.folder}/plot.json") as file:
             return [lamp["levels"] for lamp in json.load(file)["lamps"]]
 
 
-# After `start`, types the keys at thirty a second. They should lead to these levels and this cell,
-# whose closing bracket never moves, and so isn't sent again.
+# After `start`, types the keys at thirty a second. They should lead to these levels and this cell.
 def check(plot, start, keys, levels, cell, ending):
     show, case = Show(plot), f"{len(levels)} lamps, {start.replace(DOWN, '↓')!r}, {keys!r}, ending {ending}"
     assert show.wait(30, lambda: b"quit" in show.output)
@@ -62,7 +73,7 @@ def check(plot, start, keys, levels, cell, ending):
         os.write(show.terminal, key.encode())
 
     if ending == "none":
-        is_done = lambda: cell.encode() in show.output and show.saved_levels() == levels
+        is_done = lambda: cell in show.screen() and show.saved_levels() == levels
         assert show.wait(2, is_done), f"not shown and saved within two seconds: {case}"
         show.child.kill()
         return
@@ -79,7 +90,7 @@ def check(plot, start, keys, levels, cell, ending):
 def lamp_1_is_faded_out(lamp_count, start, ending):
     plot = make_plot(lamp_count)
     levels = [[0, 100]] + [lamp["levels"] for lamp in plot["lamps"][1:]]
-    check(plot, start, "-" * 20, levels, "[off", ending)
+    check(plot, start, "-" * 20, levels, "[off]", ending)
 
 
 # Any lamp is faded up or down in either scene, and may come to match others on the way.
