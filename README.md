@@ -36,6 +36,13 @@ A level follows its key, even one that's held down, on rigs of up to about 300 l
 
 A change of which lamps' levels match, of their watts or number, or of the rack needs a new search for the best sharing. From about 40 lamps up, each takes 0.1 to 0.4 s, so a quick run of such keys falls behind. So does a fade in a show of one scene, by about a second if it passes through the levels of three other groups of lamps. Keys that are still waiting are lost if the program is stopped.
 
+### Other limits
+- After an open show's folder is renamed, `p` writes in the right folder but names the old one.
+- At 80 by 24, the sidebar can drop a lamp's pin from seven areas up, and then its dimmer. The levels screen has both.
+- `H` asks nothing and says nothing, and can only be undone until the program ends.
+- A sound plot that's put in place while the show is open is replaced by the next change.
+- If a staying lamp has a removed one's kind, filter and place, only the row's dimmer tells them apart. There's no warning.
+
 ## What's proved, and where each proof stops
 The proofs are about calls that finish. They don't rule out a panic.
 
