@@ -3,7 +3,7 @@ import ./held_model { held_dimmers }
 import ./helpers { Desk, after, down, right }
 import ./plot { Lamp, Plot }
 import ./sample { sample }
-import ./shows { held_show, random_show, rig_of }
+import ./shows { held_show, random_show, rig_of, sample_with }
 import ./units { Percent, Watts }
 
 fn advice_with(dimmers: [Watts]) -> Text {
@@ -28,8 +28,6 @@ test "taking the advice finds the lamp a dimmer" {
   expect not desk.shows("No dimmer")
 }
 
-fn left_out_count(design: Design) -> Size { design.patch.plugs.count(plug => plug.is_left_out()) }
-
 // What comes of the advice for each of the first few lamps that get any. Each has to get a dimmer.
 fn advised_designs(design: Design) -> List<Design> {
   var outcomes = List<Design>()
@@ -48,7 +46,9 @@ fn advised_designs(design: Design) -> List<Design> {
 
 test "on a small rig, the advice finds that lamp a dimmer, and leaves fewer without" (seed: u64) {
   design = Design.new(random_show(seed, 20))
-  for outcome in advised_designs(design) { expect left_out_count(outcome) < left_out_count(design) }
+  for outcome in advised_designs(design) {
+    expect outcome.patch.left_out_count() < design.patch.left_out_count()
+  }
 }
 
 test "on a held rig, the advice finds that lamp a dimmer" (seed: u64) {
@@ -57,22 +57,22 @@ test "on a held rig, the advice finds that lamp a dimmer" (seed: u64) {
 
 // It takes many groups to leave a dimmer with room for another lamp.
 test "with 80 lamps on 24 dimmers, the advice still leaves fewer without" {
-  var rng = random.new(52), show = sample()
-  lamp = copy show.lamps[0]
-  for _ in 0..7 { show.remove_lamp(0) }
+  var rng = random.new(52)
   stock: [Watts; 5] = [500, 575, 650, 750, 1000]
-  show.stage.dimmers = List.filled_by(24, _ => 1200 * (1 + rng.below(2)))
-  for _ in 0..80 {
-    _ = show.hang(Lamp { ..lamp, watts: stock[rng.below(5)], levels: [1 + rng.below(20), 0, 0] })
-  }
+  rack: List<Watts> = List.filled_by(24, _ => 1200 * (1 + rng.below(2)))
+  lamps = List.filled_by(80, _ => Lamp {
+    ..sample().lamps[0],
+    watts: stock[rng.below(5)],
+    levels: [1 + rng.below(20), 0, 0],
+  })
 
-  design = Design.new(show)
+  design = Design.new(sample_with(rack, lamps))
   outcomes = advised_designs(design)
   expect outcomes.size > 0
-  for outcome in outcomes { expect left_out_count(outcome) < left_out_count(design) }
+  for outcome in outcomes {
+    expect outcome.patch.left_out_count() < design.patch.left_out_count()
+  }
 }
-
-fn Desk.dimmers(self) -> List<Size?> { @app.design.patch.plugs.map(plug => plug.dimmer) }
 
 test "while held, m pins the lamp to the dimmer that was named, if it would go elsewhere" {
   var show = rig_of([2400, 2400], 2, [(1200, 100), (1800, 100)])

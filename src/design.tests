@@ -2,6 +2,7 @@ import ./coverage { Verdict }
 import ./held_model { held_dimmers }
 import ./plot { Bar, Lamp }
 import ./sample { sample }
+import ./sharing { dimmers_of }
 import ./shows { held_show, random_show }
 import ./units { Point }
 
@@ -50,12 +51,10 @@ test "an area isn't lit if half a centimeter of its rim is dark" {
   expect not design.coverage(Area { ..area, width: 21 }, 0).is_lit_from(:left)
 }
 
-fn dimmers_of(design: Design) -> List<Size?> { design.patch.plugs.map(plug => plug.dimmer) }
-
 test "a held rig is shared out as the plain version says" (seed: u64) {
   for step in 0..20 {
     show = held_show(seed +% u64(step), 20)
-    expect dimmers_of(Design.new(show)) == held_dimmers(show)
+    expect dimmers_of(Design.new(show).patch) == held_dimmers(show)
   }
 }
 
@@ -70,9 +69,9 @@ test "renumbering moves no lamp of a held rig that has nothing to replug and no 
   design = Design.new(held_show(seed, 24))
   var show = design.held_plot()
   for index, lamp in design.plot.lamps {
-    if show.pin(lamp.number) != dimmers_of(design)[index] { show.set_pin(lamp.number, none) }
+    if show.pin(lamp.number) != dimmers_of(design.patch)[index] { show.set_pin(lamp.number, none) }
   }
 
-  expect dimmers_of(Design.new(show).revised(show.renumbered()))
-    == show.hanging_order().map(index => dimmers_of(design)[index])
+  expect dimmers_of(Design.new(show).revised(show.renumbered()).patch)
+    == show.hanging_order().map(index => dimmers_of(design.patch)[index])
 }

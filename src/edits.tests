@@ -8,7 +8,7 @@ test "an area is lit from an empty stage with keys alone" {
   expect desk.shows("Area 2 100% 0%")
   desk.press("d{".".repeat(14)}t")
   expect desk.shows("Area 2 100% 100%")
-  expect desk.app.design.patch.plugs.map(plug => plug.dimmer) == [0, 0]
+  expect desk.dimmers() == [0, 0]
 
   // Pressing t again goes on to the other area.
   desk.press("t")

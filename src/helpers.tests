@@ -3,6 +3,7 @@ import extra/term_ui as ui
 import extra/tui { Color, Frame, Style }
 import ./app { App }
 import ./plot { Plot }
+import ./sharing { dimmers_of }
 import ./view
 
 pub const up = "\x1b[A"
@@ -33,6 +34,8 @@ pub fn Desk.on_lamp(edit self, number: Size, keys: Str) {
 
 // Whether the screen has this text, however many spaces there are between its words.
 pub fn Desk.shows(self, text: Str) -> Bool { @screen.words().list().join(" ").contains(text) }
+
+pub fn Desk.dimmers(self) -> List<Size?> { dimmers_of(@app.design.patch) }
 
 pub fn Desk.status(self) -> Text { @screen.lines()[@frame.rows - 1].trim() }
 

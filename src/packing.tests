@@ -1,20 +1,16 @@
 import random
-import ./patch { Patch, share_out }
+import ./sharing { dimmers_of, shared_out }
 import ./units { Percent }
 
 fn load(watts: Watts, level: Percent) -> Load { Load { watts, levels: [level] } }
-
-fn shared_out(loads: [Load], ratings: [Watts]) -> Patch {
-  share_out(loads, ratings, Problem.new(loads, ratings).proposals())
-}
 
 fn propose(loads: [Load], ratings: [Watts], method: Method) -> List<Size?> {
   Problem.new(loads, ratings).propose(method)
 }
 
 // The patch has to accept all that's proposed, and keep to the first proposal in a tie.
-fn dimmers(loads: [Load], ratings: [Watts]) -> List<Size?> {
-  plugged = shared_out(loads, ratings).plugs.map(plug => plug.dimmer)
+fn checked_dimmers(loads: [Load], ratings: [Watts]) -> List<Size?> {
+  plugged = dimmers_of(shared_out(loads, ratings))
   (first, second) = (propose(loads, ratings, :whole_rig), propose(loads, ratings, :by_groups))
   expect plugged == if score(second).0 > score(first).0 { second } else { first }
   plugged
@@ -27,17 +23,17 @@ fn score(chosen: [Size?]) -> (Int, Int) {
 }
 
 test "the large dimmer is kept for the lamp that needs it" {
-  expect dimmers([load(300, 1), load(300, 1), load(2000, 2)], [2400, 1200]) == [1, 1, 0]
+  expect checked_dimmers([load(300, 1), load(300, 1), load(2000, 2)], [2400, 1200]) == [1, 1, 0]
 }
 
 test "it finds a fit that taking the heaviest first would miss" {
   loads = [500, 400, 400, 300, 200, 200].map(watts => load(watts, 1))
-  expect score(dimmers(loads, [1000, 1000])) == (6, -2)
+  expect score(checked_dimmers(loads, [1000, 1000])) == (6, -2)
 }
 
 test "the last dimmer goes to the larger group, or in a tie to the earlier lamp" {
-  expect dimmers([load(500, 1), load(500, 2), load(500, 2)], [1200]) == [none, 0, 0]
-  expect dimmers([load(500, 1), load(500, 2), load(500, 3)], [1200, 1200]) == [0, 1, none]
+  expect checked_dimmers([load(500, 1), load(500, 2), load(500, 2)], [1200]) == [none, 0, 0]
+  expect checked_dimmers([load(500, 1), load(500, 2), load(500, 3)], [1200, 1200]) == [0, 1, none]
 }
 
 // Tries every dimmer, and none, for each lamp that's left.
@@ -73,7 +69,7 @@ test "a small rig is shared as well as it can be" (seed: u64) {
   ratings: List<Watts> = List.filled_by(rng.below(4), _ => 600 + 300 * rng.below(3))
   var chosen = List<Size?>()
   best = best_score(loads, ratings, edit chosen)
-  expect score(dimmers(loads, ratings)) == best
+  expect score(checked_dimmers(loads, ratings)) == best
   expect score(propose(loads, ratings, :by_groups)) == best
 }
 
@@ -93,7 +89,7 @@ test "a theater's rig that's known to fit is all powered" {
   }
 
   rng.shuffle(edit loads)
-  expect score(dimmers(loads, ratings)).0 == loads.size
+  expect score(checked_dimmers(loads, ratings)).0 == loads.size
 }
 
 test "sixty lamps that only just fit on two sizes of dimmer are all powered" {
@@ -110,7 +106,7 @@ test "sixty lamps that only just fit on two sizes of dimmer are all powered" {
   var loads = List<Load>()
   for index, group in groups { loads += group.map(watts => load(watts, index + 1)) }
   ratings = List<Watts>.filled(13, 1200) + List<Watts>.filled(11, 2400)
-  expect score(dimmers(loads, ratings)).0 == 60
+  expect score(checked_dimmers(loads, ratings)).0 == 60
 }
 
 // The most lamps that can be powered by so many dimmers, of which so many have to be over 1200 W.
@@ -182,7 +178,7 @@ test "a theater's rig with too few dimmers has as many lamps powered as it can" 
 // On this rig the second proposal is better, but only ties once the first has been topped up.
 test "a rig keeps its dimmers from one version of the program to the next" {
   (loads, ratings) = theater_rig(4)
-  expect shared_out(loads, ratings).plugs[..13].map(plug => plug.dimmer)
+  expect dimmers_of(shared_out(loads, ratings))[..13]
     == [2, 4, 4, 1, 7, 6, 10, 16, 9, none, 11, 8, none]
 }
 

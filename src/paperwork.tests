@@ -7,7 +7,7 @@ import ./helpers { Desk, after, down }
 import ./plot { Bar, Hold, Lamp, Plot }
 import ./printout
 import ./sample { sample }
-import ./shows { held_show, random_show }
+import ./shows { held_show, random_show, show_with_faders }
 import ./units { Point }
 
 pub data PrintedTable { caption: Text, headings: List<Text>, rows: List<List<Text>> }
@@ -189,19 +189,6 @@ test "holding adds a line to the paperwork, and changes nothing else" (seed: u64
   expect wanted.dimmers.notes.is_empty() and wanted.dimmers.list is none
   wanted.dimmers.notes.push("Nothing to replug.")
   expect Paper.new(Design.new(show).held_plot()) == wanted
-}
-
-// A show in which each lamp needs a dimmer of its own.
-fn show_with_faders(count: Size) -> Plot {
-  var show = sample()
-  lamp = copy show.lamps[0]
-  for _ in 0..7 { show.remove_lamp(0) }
-  for level in 1..=count {
-    _ = show.hang(Lamp { ..lamp, levels: [level, 100, 0] }) catch _ { panic("it's on its bar") }
-  }
-
-  show.stage.dimmers = List.filled(count, 600)
-  show
 }
 
 test "the levels go on to another table after each twelve dimmers" {

@@ -56,7 +56,7 @@ test "a larger rack moves no lamp until the rig is released, which can be undone
   desk.press("{each(1..=5)}")
   expect desk.status() == "Held, 1 to replug"
   desk.press("H5")
-  expect desk.app.design.patch.plugs.map(plug => plug.dimmer) == [0, 0, 1, 1, 2, 3, 4]
+  expect desk.dimmers() == [0, 0, 1, 1, 2, 3, 4]
   expect not desk.shows("replug")
   desk.press("u")
   desk.check_list(["7 none 5"])

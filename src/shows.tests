@@ -99,33 +99,42 @@ pub fn held_show(seed: u64, most_lamps: Size) -> Plot {
   show
 }
 
-// The sample, with its lamps replaced by copies of the first, 50 cm apart along the front bar.
-pub fn row_of(count: Size) -> Plot {
+// The sample, with this rack and these lamps in place of its own, and just its last few scenes.
+pub fn sample_with(dimmers: [Watts], lamps: [Lamp], scene_count: Size = 3) -> Plot {
   var show = sample()
-  show.stage.dimmers = List.filled(12, 2400)
-  for _ in 0..show.lamps.size { show.remove_lamp(0) }
-  for index in 0..count {
-    lamp = Lamp { ..sample().lamps[0], offset: 50 * index - 450 }
-    _ = show.hang(lamp) catch _ { panic("the lamp is on its bar") }
-  }
-
-  show
-}
-
-// The sample's stage, with this rack and these scenes, and a lamp for each of these loads.
-pub fn rig_of(dimmers: [Watts], scene_count: Size, loads: [(Watts, Percent)]) -> Plot {
-  var show = row_of(0)
   show.stage.dimmers = dimmers
+  while not show.lamps.is_empty() { show.remove_lamp(0) }
   {
     while show.scenes.size > scene_count { show.remove_scene(0) }
-    for (watts, level) in loads {
-      _ = show.hang(Lamp { ..sample().lamps[0], watts, levels: List.filled(scene_count, level) })
-    }
+    for lamp in lamps { _ = show.hang(lamp) }
   } catch _ {
     panic("the changes keep the plot's rules")
   }
 
   show
+}
+
+// Copies of the sample's first lamp, 50 cm apart along the front bar.
+pub fn row_of(count: Size) -> Plot {
+  lamps = List.filled_by(count, index => Lamp { ..sample().lamps[0], offset: 50 * index - 450 })
+  sample_with(List<Watts>.filled(12, 2400), lamps)
+}
+
+// A lamp for each of these loads, which has the same level in every scene.
+pub fn rig_of(dimmers: [Watts], scene_count: Size, loads: [(Watts, Percent)]) -> Plot {
+  lamps = loads.map(((watts, level)) => Lamp {
+    ..sample().lamps[0],
+    watts,
+    levels: List.filled(scene_count, level),
+  })
+
+  sample_with(dimmers, lamps, scene_count)
+}
+
+// A show in which each lamp needs a dimmer of its own.
+pub fn show_with_faders(count: Size) -> Plot {
+  lamps = List.filled_by(count, index => Lamp { ..sample().lamps[0], levels: [index + 1, 100, 0] })
+  sample_with(List<Watts>.filled(count, 600), lamps)
 }
 
 // A show whose lamps have numbers of up to three digits, and are often aimed at one spot, straight
