@@ -4,6 +4,7 @@ import ./helpers { Desk, after, down, right }
 import ./plot { Lamp, Plot }
 import ./sample { sample }
 import ./shows { held_show, random_show, rig_of, sample_with }
+import ./typing { fill_lamp }
 import ./units { Percent, Watts }
 
 fn advice_with(dimmers: [Watts]) -> Text {
@@ -78,7 +79,7 @@ test "while held, m pins the lamp to the dimmer that was named, if it would go e
   var show = rig_of([2400, 2400], 2, [(1200, 100), (1800, 100)])
   show.hold(Map.of_pairs([(1, 0), (2, 1)]))
   var desk = Desk.new(show)
-  desk.on_lamp(1, "d\r\t\x15500\r2{right}o1")
+  desk.on_lamp(1, "d" + fill_lamp([(:watts, "500")]) + "2{right}o1")
   desk.on_lamp(1, "d")
   desk.on_lamp(3, "2")
   expect desk.dimmers() == [0, 1, none, 0] and desk.shows("It could share lamp 2's")

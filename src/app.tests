@@ -4,6 +4,7 @@ import ./paperwork { Paper }
 import ./plot { Bar, Lamp }
 import ./sample { sample }
 import ./shows { held_show, random_show }
+import ./typing { fill }
 import ./units { Point }
 
 // Presses `r` on the hanging plan, and checks that the lamps with these numbers become 1, 2, 3...
@@ -62,7 +63,7 @@ test "the selected lamp is shown with its new number" {
 
   desk.press("2")
   expect desk.shows("3 Profile L117 3 [80] 100 off")
-  desk.press("r\x15Dawn\r")
+  desk.press("r" + fill(["Dawn"]))
   expect desk.app.plot().scenes[0] == "Dawn"
 }
 

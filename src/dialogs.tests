@@ -6,6 +6,7 @@ import ./helpers { Desk, Glyph, after, down }
 import ./plot { Lamp, Plot }
 import ./sample { sample }
 import ./shows { crowded_show, held_show }
+import ./typing { fill_stage }
 
 data Box { left: Int, right: Int, top: Int, bottom: Int }
 
@@ -64,7 +65,7 @@ test "around a dialog, each number is whole or gone, and all else is as it was" 
     before = desk.glyphs()
 
     // The stage's form grows when it has a problem to show.
-    for keys in ["?", "s", "s\t\t\t\t\x15none\r", if screen <= 2 { "\r" } else { "?" }] {
+    for keys in ["?", "s", fill_stage([(:dimmers, "none")]), if screen <= 2 { "\r" } else { "?" }] {
       desk.press(keys)
       if desk.app.form is none and not desk.app.shows_help { continue }
       now = desk.glyphs()

@@ -1,8 +1,6 @@
 import ./helpers { after }
 import ./sample { sample }
-
-// The keys that replace the text of the first fields, and then press Enter.
-fn fill(texts: [Str]) -> Text { texts.map(text => "\x15{text}").join("\t") + "\r" }
+import ./typing { fill, fill_stage }
 
 test "a form that isn't touched changes nothing" {
   subject: Subject = each(:stage, :lamp(4), :bar(1), :area(2))
@@ -48,6 +46,11 @@ test "a lamp, a bar and an area are typed in" {
   expect area == Area { name: "Well", center: Point { x: 300, y: 400 }, width: 100, depth: 200 }
 }
 
+test "while the rig is held, the pin follows a lamp's other fields" {
+  desk = after(sample(), "h\r" + fill(["Flood", "500", "90", "", "-1", "0.5", "2", "4"]))
+  expect desk.app.plot().pin(1) == 3
+}
+
 test "a wrong entry stays on the screen to be corrected" {
   var desk =
     after(sample(), "s" + fill(["Show", each("", "0", "-3", "1000.01", "1.234", "wide"), "5"]))
@@ -76,7 +79,7 @@ test "a bar can't be cut from under its lamps, and Esc gives up" {
   expect desk.app.form is none and desk.app.plot() == sample()
 }
 
-fn fill_face_height(text: Str) -> Text { "s\t\t\t" + fill([text]) }
+fn fill_face_height(text: Str) -> Text { fill_stage([(:face_height, text)]) }
 
 test "a face height of 3 m is kept, and a greater one is refused" {
   expect after(sample(), fill_face_height("3")).app.plot().stage.face_height == 300

@@ -3,6 +3,7 @@ import ./helpers { Desk, after, down, right }
 import ./plot { Plot }
 import ./sample { sample }
 import ./shows { rig_of }
+import ./typing { fill, fill_lamp }
 import ./units { Percent, Watts }
 
 test "the table has each lamp's dimmer and levels" {
@@ -12,8 +13,9 @@ test "the table has each lamp's dimmer and levels" {
 
 test "levels are set by keys, and stop at off and full" {
   expect after(sample(), "2{down}--{right}+{right}-").app.plot().lamps[1].levels == [70, 100, 0]
-  expect after(sample(), "2o{right}\r\x1533\r{right}f").app.plot().lamps[0].levels == [0, 33, 100]
-  expect after(sample(), "2\r\x15101\r").shows("Level needs a whole number from 0 to 100")
+  expect after(sample(), "2o{right}\r" + fill(["33"]) + "{right}f").app.plot().lamps[0].levels
+    == [0, 33, 100]
+  expect after(sample(), "2\r" + fill(["101"])).shows("Level needs a whole number from 0 to 100")
 }
 
 test "on a rig of 72 lamps, each key of a fade is a step, and the dimmers are a fresh search's" {
@@ -37,7 +39,7 @@ test "a lamp that's turned off everywhere gives up its dimmer" {
 }
 
 test "scenes are added, named and removed" {
-  var desk = after(sample(), "2nr\x15Noon\r")
+  var desk = after(sample(), "2nr" + fill(["Noon"]))
   expect desk.app.plot().scenes == ["Morning", "Noon", "Sunset", "Midnight"]
   desk.press("xxxx")
   expect desk.app.plot().scenes == ["Morning"] and desk.shows("A show needs at least one scene.")
@@ -55,7 +57,7 @@ test "a later page has its own scenes' names over its levels" {
 }
 
 test "while the rig is held, the pins have a column of their own" {
-  var desk = after(sample(), "h\r{"\t".repeat(7)}3\r2")
+  var desk = after(sample(), "h" + fill_lamp([(:pin, "3")]) + "2")
   expect desk.shows("Lamp Dimmer Pin Morning Sunset Midnight 1 Profile L103 3 3 [80] 100 off")
   expect desk.shows("2 Profile L117 3 80 100 off")
   desk.press("nnn{right}")

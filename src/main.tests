@@ -2,6 +2,7 @@
 import sim
 import extra/tui
 import server/scenarios { HostProcess, becomes_true, read_file, run_command, start_command }
+import ./typing { fill_stage }
 
 fn with_machine(scene: fn()) { scenarios.run(main, autostart: false, scene) }
 
@@ -41,8 +42,10 @@ test "the last change is saved at q, Ctrl-C or a signal, and --sample doesn't re
 
 test "a held rig opens again with its list, and with a removed lamp's number still taken"
     with scenarios {
-  (keys, status) =
-    each(("hs\t\t\t\t\x156x2400\r", "Held, 1 to replug"), ("h\t\t\t\tx", "Held, 2 to replug"))
+  (keys, status): (Text, Text) = each(
+    ("h" + fill_stage([(:dimmers, "6x2400")]), "Held, 1 to replug"),
+    ("h\t\t\t\tx", "Held, 2 to replug"),
+  )
   with_machine(() => {
     first = open_sample()
     press(first, "{keys}5", "To replug, with the power off")
@@ -143,7 +146,7 @@ test "a show that was saved with faces at 160 m opens, and can be mended" with s
     scenarios.write_file("show/plot.json", show.to_json())
     process = start_command("show", has_terminal: true)
     press(process, "", "Pools on faces, at 160.00 m")
-    press(process, "s\t\t\t\x151.60\r", "Pools on faces, at 1.60 m")
+    press(process, fill_stage([(:face_height, "1.60")]), "Pools on faces, at 1.60 m")
     process.type_text("q")
     expect process.wait_for_exit(10s) == 0 and read_file("show/plot.json") == sample().to_json()
   })

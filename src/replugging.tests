@@ -5,6 +5,7 @@ import ./helpers { Desk, left, right }
 import ./paperwork { Paper }
 import ./plot { Lamp, Plot }
 import ./sample { sample }
+import ./typing { fill, fill_lamp, fill_stage }
 
 const fresnel = "Fresnel L152, Middle, 3.00 left (removed)"
 const one_more = "Releasing the rig would power 1 more lamp."
@@ -16,15 +17,16 @@ fn held_sample() -> Desk {
   desk
 }
 
-fn Desk.set_rack(edit self, dimmers: Str) { @press("s\t\t\t\t\x15{dimmers}\r") }
-fn Desk.set_watts(edit self, lamp: Size, watts: Int) { @on_lamp(lamp, "1\r\t\x15{watts}\r") }
+fn Desk.set_rack(edit self, dimmers: Str) { @press(fill_stage([(:dimmers, dimmers)])) }
 
-fn Desk.set_pin(edit self, lamp: Size, pin: Str) {
-  @on_lamp(lamp, "1\r{"\t".repeat(7)}\x15{pin}\r")
+fn Desk.set_watts(edit self, lamp: Size, watts: Int) {
+  @on_lamp(lamp, "1" + fill_lamp([(:watts, "{watts}")]))
 }
 
+fn Desk.set_pin(edit self, lamp: Size, pin: Str) { @on_lamp(lamp, "1" + fill_lamp([(:pin, pin)])) }
+
 fn Desk.set_level(edit self, lamp: Size, scene: Size, level: Int) {
-  @on_lamp(lamp, "2{left}{left}{right.repeat(scene)}\r\x15{level}\r")
+  @on_lamp(lamp, "2{left}{left}{right.repeat(scene)}\r" + fill(["{level}"]))
 }
 
 // Checks the whole list, and any line about releasing, on paper and on the screen.
@@ -134,7 +136,7 @@ test "a pin has to be a dimmer in the rack" {
   var desk = held_sample()
   desk.set_pin(7, each("0", "5", "x", "-1", "1.5", "1 2", "99999999999999999999"))
   expect desk.shows("Pinned to dimmer needs") and desk.app.past.size == 1
-  desk.press("\x154\r")
+  desk.press(fill(["4"]))
   expect desk.app.form is none and desk.app.plot().pin(7) == 3
 }
 
@@ -230,10 +232,10 @@ test "after two renumberings, the removed lamps aren't listed under numbers that
 
 test "a removed lamp is listed as it was then, with no filter if it had none" {
   var desk = held_sample()
-  desk.on_lamp(5, "\r\t\t\t\x15\rx")
+  desk.on_lamp(5, fill_lamp([(:filter, "")]) + "x")
   rows: List<Text> = ["Fresnel, Middle, 3.00 left (removed) 1 none", "7 none 1"]
   desk.check_list(rows)
-  desk.press("1b\r\x15Second\r")
+  desk.press("1b\r" + fill(["Second"]))
   expect desk.app.plot().bars[1].name == "Second"
   desk.check_list(rows)
   desk.press("1ln")

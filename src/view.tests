@@ -3,6 +3,7 @@ import ./helpers { Desk, after, down, left, right, up }
 import ./plot { Plot }
 import ./printout
 import ./sample { sample }
+import ./typing { fill, fill_lamp, fill_stage }
 
 test "a screen of any size can be drawn" {
   (columns, rows) = (each(0, 1, 28, 29, 33, 250), each(0, 1, 4, 7, 70))
@@ -37,7 +38,7 @@ test "h holds and H releases on any screen, each as one step if it changes anyth
 }
 
 test "every screen says how many there are to replug, along with the alarm and the keys" {
-  var desk = after(sample(), "hs\t\t\t\t\x152x2400\r{each(1..=5)}")
+  var desk = after(sample(), "h" + fill_stage([(:dimmers, "2x2400")]) + "{each(1..=5)}")
   expect desk.shows("h\u{a0}hold H\u{a0}release") and desk.shows("q\u{a0}quit")
   desk.press(each("", "U", "s", "?"))
   expect desk.status() == "Held, 4 to replug" and desk.shows("No dimmer for 5 lamps")
@@ -71,20 +72,21 @@ test "whatever is typed or dragged can be undone and redone" (seed: u64, is_empt
 
 test "the largest and smallest measures can be drawn" {
   (length, place) = (each("0.01", "1000"), each("-1000", "0", "1000"))
-  (size, spot) = ("\t\x15{length}", "\t\x15{place}")
-  var desk = after(Plot.new(), "s{size}{size}\r")
+  var desk = after(Plot.new(), fill_stage([(:width, length), (:depth, length)]))
 
   // The form refuses faces at 1000 m, but a saved show may have them.
   desk.app.change((edit plot) => plot.stage.face_height = plot.stage.width)
-  desk.press("n\r{size}{size}\t{spot}{spot}\ran\r{size}{size}{spot}{spot}\r")
-  desk.press("ln\r\t\t\x15179\t\t{spot}{spot}\r{up}{left}+tf")
+  desk.press("n\r" + fill(["Bar 1", length, length, "across", place, place]))
+  desk.press("an\r" + fill(["Area 1", length, length, place, place]))
+  desk.press("ln" + fill_lamp([(:angle, "179"), (:aim_x, place), (:aim_y, place)]))
+  desk.press("{up}{left}+tf")
   expect desk.app.form is none and desk.shows("Lamp 1, on Bar 1")
   expect printout.page(desk.app.design).contains("<td>179°</td>")
 }
 
 // The sample, with three more lamps, and lamp 1 selected.
 fn with_lamp_10() -> Desk {
-  var desk = after(sample(), "nnn\r\t\t\t\t\t\x15-3.80\t\x153.75\r")
+  var desk = after(sample(), "nnn" + fill_lamp([(:aim_x, "-3.80"), (:aim_y, "3.75")]))
   desk.on_lamp(1, "")
   desk
 }
