@@ -2,7 +2,7 @@
 // 6, dimmer 3 has lamps 1 and 2, dimmer 4 has lamps 3 and 4, and lamp 7 has none.
 import json
 import ./helpers { Desk, left, right }
-import ./paperwork { Paper }
+import ./paper { Paper }
 import ./plot { Lamp, Plot }
 import ./sample { sample }
 import ./typing { fill, fill_lamp, fill_stage }

@@ -1,6 +1,8 @@
 // These tests renumber the sample. Its bar Front reads 1, 3, 2, 4, and Middle reads 6, 5, 7.
+import ./app { App, Screen }
+import ./design { Design }
 import ./helpers { Desk, after, right }
-import ./paperwork { Paper }
+import ./paper { Paper }
 import ./plot { Bar, Lamp }
 import ./sample { sample }
 import ./shows { held_show, random_show }
