@@ -29,20 +29,25 @@ test "taking the advice finds the lamp a dimmer" {
   expect not desk.shows("No dimmer")
 }
 
-// What comes of the advice for each of the first few lamps that get any. Each has to get a dimmer.
-fn advised_designs(design: Design) -> List<Design> {
-  var outcomes = List<Design>()
-  for index, lamp in design.plot.lamps {
-    if outcomes.size == 3 or not design.patch.plugs[index].is_left_out() { continue }
-    other = partner(design, index) else continue
-    var matched = copy design.plot
-    matched.set_lamp(index, Lamp { ..lamp, levels: design.plot.lamps[other].levels })
-    outcome = design.revised(matched)
-    expect outcome.patch.plugs[index].dimmer is not none
-    outcomes.push(outcome)
+// The first few lamps that get any advice, each with the lamp that it's told to match.
+fn first_advice(design: Design) -> List<(Size, Size)> {
+  var pairs = List<(Size, Size)>()
+  for index, plug in design.patch.plugs {
+    if pairs.size < 3 and plug.is_left_out() and partner(design, index) is some(other) {
+      pairs.push((index, other))
+    }
   }
 
-  outcomes
+  pairs
+}
+
+// What `m` makes of each of those. The lamp has to get a dimmer.
+fn advised_designs(design: Design) -> List<Design> {
+  first_advice(design).map(((index, other)) => {
+    outcome = design.revised(followed(design, index, other))
+    expect outcome.patch.plugs[index].dimmer is not none
+    outcome
+  })
 }
 
 test "on a small rig, the advice finds that lamp a dimmer, and leaves fewer without" (seed: u64) {
@@ -54,6 +59,17 @@ test "on a small rig, the advice finds that lamp a dimmer, and leaves fewer with
 
 test "on a held rig, the advice finds that lamp a dimmer" (seed: u64) {
   _ = advised_designs(Design.new(held_show(seed, 20)))
+}
+
+test "on a held rig, the advised levels are enough for that, without the pin that m may add" (
+  seed: u64,
+) {
+  design = Design.new(held_show(seed, 20))
+  for (index, other) in first_advice(design) {
+    var typed = copy design.plot
+    for scene, level in design.plot.lamps[other].levels { typed.set_level(index, scene, level) }
+    expect design.revised(typed).patch.plugs[index].dimmer is not none
+  }
 }
 
 // It takes many groups to leave a dimmer with room for another lamp.

@@ -1,4 +1,4 @@
-// A slow, plain version of the sharing for a held rig, in the ticket's three steps.
+// A slow, plain version of the sharing for a held rig, in the three steps that NOTES.md gives.
 import ./plot { Lamp, Plot }
 
 // The lamps on each dimmer.
