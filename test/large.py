@@ -3,7 +3,8 @@
 # prints. It then checks the printed dimmer sheet and drawing against the saved plot. It does the
 # same after holding the rig and changing much of it, and follows the list of what to replug. Then
 # it does so again after renumbering.
-import fcntl, json, os, pty, random, re, select, struct, subprocess, sys, termios, time
+import json, os, random, re, sys, time
+from terminal import Terminal, fill
 
 LAMPS, DIMMERS, GROUPS = map(int, sys.argv[1:] or (500, 96, 60))
 SCENES = 200
@@ -33,29 +34,15 @@ def make_plot():
     }
 
 
-def press(terminal, keys, expected):
-    start, output = time.time(), b""
-    os.write(terminal, keys.encode())
-    while expected.encode() not in output:
-        assert select.select([terminal], [], [], 60)[0], f"it didn't show {expected!r}"
-        output += os.read(terminal, 1 << 16)
-    print(f"{keys!r} took {time.time() - start:.2f} s")
-
-
 def edit_and_print(*steps):
-    terminal, child_side = pty.openpty()
-    fcntl.ioctl(terminal, termios.TIOCSWINSZ, struct.pack("HHHH", 50, 160, 0, 0))
-    modes = termios.tcgetattr(child_side)
-    child = subprocess.Popen(
-        [os.environ["PROGRAM"], "show"], stdin=child_side, stdout=child_side, env={"TERM": "xterm-256color"}
-    )
-    try:
-        for keys, expected in [("", "quit"), *steps, ("p", "paperwork.html"), ("q", "\x1b[?1049l")]:
-            press(terminal, keys, expected)
-        assert child.wait(60) == 0
-    finally:
-        child.kill()
-    assert termios.tcgetattr(child_side) == modes, "the terminal wasn't put back"
+    start = time.time()
+    terminal = Terminal("show", columns=160, rows=50, patience=60)
+    print(f"opening took {time.time() - start:.2f} s")
+    for keys, expected in [*steps, ("p", "paperwork.html")]:
+        start = time.time()
+        terminal.press(keys, expected)
+        print(f"{keys!r} took {time.time() - start:.2f} s")
+    terminal.quit_after("")
 
 
 # Returns the dimmer sheet's dimmer for each lamp that has one.
@@ -110,7 +97,7 @@ edit_and_print(
     ("f", "Pools on the floor"),
     ("c", "Pale Gold"),
     ("2", "rename"),
-    ("\r\x1533\r", "33]"),
+    ("\r" + fill("level", "level", 33) + "\r", "33]"),
     ("3", "scroll"),
     ("5", "Dimmer sheet"),
 )
@@ -122,9 +109,9 @@ removed = f"Profile L103, B1, {(1000 - 2000 // LAMPS) / 100:.2f} left (removed)"
 
 edit_and_print(
     ("h", "Held"),
-    ("\tx\r" + "\t" * 7 + "1", "Pinned to dimmer"),
+    ("\tx\r" + fill("lamp", "pin", 1), "Pinned to dimmer"),
     ("\r2", "rename"),
-    (f"s\t\t\t\t\x15{DIMMERS // 2}x1200, {DIMMERS // 2}x3000\r5", "Dimmer sheet"),
+    ("s" + fill("stage", "dimmers", f"{DIMMERS // 2}x1200, {DIMMERS // 2}x3000") + "\r5", "Dimmer sheet"),
 )
 assert follow_list(record, removed) == check_paperwork()
 
