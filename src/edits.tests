@@ -2,6 +2,7 @@ import random
 import ./helpers { Desk, after, left, up }
 import ./sample { sample }
 import ./shows { random_show }
+import ./typing { fill, fill_lamp }
 
 test "an area is lit from an empty stage with keys alone" {
   var desk = after(Plot.new(), "nannln{",".repeat(14)}t")
@@ -32,6 +33,15 @@ test "each key changes what it says" {
   expect after(sample(), "mn").shows("Lamp 8, on Middle")
 }
 
+test "= does what + does, and Delete what x does" {
+  var desk = after(sample(), "=")
+  expect desk.shows("575 W, 32°")
+  desk.press("2=")
+  expect desk.app.plot().lamps[0].levels == [85, 100, 0]
+  desk.press("1\x1b[3~")
+  expect desk.app.plot().lamps == sample().lamps[1..] and desk.shows("Lamp 2,")
+}
+
 test "t puts the middle of the beam on a face, and not on the feet" {
   plot = after(sample(), "t{"-".repeat(14)}").app.plot()
   beam = plot.beam(plot.lamps[0])
@@ -57,6 +67,17 @@ test "a refusal says why, until the next key" {
   expect not desk.shows("Take the lamps off")
   expect after(Plot.new(), "ln").shows("A lamp needs a bar")
   expect after(Plot.new(), "nlnt").shows("There's no area to aim at")
+}
+
+test "a key that's refused changes nothing, and is no step for undo" {
+  var desk = after(sample(), "u")
+  expect desk.status() == "There's nothing to undo."
+  desk.press(fill_lamp([(:angle, "178")]) + "+")
+  expect desk.status() == "That's as far as it goes." and desk.shows("575 W, 178°")
+  desk.press("b\r" + fill(["Front", "10", "1.60"]) + "lt")
+  expect desk.status() == "This lamp has to be higher than the faces to aim at them."
+  desk.press("uu")
+  expect desk.app.plot() == sample()
 }
 
 test "undo brings back all that was removed, and a new change ends redo" {

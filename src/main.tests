@@ -2,6 +2,7 @@
 import sim
 import extra/tui
 import server/scenarios { HostProcess, becomes_true, read_file, run_command, start_command }
+import ./shows { older_sample }
 import ./typing { fill_stage }
 
 fn with_machine(scene: fn()) { scenarios.run(main, autostart: false, scene) }
@@ -73,6 +74,48 @@ test "removed lamps are listed the same when a renumbered show opens again" with
     expect screen(second) == sheet
     press(second, "1n", "Lamp 6,")
     press(second, "n", "Lamp 7,")
+  })
+}
+
+test "a show from before removed lamps had names is only saved once it's changed, and keeps its list"
+    with scenarios {
+  with_machine(() => {
+    scenarios.write_file("show/plot.json", older_sample())
+    first = open_sample()
+    scenarios.wait(1s)
+    first.type_text("q")
+    expect first.wait_for_exit(10s) == 0 and read_file("show/plot.json") == older_sample()
+
+    second = open_sample()
+    second.type_text("xq")
+    expect second.wait_for_exit(10s) == 0
+
+    third = open_sample()
+    press(third, "5", "To replug, with the power off")
+    rows = [
+      "Unknown lamp (removed) 1 none",
+      "Profile L103, Front, 4.50 left (removed) 3 none",
+      "7 none 1",
+    ]
+    lines = screen(third).lines().map(line => line.words().list().join(" "))
+    expect rows.all(row => lines.any(line => line.starts_with("│{row} ")))
+    expect screen(third).contains("Held, 3 to replug")
+    press(third, "1n", "Lamp 8,")
+    press(third, "hn", "Lamp 1,")
+  })
+}
+
+test "a click opens a screen, and q closes the help before it ends the program" with scenarios {
+  with_machine(() => {
+    process = open_sample()
+    column = screen(process).cut_text("Dimmers").0.size + 1
+    press(process, "\x1b[<0;{column};1M\x1b[<0;{column};1m", "Dimmer sheet")
+    press(process, "?", "To start")
+    process.type_text("q")
+    scenarios.wait(1s)
+    expect not screen(process).contains("To start") and process.exit_code() is none
+    process.type_text("q")
+    expect process.wait_for_exit(10s) == 0
   })
 }
 

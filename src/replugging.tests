@@ -5,6 +5,7 @@ import ./helpers { Desk, left, right }
 import ./paper { Paper }
 import ./plot { Lamp, Plot }
 import ./sample { sample }
+import ./shows { older_sample }
 import ./typing { fill, fill_lamp, fill_stage }
 
 const fresnel = "Fresnel L152, Middle, 3.00 left (removed)"
@@ -242,6 +243,20 @@ test "a removed lamp is listed as it was then, with no filter if it had none" {
   expect desk.shows("Lamp 8,")
 }
 
+test "a removed lamp's place is given on a bar that runs upstage, and at a bar's middle" {
+  var desk = held_sample()
+  desk.press("b\t\r" + fill(["Middle", "8", "5.5", "upstage"]))
+  desk.on_lamp(5, fill_lamp([(:offset, "0")]) + "xx")
+  desk.check_list([
+    "Fresnel L152, Middle, 0.00 (removed) 1 none",
+    "PAR L158, Middle, 3.75 down (removed) 2 none",
+    "7 none 1",
+  ])
+
+  desk.press("uu")
+  desk.check_list([])
+}
+
 test "removed lamps on one dimmer are in alphabetical order, whatever their capitals and accents" {
   var show = sample()
   show.hold(Map.of_pairs([(1, 1), (2, 1), (3, 1), (4, 1), (5, 0)]))
@@ -255,11 +270,7 @@ test "removed lamps on one dimmer are in alphabetical order, whatever their capi
 }
 
 test "a lamp that an earlier version removed is unknown, and keeps its number from new lamps" {
-  var show = sample()
-  show.remove_lamp(4)
-  held = `"held":{"record":[[1,2],[2,2],[3,3],[4,3],[5,0],[6,1]],"pins":[]},"scenes"`
-  saved = json.encode(show).replace(`,"held":null`, "").replace(`"scenes"`, held)
-  var desk = Desk.new(json.decode_saved<Plot>(saved), (80, 30))
+  var desk = Desk.new(json.decode_saved<Plot>(older_sample()), (80, 30))
   desk.check_list(["Unknown lamp (removed) 1 none", "7 none 1"])
   desk.press("1n")
   expect desk.shows("Lamp 8,")

@@ -1,6 +1,7 @@
 // Makes up shows that have what the sample lacks: bars that run upstage, odd sizes, gaps in the
 // lamps' numbers, lamps that are never on, and racks of mixed ratings that are too small or too
 // large.
+import json
 import random
 import ./design { Design }
 import ./plot { Area, Bar, Direction, Lamp, Plot }
@@ -135,6 +136,19 @@ pub fn rig_of(dimmers: [Watts], scene_count: Size, loads: [(Watts, Percent)]) ->
 pub fn show_with_faders(count: Size) -> Plot {
   lamps = List.filled_by(count, index => Lamp { ..sample().lamps[0], levels: [index + 1, 100, 0] })
   sample_with(List<Watts>.filled(count, 600), lamps)
+}
+
+// The file of a held show, from before removed lamps had names. Those were left in the record.
+pub fn older_save(unheld: Plot, record: Map<Size, Size>) -> Text {
+  held = `"held":{"record":` + json.encode(record) + `,"pins":[]},`
+  unheld.to_json().replace(`"scenes"`, held + `"scenes"`)
+}
+
+// Such a file for the sample, which was held and then had lamp 5 removed.
+pub fn older_sample() -> Text {
+  var show = sample()
+  show.remove_lamp(4)
+  older_save(show, Map.of_pairs([(1, 2), (2, 2), (3, 3), (4, 3), (5, 0), (6, 1)]))
 }
 
 // A show whose lamps have numbers of up to three digits, and are often aimed at one spot, straight

@@ -37,6 +37,15 @@ test "h holds and H releases on any screen, each as one step if it changes anyth
   expect desk.status() == "Held" and desk.app.future.size == 1
 }
 
+test "H drops the pins with no message, and one undo brings them back" {
+  var desk = after(sample(), "h" + fill_lamp([(:pin, "1")]) + "H")
+  expect not desk.shows("Pinned")
+    and not desk.shows("Held")
+    and desk.status().ends_with("q\u{a0}quit")
+  desk.press("u")
+  expect desk.shows("Pinned to dimmer 1") and desk.status() == "Held, 2 to replug"
+}
+
 test "every screen says how many there are to replug, along with the alarm and the keys" {
   var desk = after(sample(), "h" + fill_stage([(:dimmers, "2x2400")]) + "{each(1..=5)}")
   expect desk.shows("h\u{a0}hold H\u{a0}release") and desk.shows("q\u{a0}quit")

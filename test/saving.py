@@ -1,6 +1,6 @@
 #!/usr/bin/env python3
 # Tries the built program's saving against what a real system can do to it while a show is open.
-import json, os, shutil
+import json, os, pathlib, shutil, subprocess
 from terminal import LEAVE_SCREEN, Terminal
 
 
@@ -38,6 +38,30 @@ def a_show_whose_folder_is_deleted_is_printed():
     assert show.wait_for_exit() == 1
 
 
+def check_refusal(folder, message):
+    outcome = subprocess.run([os.environ["PROGRAM"], folder], capture_output=True, text=True, timeout=30)
+    assert outcome.returncode == 1 and message in outcome.stderr, outcome
+
+
+def a_plain_file_is_not_taken_for_a_folder():
+    notes = pathlib.Path("notes")
+    notes.write_text("gaffer tape")
+    check_refusal("notes", "can't use the folder")
+    assert notes.read_text() == "gaffer tape"
+
+
+def a_plot_that_is_a_link_is_refused():
+    open_show("tosca").quit_after("")
+    link, target = pathlib.Path("tosca/plot.json"), pathlib.Path("tosca/sound.json")
+    sound = link.read_bytes()
+    link.rename(target)
+    link.symlink_to("sound.json")
+    check_refusal("tosca", "can't read the plot")
+    assert os.readlink(link) == "sound.json" and target.read_bytes() == sound
+
+
 a_renamed_show_is_saved_in_its_own_folder()
 a_change_is_saved_before_the_program_is_suspended()
 a_show_whose_folder_is_deleted_is_printed()
+a_plain_file_is_not_taken_for_a_folder()
+a_plot_that_is_a_link_is_refused()
