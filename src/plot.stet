@@ -1,5 +1,5 @@
 // All that the designer has drawn. The dimmers' loads and the areas' light are worked out from it.
-part proofs/plot
+part holding, renumbering, wording, proofs/plot
 
 import json { Json }
 import ./beam { Beam }
@@ -33,14 +33,6 @@ pub data Lamp {
   aim: Point,
   levels: List<Percent>,
 }
-
-// A lamp that's been removed, and is still cabled to `dimmer`. `name` says what and where it was.
-// New lamps skip its `number`, which it loses if renumbering gives that to another.
-pub data Removed { name: Text, dimmer: Size, number: Size? }
-
-// `record` says where each cabled lamp is plugged, and `pins` where the designer wants some to be.
-// Both go from a lamp's number to an index in the stage's dimmers. That dimmer may since have gone.
-pub data Hold { record: Map<Size, Size>, pins: Map<Size, Size>, removed: List<Removed> = [] }
 
 pub table Refusal | message: Str {
   no_bar          | "A lamp needs a bar to hang on."
@@ -82,27 +74,6 @@ pub fn Bar.position(self, offset: Coordinate) -> Position {
     :across => Position { x: @center.x + offset, y: @center.y, z: @height }
     :upstage => Position { x: @center.x, y: @center.y + offset, z: @height }
   }
-}
-
-// The way to go from the middle, to get to this offset.
-pub fn Bar.way_along(self, offset: Coordinate) -> Text {
-  spec place = @position(offset)
-  claim (result == " left") == (place.x < @center.x)
-  claim (result == " right") == (place.x > @center.x)
-  claim (result == " down") == (place.y < @center.y)
-  claim (result == " up") == (place.y > @center.y)
-
-  match (@runs, offset.sign()) {
-    (_, 0) => ""
-    (:across, -1) => " left"
-    (:across, _) => " right"
-    (:upstage, -1) => " down"
-    (:upstage, _) => " up"
-  }
-}
-
-pub fn Bar.from_middle(self, offset: Coordinate) -> Text {
-  meters(offset.abs()) + @way_along(offset)
 }
 
 pub fn Bar.outline(self) -> Rectangle {
@@ -168,65 +139,6 @@ pub fn Plot.beam(self, lamp: Lamp) -> Beam {
   Beam.new(@position(lamp), lamp.aim, lamp.angle)
 }
 
-pub fn Plot.is_held(self) -> Bool { @held is not none }
-
-pub fn Plot.recorded_dimmer(self, number: Size) -> Size? { try (try @held).record.get(number) }
-
-pub fn Plot.pin(self, number: Size) -> Size? { try (try @held).pins.get(number) }
-
-// The lamps that have been removed, and are still cabled. Earlier versions of the program left
-// those in the record, and saved nothing else about them.
-pub fn Plot.removed_lamps(self) -> List<Removed> {
-  claim @is_held() or result.is_empty()
-
-  // No cable is forgotten, and none is made up.
-  claim if @held is some(hold) and @has_every_recorded_lamp() { result == hold.removed }
-  claim if @held is some(hold) {
-    result.starts_with(hold.removed) and every number, dimmer in hold.record {
-      (any lamp in @lamps { lamp.number == number })
-        or any lamp in result { lamp.number == number and lamp.dimmer == dimmer }
-    }
-  }
-
-  hold = @held else return []
-  hung = Set.of(@lamps.map(lamp => lamp.number))
-  var removed = copy hold.removed
-  for number, dimmer in hold.record {
-    invariant if @has_every_recorded_lamp() { removed == hold.removed }
-
-    if not hung.has(number) {
-      removed.push(Removed { name: "Unknown lamp", dimmer, number })
-    }
-  }
-
-  removed
-}
-
-pub spec fn Plot.has_every_recorded_lamp(self) -> Bool {
-  hold = @held else return true
-  every number, _ in hold.record {
-    any lamp in @lamps { lamp.number == number }
-  }
-}
-
-fn Plot.is_cabled(self, number: Size) -> Bool {
-  hold = @held else return false
-  hold.record.has(number) or hold.removed.any(lamp => lamp.number == number)
-}
-
-// Replaces any earlier record, with its removed lamps, and keeps the pins.
-pub fn Plot.hold(edit self, take record: Map<Size, Size>) {
-  @held = Hold { record, pins: @held?.pins else Map(), removed: [] }
-}
-
-pub fn Plot.release(edit self) { @held = none }
-
-// A rig that isn't held has no pins.
-pub fn Plot.set_pin(edit self, number: Size, pin: Size?) {
-  edit hold = @held else return
-  if pin is some(dimmer) { hold.pins[number] = dimmer } else { _ = hold.pins.swap_remove(number) }
-}
-
 fn check_place(bars: [Bar], lamp: Lamp) {
   if lamp.bar >= bars.size { fail Refusal.no_bar }
   if not bars[lamp.bar].has(lamp.offset) { fail Refusal.off_bar }
@@ -280,134 +192,6 @@ pub fn Plot.remove_lamp(edit self, index: Size) {
   edit hold = @held else return
   dimmer = hold.record.swap_remove(lamp.number) else return
   hold.removed.push(Removed { name: lamp.name(@bars[lamp.bar]), dimmer, number: lamp.number })
-}
-
-// How a crew can find the lamp, whichever numbers its printout has.
-fn Lamp.name(self, bar: Bar) -> Text {
-  what = if @filter.is_empty() { @kind } else { "{@kind} {@filter}" }
-  "{what}, {bar.name}, {bar.from_middle(@offset)}"
-}
-
-// A crew counts bar by bar, and from each bar's left or front end. Lamps at the same place keep
-// their order.
-spec fn is_counted_before(lamps: [Lamp], i: Int, j: Int) -> Bool {
-  (some(one), some(other)) = (lamps.get(i), lamps.get(j)) else return false
-  if one.bar != other.bar { return one.bar < other.bar }
-  if one.offset != other.offset { one.offset < other.offset } else { i < j }
-}
-
-// The lamps' indexes, in the order that the hanging plan lists them.
-pub fn Plot.hanging_order(self) -> List<Size> {
-  claim result.size == @lamps.size and every index in result { index < @lamps.size }
-  claim every j in 0..result.size {
-    every i in 0..j { is_counted_before(@lamps, result[i], result[j]) }
-  }
-
-  // No lamp is left out, or counted twice.
-  claim every index in 0..@lamps.size { result.has(index) }
-  claim every j in 0..result.size {
-    every i in 0..j { result[i] != result[j] }
-  }
-
-  indexes: List<Size> = List.filled_by(@lamps.size, index => index)
-  indexes.sorted_by(index => (@lamps[index].bar, @lamps[index].offset))
-}
-
-// The plot, with its lamps numbered from 1 in their hanging order.
-pub fn Plot.renumbered(self) -> Plot {
-  claim result.stage == @stage and result.areas == @areas and result.bars == @bars
-  claim result.scenes == @scenes and result.is_held() == @is_held()
-  claim result.lamps.size == @lamps.size
-  claim every at, index in @hanging_order() {
-    result.lamps[at] == Lamp { ..@lamps[index], number: at + 1 }
-      and result.recorded_dimmer(at + 1) == @recorded_dimmer(@lamps[index].number)
-      and result.pin(at + 1) == @pin(@lamps[index].number)
-  }
-
-  // Whatever the order is, no lamp is lost, or changed in anything but its number.
-  claim every lamp in @lamps {
-    any other in result.lamps { Lamp { ..other, number: lamp.number } == lamp }
-  }
-
-  // No removed lamp's cable is forgotten, or taken for a hung lamp's.
-  claim result.has_every_recorded_lamp()
-  claim if result.held is some(hold) {
-    hold.removed == @removed_lamps().map(lamp => lamp.renumbered(@lamps.size))
-  }
-
-  order = @hanging_order()
-  Plot {
-    ..self,
-    lamps: List.filled_by(order.size, at => Lamp { ..@lamps[order[at]], number: at + 1 }),
-    held: @held.map(
-      hold => hold.renumbered(order.map(index => @lamps[index].number), @removed_lamps())
-    ),
-  }
-}
-
-pub proof fn renumbering_again_changes_nothing(before: Plot, once: Plot, twice: Plot) {
-  require identical(once, before.renumbered()), identical(twice, once.renumbered())
-  claim twice == once
-
-  order = once.hanging_order()
-  prove every j in 0..order.size {
-    every i in 0..j { is_counted_before(once.lamps, i, j) }
-  }
-
-  prove every j in 0..order.size {
-    every i in 0..j { order[i] < order[j] }
-  }
-
-  rising_indexes_are_in_place(order)
-  prove twice.lamps == once.lamps
-  prove every number in 1..=once.lamps.size {
-    once.lamps[number - 1].number == number and order[number - 1] == number - 1
-  }
-
-  prove if once.held is some(hold) and twice.held is some(again) { again.removed == hold.removed }
-  prove every number: Size { twice.pin(number) == once.pin(number) }
-  prove every number: Size {
-    twice.recorded_dimmer(number) == once.recorded_dimmer(number)
-  }
-}
-
-// `numbers` has the old numbers of lamps 1, 2, 3 and so on.
-fn Hold.renumbered(self, numbers: [Size], removed: [Removed]) -> Hold {
-  claim every index, number in numbers {
-    result.record.get(index + 1) == @record.get(number)
-      and result.pins.get(index + 1) == @pins.get(number)
-  }
-
-  claim every number, _ in result.pins { 1 <= number <= numbers.size }
-  claim every number, _ in result.record { 1 <= number <= numbers.size }
-  claim result.removed == removed.map(lamp => lamp.renumbered(numbers.size))
-
-  var record = Map<Size, Size>(), pins = Map<Size, Size>()
-  for index, number in numbers {
-    invariant every i in 0..index {
-      record.get(i + 1) == @record.get(numbers[i]) and pins.get(i + 1) == @pins.get(numbers[i])
-    }
-
-    invariant every other, _ in record { 1 <= other <= index }
-    invariant every other, _ in pins { 1 <= other <= index }
-
-    if @record.get(number) is some(dimmer) { record[index + 1] = dimmer }
-    if @pins.get(number) is some(dimmer) { pins[index + 1] = dimmer }
-  }
-
-  Hold { record, pins, removed: removed.map(lamp => lamp.renumbered(numbers.size)) }
-}
-
-// The hung lamps take the numbers up to `hung_count`.
-fn Removed.renumbered(self, hung_count: Size) -> Removed {
-  claim result.name == @name and result.dimmer == @dimmer
-  claim if result.number is some(number) { number > hung_count }
-
-  if @number is some(number) and number <= hung_count {
-    Removed { ..self, number: none }
-  } else {
-    self
-  }
 }
 
 pub fn Plot.add_bar(edit self, take bar: Bar) { @bars.push(bar) }
