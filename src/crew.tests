@@ -1,5 +1,4 @@
 // These tests follow the printed list of what to replug, as the crew of a held rig would.
-import json
 import random
 import ./design { Design }
 import ./paper { Paper, lamp_numbered, lamps_as_listed, lamps_listed, number }
@@ -136,7 +135,7 @@ test "after any changes, a removed lamp is listed as it was, and only a hung one
       }
       9 => show.set_lamp(index, Lamp { ..lamp, kind: "flood", offset: lamp.offset / 500 * 500 })
       10 => show.set_bar(lamp.bar, Bar { ..show.bars[lamp.bar], name: "Pipe {step}" })
-      else => show = json.decode_saved<Plot>(show.to_json())
+      else => show = Plot.from_json(show.to_json())
     }
 
     crew.check_list(show)

@@ -50,7 +50,7 @@ fn load(folder: io.Folder) -> Plot? {
   claim if succeeds and result is none { io.Folder.read failed io.Error { reason: :missing, .. } }
 
   bytes = folder.read("plot.json") catch io.Error { reason: :missing, .. } { return none }
-  json.decode_saved<Plot>(bytes)
+  Plot.from_json(bytes)
 }
 
 fn save_changes(folder: io.Folder, edit state: State) {

@@ -25,9 +25,12 @@ fn open_sample() -> HostProcess {
   process
 }
 
-fn saved_lamp_count() -> Size? {
-  (try json.try_decode<Plot>(try read_file("show/plot.json"))).lamps.size
+// None if the file isn't a sound plot.
+fn saved_plot() -> Plot? {
+  Plot.from_json(try scenarios.read_file_bytes("show/plot.json")) catch _ { return none }
 }
+
+fn saved_lamp_count() -> Size? { saved_plot()?.lamps.size }
 
 test "the last change is saved at q, Ctrl-C or a signal, and --sample doesn't replace it"
     with scenarios {
@@ -161,7 +164,7 @@ test "a second copy can't open the same show" with scenarios {
 }
 
 test "a file that isn't a valid plot is left alone" with scenarios {
-  good = json.encode(sample())
+  good = json.parse(sample().to_json()).json()
   (from, to) = each(
     (`{"stage"`, "shopping"),
     (`"bar":1`, `"bar":2`),
@@ -353,7 +356,7 @@ test "whatever became of the file, the show is saved or printed, or a sound plot
     process = open_and_save()
     mishap.happen()
     found = scenarios.read_file_bytes("show/plot.json")
-    is_sound = found?.utf8() is some(text) and json.try_decode<Plot>(text) is not none
+    is_sound = saved_plot() is not none
     if changes_again {
       press(process, "x", "Lamp 3,")
       show.remove_lamp(0)

@@ -1,5 +1,5 @@
 // All that the designer has drawn. The dimmers' loads and the areas' light are worked out from it.
-part holding, renumbering, wording, proofs/plot
+part holding, plot_file, renumbering, wording, proofs/plot
 
 import json { Json }
 import ./beam { Beam }
@@ -52,16 +52,20 @@ pub type Plot {
   pub readonly lamps: List<Lamp>,
   pub readonly held: Hold? = none,
 }
-  claim @scenes.size > 0, "there has to be a scene"
-  claim every lamp in @lamps { lamp.levels.size == @scenes.size },
-    "a lamp needs a level for each scene"
-  claim every lamp in @lamps { lamp.bar < @bars.size and @bars[lamp.bar].has(lamp.offset) },
-    "a lamp isn't on a bar"
-  claim every i in 1..@lamps.size { @lamps[i - 1].number < @lamps[i].number },
-    "the lamps' numbers have to rise"
-  claim every lamp in @lamps { lamp.number > 0 }, "the lamps' numbers start at 1"
+  claim @scenes.size > 0
+  claim every lamp in @lamps { lamp.levels.size == @scenes.size }
+  claim every lamp in @lamps { lamp.bar < @bars.size and @bars[lamp.bar].has(lamp.offset) }
+  claim every i in 1..@lamps.size { @lamps[i - 1].number < @lamps[i].number }
+  claim every lamp in @lamps { lamp.number > 0 }
 
-pub Plot is Json { is_saved = true }
+  // A lamp that's removed leaves the record.
+  claim if @held is some(hold) {
+    every number, _ in hold.record { is_hung(@lamps, number) }
+  }
+
+pub spec fn is_hung(lamps: [Lamp], number: Int) -> Bool {
+  any lamp in lamps { lamp.number == number }
+}
 
 pub fn Bar.has(self, offset: Coordinate) -> Bool {
   claim result == (offset.abs() <= @length / 2)
@@ -119,8 +123,6 @@ pub fn Plot.new() -> Plot {
   Plot { stage, areas: [], bars: [], scenes: ["Scene 1"], lamps: [] }
 }
 
-pub fn Plot.to_json(self) -> Text { json.pretty(json.encode(self)) + "\n" }
-
 pub fn Plot.position(self, lamp: Lamp) -> Position {
   require lamp.bar < @bars.size
 
@@ -167,9 +169,9 @@ pub fn Plot.hang(edit self, lamp: Lamp) -> Size {
   check_place(@bars, lamp)
   var index: Size = 0, number: Size = 1
   loop {
-    is_hung = index < @lamps.size and @lamps[index].number == number
-    if not is_hung and not @is_cabled(number) { break }
-    if is_hung { index += 1 }
+    is_taken = index < @lamps.size and @lamps[index].number == number
+    if not is_taken and not @is_cabled(number) { break }
+    if is_taken { index += 1 }
     number += 1
   }
 
@@ -188,10 +190,8 @@ pub fn Plot.set_lamp(edit self, index: Size, lamp: Lamp) {
 
 pub fn Plot.remove_lamp(edit self, index: Size) {
   lamp = @lamps.remove(index)
-  @set_pin(lamp.number, none)
   edit hold = @held else return
-  dimmer = hold.record.swap_remove(lamp.number) else return
-  hold.removed.push(Removed { name: lamp.name(@bars[lamp.bar]), dimmer, number: lamp.number })
+  hold.remove(lamp.number, lamp.name(@bars[lamp.bar]))
 }
 
 pub fn Plot.add_bar(edit self, take bar: Bar) { @bars.push(bar) }

@@ -1,5 +1,5 @@
 import ./sample { sample }
-import ./shows { held_show, random_show }
+import ./shows { held_show, older_save, random_show }
 
 test "lamps keep their numbers, and a new one fills the first gap" {
   var show = sample()
@@ -41,11 +41,10 @@ test "renumbering takes each lamp's recorded dimmer and pin along, and leaves no
 }
 
 test "a removed lamp that's still cabled keeps its number, unless renumbering gives that to another" {
-  var show = sample()
-  show.hold(Map.of_pairs([(9, 0), (5, 1), (4, 2), (1, 3)]))
+  var show = Plot.from_json(older_save(sample(), Map.of_pairs([(9, 0), (5, 1), (4, 2), (1, 3)])))
   for index in [4, 3, 0] { show.remove_lamp(index) }
   expect show.renumbered().removed_lamps().map(lamp => (lamp.dimmer, lamp.number))
-    == [(1, 5), (2, none), (3, none), (0, 9)]
+    == [(0, 9), (1, 5), (2, none), (3, none)]
 }
 
 test "renumbering again changes nothing" (seed: u64) {
@@ -87,19 +86,31 @@ test "levels stay with their scenes" {
   expect empty.remove_scene(0) fails :last_scene
 }
 
-expect json.decode_saved<Plot>(sample().to_json()) == sample()
+expect Plot.from_json(sample().to_json()) == sample()
 
 test "a show that's saved reads back the same" (seed: u64, stage: Stage, areas: List<Area>) {
   var show = random_show(seed, 8)
   (show.stage, show.areas) = (stage, areas)
-  expect json.decode_saved<Plot>(show.to_json()) == show
+  expect Plot.from_json(show.to_json()) == show
 }
 
 test "the record and the pins are saved" (record: Map<Size, Size>, pin: Size?) {
-  var show = sample()
-  show.hold(each(record, Map()))
+  var show = Plot.from_json(older_save(sample(), each(record, Map())))
   show.set_pin(3, pin)
-  expect json.decode_saved<Plot>(show.to_json()) == show
+  expect Plot.from_json(show.to_json()) == show
+}
+
+test "in an older file, a recorded lamp that isn't hung opens as a removed one" (
+  record: Map<Size, Size>,
+) {
+  show = Plot.from_json(older_save(sample(), record))
+  for number, dimmer in record {
+    is_hung = 1 <= number <= 7
+    expect show.recorded_dimmer(number) == if is_hung { dimmer } else { none }
+    expect show.removed_lamps().has(Removed { name: "Unknown lamp", dimmer, number }) != is_hung
+  }
+
+  expect show.removed_lamps().size == record.count((number, _) => not 1 <= number <= 7)
 }
 
 test "a show that isn't held is saved with no record and no pins" {

@@ -42,8 +42,7 @@ pub fn Plot.renumbered(self) -> Plot {
     any other in result.lamps { Lamp { ..other, number: lamp.number } == lamp }
   }
 
-  // No removed lamp's cable is forgotten, or taken for a hung lamp's.
-  claim result.has_every_recorded_lamp()
+  // No removed lamp's cable is forgotten.
   claim if result.held is some(hold) {
     hold.removed == @removed_lamps().map(lamp => lamp.renumbered(@lamps.size))
   }
@@ -52,9 +51,7 @@ pub fn Plot.renumbered(self) -> Plot {
   Plot {
     ..self,
     lamps: List.filled_by(order.size, at => Lamp { ..@lamps[order[at]], number: at + 1 }),
-    held: @held.map(
-      hold => hold.renumbered(order.map(index => @lamps[index].number), @removed_lamps())
-    ),
+    held: @held.map(hold => hold.renumbered(order.map(index => @lamps[index].number))),
   }
 }
 
@@ -85,7 +82,7 @@ pub proof fn renumbering_again_changes_nothing(before: Plot, once: Plot, twice: 
 }
 
 // `numbers` has the old numbers of lamps 1, 2, 3 and so on.
-fn Hold.renumbered(self, numbers: [Size], removed: [Removed]) -> Hold {
+fn Hold.renumbered(self, numbers: [Size]) -> Hold {
   claim every index, number in numbers {
     result.record.get(index + 1) == @record.get(number)
       and result.pins.get(index + 1) == @pins.get(number)
@@ -93,7 +90,7 @@ fn Hold.renumbered(self, numbers: [Size], removed: [Removed]) -> Hold {
 
   claim every number, _ in result.pins { 1 <= number <= numbers.size }
   claim every number, _ in result.record { 1 <= number <= numbers.size }
-  claim result.removed == removed.map(lamp => lamp.renumbered(numbers.size))
+  claim result.removed == @removed.map(lamp => lamp.renumbered(numbers.size))
 
   var record = Map<Size, Size>(), pins = Map<Size, Size>()
   for index, number in numbers {
@@ -108,7 +105,7 @@ fn Hold.renumbered(self, numbers: [Size], removed: [Removed]) -> Hold {
     if @pins.get(number) is some(dimmer) { pins[index + 1] = dimmer }
   }
 
-  Hold { record, pins, removed: removed.map(lamp => lamp.renumbered(numbers.size)) }
+  Hold { record, pins, removed: @removed.map(lamp => lamp.renumbered(numbers.size)) }
 }
 
 // The hung lamps take the numbers up to `hung_count`.

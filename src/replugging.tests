@@ -1,6 +1,5 @@
 // These tests work the keys on the sample, just after `h`. Dimmer 1 has lamp 5, dimmer 2 has lamp
 // 6, dimmer 3 has lamps 1 and 2, dimmer 4 has lamps 3 and 4, and lamp 7 has none.
-import json
 import ./helpers { Desk, left, right }
 import ./paper { Paper }
 import ./plot { Lamp, Plot }
@@ -270,7 +269,7 @@ test "removed lamps on one dimmer are in alphabetical order, whatever their capi
 }
 
 test "a lamp that an earlier version removed is unknown, and keeps its number from new lamps" {
-  var desk = Desk.new(json.decode_saved<Plot>(older_sample()), (80, 30))
+  var desk = Desk.new(Plot.from_json(older_sample()), (80, 30))
   desk.check_list(["Unknown lamp (removed) 1 none", "7 none 1"])
   desk.press("1n")
   expect desk.shows("Lamp 8,")
