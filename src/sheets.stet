@@ -49,6 +49,7 @@ pub fn hanging_plan(design: Design) -> Sheet {
   }
 
   plot = design.plot
+  order = plot.hanging_order()
   var sheet = Sheet { title: "Hanging plan", warnings: dark_areas(design) }
   for bar_index, bar in plot.bars {
     invariant sheet.tables.size == bar_index
@@ -56,7 +57,7 @@ pub fn hanging_plan(design: Design) -> Sheet {
       if lamp.bar < bar_index { sheet.tables[lamp.bar].rows.has(hanging_row(design, i)) }
     }
 
-    hung = along_bar(plot.lamps, bar_index)
+    hung = order.filter(index => plot.lamps[index].bar == bar_index)
     for at in 1..hung.size {
       (one, next) = (plot.lamps[hung[at - 1]], plot.lamps[hung[at]])
       gap = next.offset - one.offset
@@ -73,18 +74,6 @@ pub fn hanging_plan(design: Design) -> Sheet {
   }
 
   sheet
-}
-
-// The indexes of a bar's lamps, from its left or front end.
-fn along_bar(lamps: [Lamp], bar: Size) -> List<Size> {
-  claim every index in result { index < lamps.size and lamps[index].bar == bar }
-  claim every index, lamp in lamps {
-    if lamp.bar == bar { result.has(index) }
-  }
-
-  indexes(lamps.size)
-    .filter(index => lamps[index].bar == bar)
-    .sorted_by(index => lamps[index].offset)
 }
 
 fn dark_areas(design: Design) -> List<Text> {
