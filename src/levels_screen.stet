@@ -72,11 +72,10 @@ fn level_table(edit app: App, scene: Size, width: Size) {
 }
 
 fn dimmer_cell(app: App, lamp: Size) {
-  plug = app.design.patch.plugs[lamp]
-  match plug.dimmer {
-    some(dimmer) => ui.label("{dimmer + 1}", align: :right)
-    none if plug.is_left_out() => ui.label("none!", alarm, :right)
-    none => ui.label("unused", muted, :right)
+  match app.design.patch.plugs[lamp].status() {
+    :plugged(dimmer) => ui.label("{dimmer + 1}", align: :right)
+    :left_out => ui.label("none!", alarm, :right)
+    :unused => ui.label("unused", muted, :right)
   }
 }
 

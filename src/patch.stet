@@ -11,6 +11,9 @@ pub data Load { watts: Watts, levels: List<Percent> }
 // `dimmer` is an index in the patch's ratings.
 pub data Plug { load: Load, dimmer: Size? }
 
+// A lamp with no dimmer is `left_out` if it's on in some scene, and `unused` if it isn't.
+pub type Status = plugged(dimmer: Size) | left_out | unused
+
 // There's a plug for each lamp, in the plot's order.
 pub type Patch { pub readonly ratings: List<Watts>, pub readonly plugs: List<Plug> }
   // No dimmer carries more watts than its rating.
@@ -44,6 +47,17 @@ pub fn Plug.is_left_out(self) -> Bool {
   claim result == (@dimmer is none and not every level in @load.levels { level == 0 })
 
   @dimmer is none and @load.is_used()
+}
+
+pub fn Plug.status(self) -> Status {
+  claim match result {
+    :plugged(dimmer) => @dimmer == dimmer
+    :left_out => @is_left_out()
+    :unused => @dimmer is none and not @is_left_out()
+  }
+
+  if @dimmer is some(dimmer) { return :plugged(dimmer) }
+  if @load.is_used() { :left_out } else { :unused }
 }
 
 pub fn Patch.left_out_count(self) -> Size { @plugs.count(plug => plug.is_left_out()) }

@@ -190,13 +190,13 @@ fn lamp_details(app: App, index: Size) {
   ui.label(filters.describe(lamp.filter))
   ui.label("At  {describe_place(position.x, position.y)}")
   ui.label("Aim {describe_place(lamp.aim.x, lamp.aim.y)}")
-  match plug.dimmer {
-    some(dimmer) => ui.label(
+  match plug.status() {
+    :plugged(dimmer) => ui.label(
       "Dimmer {dimmer + 1}"
         + if app.scene is some(scene) { ", at {lamp.levels[scene]}%" } else { "" }
     )
-    none if plug.is_left_out() => ui.label("No dimmer!", style: alarm)
-    none => ui.label("Off in every scene", style: muted)
+    :left_out => ui.label("No dimmer!", style: alarm)
+    :unused => ui.label("Off in every scene", style: muted)
   }
 
   if app.plot().pin(lamp.number) is some(pin) {

@@ -113,11 +113,11 @@ fn hanging_row(design: Design, index: Size) -> List<Text> {
     none => result[5].to_int() is none
   }
 
-  (lamp, plug) = (design.plot.lamps[index], design.patch.plugs[index])
-  dimmer: Text = match plug.dimmer {
-    some(found) => "{found + 1}"
-    none if plug.is_left_out() => "NONE"
-    none => "unused"
+  lamp = design.plot.lamps[index]
+  dimmer: Text = match design.patch.plugs[index].status() {
+    :plugged(found) => "{found + 1}"
+    :left_out => "NONE"
+    :unused => "unused"
   }
 
   [
@@ -204,10 +204,10 @@ pub fn dimmer_sheet(design: Design, room: Int? = none) -> Sheet {
 
   var sheet = Sheet { title: "Dimmer sheet" }
   for index, plug in design.patch.plugs {
-    if plug.is_left_out() {
-      sheet.warnings.push(advice.explain(design, index))
-    } else if plug.dimmer is none {
-      sheet.warnings.push(
+    match plug.status() {
+      :plugged(_) => {}
+      :left_out => sheet.warnings.push(advice.explain(design, index))
+      :unused => sheet.warnings.push(
         "Lamp {design.plot.lamps[index].number} is off in every scene, so it has no dimmer."
       )
     }
