@@ -181,17 +181,11 @@ spec fn Table.is_fader(self, column: Int, dimmer: Int, levels: [Percent]) -> Boo
 
 // On a screen, `room` is how many characters wide a table can be.
 pub fn dimmer_sheet(design: Design, room: Int? = none) -> Sheet {
-  // Anything that has to be replugged comes first.
-  spec rack = if replugs(design).is_empty() { 0 } else { 1 }
-  claim result.tables.size > rack
-  claim if rack > 0 {
-    result.tables[0].rows == replugs(design).map(replug => replug_row(replug))
-  }
+  // Anything that has to be replugged comes first, and then the loads.
+  claim result.tables.starts_with(replug_tables(design) + [load_table(design)])
 
-  // There's a row for each dimmer, a warning for each lamp that's in no row, and one for each used
-  // lamp that isn't where it's pinned.
-  claim result.tables[rack].rows.size == design.plot.stage.dimmers.size
-  claim every dimmer, row in result.tables[rack].rows { row == load_row(design, dimmer) }
+  // There's a warning for each lamp that's in no dimmer's row, and one for each used lamp that
+  // isn't where it's pinned.
   claim result.warnings.size
     == design.patch.plugs.count(plug => plug.dimmer is none) + pin_warnings(design).size
 
@@ -202,38 +196,31 @@ pub fn dimmer_sheet(design: Design, room: Int? = none) -> Sheet {
     }
   }
 
-  var sheet = Sheet { title: "Dimmer sheet" }
+  to_replug = replug_tables(design)
+  levels = level_tables(design.plot.scenes, faders_of(design), room)
+  Sheet {
+    title: "Dimmer sheet",
+    warnings: dimmer_warnings(design) + pin_warnings(design),
+    notes: hold_notes(design, to_replug.is_empty()),
+    tables: to_replug + [load_table(design)] + levels,
+  }
+}
+
+fn dimmer_warnings(design: Design) -> List<Text> {
+  claim result.size == design.patch.plugs.count(plug => plug.dimmer is none)
+
+  var warnings = List<Text>()
   for index, plug in design.patch.plugs {
     match plug.status() {
       :plugged(_) => {}
-      :left_out => sheet.warnings.push(advice.explain(design, index))
-      :unused => sheet.warnings.push(
+      :left_out => warnings.push(advice.explain(design, index))
+      :unused => warnings.push(
         "Lamp {design.plot.lamps[index].number} is off in every scene, so it has no dimmer."
       )
     }
   }
 
-  sheet.warnings += pin_warnings(design)
-
-  var loads = Table { headings: ["Dimmer", "Rating", "Load", "Lamps"], rows: [] }
-  for dimmer in 0..design.patch.ratings.size { loads.rows.push(load_row(design, dimmer)) }
-
-  sheet.tables = [loads] + level_tables(design.plot.scenes, faders_of(design), room)
-
-  gain = design.patch.left_out_count() - design.left_out_if_released
-  if gain > 0 {
-    sheet.notes.push("Releasing the rig would power {gain.with_noun("more lamp", "more lamps")}.")
-  }
-
-  rows = replugs(design).map(replug => replug_row(replug))
-  if not rows.is_empty() {
-    caption = "To replug, with the power off"
-    sheet.tables.insert(0, Table { caption, headings: ["Lamp", "From", "To"], rows })
-  } else if design.plot.is_held() {
-    sheet.notes.push("Nothing to replug.")
-  }
-
-  sheet
+  warnings
 }
 
 fn pin_warnings(design: Design) -> List<Text> {
@@ -252,6 +239,30 @@ fn pin_warning(design: Design, index: Size) -> Text? {
   pin = try design.plot.pin(number)
   if plug.dimmer == pin or not plug.load.is_used() { return none }
   "Lamp {number} is pinned to dimmer {pin + 1}, which can't take it."
+}
+
+fn hold_notes(design: Design, is_list_empty: Bool) -> List<Text> {
+  if not design.plot.is_held() { return [] }
+  var notes = List<Text>()
+  gain = design.patch.left_out_count() - design.left_out_if_released
+  if gain > 0 {
+    notes.push("Releasing the rig would power {gain.with_noun("more lamp", "more lamps")}.")
+  }
+
+  if is_list_empty { notes.push("Nothing to replug.") }
+  notes
+}
+
+// The list of what to replug, or no table if there's nothing on it.
+fn replug_tables(design: Design) -> List<Table> {
+  claim result.size == if replugs(design).is_empty() { 0 } else { 1 }
+  claim every part in result {
+    part.rows == replugs(design).map(replug => replug_row(replug))
+  }
+
+  rows = replugs(design).map(replug => replug_row(replug))
+  if rows.is_empty() { return [] }
+  [Table { caption: "To replug, with the power off", headings: ["Lamp", "From", "To"], rows }]
 }
 
 spec fn names_dimmer(cell: Str, dimmer: Size?) -> Bool {
@@ -277,6 +288,17 @@ fn replug_row(replug: Replug) -> List<Text> {
 
 fn dimmer_name(dimmer: Size?) -> Text {
   if dimmer is some(index) { "{index + 1}" } else { "none" }
+}
+
+fn load_table(design: Design) -> Table {
+  // There's a row for each dimmer.
+  claim result.rows.size == design.plot.stage.dimmers.size
+  claim every dimmer, row in result.rows { row == load_row(design, dimmer) }
+
+  Table {
+    headings: ["Dimmer", "Rating", "Load", "Lamps"],
+    rows: List.filled_by(design.patch.ratings.size, dimmer => load_row(design, dimmer)),
+  }
 }
 
 fn load_row(design: Design, dimmer: Size) -> List<Text> {
