@@ -299,13 +299,13 @@ fn Rack.has_few_parts(self) -> Bool {
 
 type Method = whole_rig | by_groups
 
-// `by_groups` is empty if the first proposal powers every lamp.
-pub data Proposals { whole_rig: List<Size?>, by_groups: List<Size?> }
+// `by_groups` is none if the first proposal powers every lamp.
+pub data Proposals { whole_rig: List<Size?>, by_groups: List<Size?>? }
 
 pub fn Problem.proposals(self) -> Proposals {
   whole_rig = @propose(:whole_rig)
   powers_all = @turns.all(turn => whole_rig[turn.lamp] is not none)
-  Proposals { whole_rig, by_groups: if powers_all { [] } else { @propose(:by_groups) } }
+  Proposals { whole_rig, by_groups: if powers_all { none } else { @propose(:by_groups) } }
 }
 
 // Returns a dimmer, or none, for each load. A rack with too many parts gets no lamps `by_groups`.

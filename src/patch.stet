@@ -105,70 +105,6 @@ fn Patch.try_plug(edit self, lamp: Size, dimmer: Size) -> Bool {
   true
 }
 
-// Shares the lamps out among dimmers of these ratings, as far as it can in the way that's proposed.
-pub fn share_out(loads: [Load], ratings: [Watts], proposals: Proposals) -> Patch {
-  claim result.ratings == ratings and result.plugs.size == loads.size
-  claim every lamp in 0..loads.size { result.plugs[lamp].load == loads[lamp] }
-
-  // A lamp is only left out if no dimmer could take it as well as what it has.
-  claim every plug in result.plugs {
-    if plug.is_left_out() {
-      every dimmer in 0..ratings.size { is_barred(ratings, result.plugs, dimmer, plug.load) }
-    }
-  }
-
-  first = plug_up(loads, ratings, proposals.whole_rig)
-  if first.left_out_count() == 0 { return first }
-
-  // Shows have been printed with the first sharing, so it only gives way to one that powers more.
-  second = plug_up(loads, ratings, proposals.by_groups)
-  if second.left_out_count() < first.left_out_count() { second } else { first }
-}
-
-fn plug_up(loads: [Load], ratings: [Watts], proposal: [Size?]) -> Patch {
-  claim result.ratings == ratings and result.plugs.size == loads.size
-  claim every lamp in 0..loads.size { result.plugs[lamp].load == loads[lamp] }
-  claim every plug in result.plugs {
-    if plug.is_left_out() {
-      every dimmer in 0..ratings.size { is_barred(ratings, result.plugs, dimmer, plug.load) }
-    }
-  }
-
-  var patch = Patch { ratings, plugs: loads.map(load => Plug { load, dimmer: none }) }
-  for lamp, proposed in proposal {
-    if proposed is some(dimmer) and patch.plugs[lamp].is_left_out() {
-      _ = patch.try_plug(lamp, dimmer)
-    }
-  }
-
-  // A search that was cut short may have missed some room.
-  for lamp in 0..loads.size {
-    invariant every i in 0..loads.size { patch.plugs[i].load == loads[i] }
-
-    // A lamp that's been passed over stays barred, since dimmers only fill up.
-    invariant every i in 0..lamp {
-      if patch.plugs[i].is_left_out() {
-        every dimmer in 0..ratings.size { is_barred(ratings, patch.plugs, dimmer, loads[i]) }
-      }
-    }
-
-    if patch.plugs[lamp].is_left_out() { patch.plug_anywhere(lamp) }
-  }
-
-  patch
-}
-
-fn Patch.plug_anywhere(edit self, lamp: Size) {
-  proved require lamp < @plugs.size and @plugs[lamp].is_left_out()
-
-  for dimmer in 0..@ratings.size {
-    invariant self == old self
-    invariant every tried in 0..dimmer { is_barred(@ratings, @plugs, tried, @plugs[lamp].load) }
-
-    if @try_plug(lamp, dimmer) { return }
-  }
-}
-
 // Whether no dimmer could take any of the lamps that are left out.
 pub spec fn Patch.is_full(self) -> Bool {
   every plug in @plugs {
@@ -176,6 +112,32 @@ pub spec fn Patch.is_full(self) -> Bool {
       every dimmer in 0..@ratings.size { is_barred(@ratings, @plugs, dimmer, plug.load) }
     }
   }
+}
+
+// Shares the lamps out among dimmers of these ratings, as far as it can in the way that's proposed.
+pub fn share_out(loads: [Load], ratings: [Watts], proposals: Proposals) -> Patch {
+  claim result.ratings == ratings and result.plugs.size == loads.size
+  claim every lamp in 0..loads.size { result.plugs[lamp].load == loads[lamp] }
+  claim result.is_full()
+
+  first = plug_up(loads, ratings, proposals.whole_rig)
+  if first.left_out_count() == 0 { return first }
+
+  // Shows have been printed with the first sharing, so it only gives way to one that powers more.
+  second = plug_up(loads, ratings, proposals.by_groups else return first)
+  if second.left_out_count() < first.left_out_count() { second } else { first }
+}
+
+fn plug_up(loads: [Load], ratings: [Watts], proposal: [Size?]) -> Patch {
+  claim result.ratings == ratings and result.plugs.size == loads.size
+  claim every lamp in 0..loads.size { result.plugs[lamp].load == loads[lamp] }
+  claim result.is_full()
+
+  var patch = plug_wanted(loads, ratings, proposal)
+
+  // A search that was cut short may have missed some room.
+  patch.plug_the_rest(:lowest_number)
+  patch
 }
 
 pub spec fn Patch.has_record(self, record: [Size?]) -> Bool {
@@ -211,7 +173,7 @@ pub fn share_held(loads: [Load], ratings: [Watts], pins: [Size?], record: [Size?
   }
 
   // The pinned lamps are placed first, and never give way.
-  spec pinned = plug_pinned(loads, ratings, pins).plugs
+  spec pinned = plug_wanted(loads, ratings, pins).plugs
   claim is_part_of(pinned, result.plugs)
 
   // A patch comes back from its own record, whether it was a held rig's or the search's.
@@ -224,27 +186,28 @@ pub fn share_held(loads: [Load], ratings: [Watts], pins: [Size?], record: [Size?
     }
   }
 
-  var patch = plug_pinned(loads, ratings, pins)
+  var patch = plug_wanted(loads, ratings, pins)
   patch.plug_each(keeping.propose(patch, record))
 
   // The proposal isn't proved to be complete, so every recorded lamp is offered its dimmer.
   patch.plug_each(record)
   spec kept = patch
-  patch.plug_the_rest()
+  patch.plug_the_rest(:in_use_or_smallest)
   proof stays_barred(ratings, kept.plugs, patch.plugs)
   proof record_comes_back(pinned, kept, patch, record)
   patch
 }
 
-fn plug_pinned(loads: [Load], ratings: [Watts], pins: [Size?]) -> Patch {
-  require pins.size == loads.size
+// A new patch, in which each lamp has only been tried on the dimmer that's wanted for it.
+fn plug_wanted(loads: [Load], ratings: [Watts], wanted: [Size?]) -> Patch {
+  require wanted.size == loads.size
   claim result.ratings == ratings and result.plugs.size == loads.size
   claim every i, plug in result.plugs {
-    plug.load == loads[i] and (plug.dimmer is none or plug.dimmer == pins[i])
+    plug.load == loads[i] and (plug.dimmer is none or plug.dimmer == wanted[i])
   }
 
   var patch = Patch { ratings, plugs: loads.map(load => Plug { load, dimmer: none }) }
-  patch.plug_each(pins)
+  patch.plug_each(wanted)
   patch
 }
 
@@ -271,7 +234,13 @@ fn Patch.plug_each(edit self, wanted: [Size?]) {
   }
 }
 
-fn Patch.plug_the_rest(edit self) {
+// Which dimmer a leftover lamp gets, of those that can take it. After a search it's the lowest
+// number, and in a held rig it's as step 3 in NOTES.md says. The two can't be made one: the patch
+// isn't saved, so changing either would move the lamps of shows that are already printed and
+// cabled.
+type Preference = lowest_number | in_use_or_smallest
+
+fn Patch.plug_the_rest(edit self, preference: Preference) {
   claim @ratings == old @ratings and is_part_of(old @plugs, @plugs)
   claim @is_full()
 
@@ -282,19 +251,25 @@ fn Patch.plug_the_rest(edit self) {
       }
     }
 
-    if @plugs[lamp].is_left_out() and @best_dimmer(@plugs[lamp].load) is some(dimmer) {
+    if @plugs[lamp].is_left_out() and @best_dimmer(@plugs[lamp].load, preference) is some(dimmer) {
       _ = @try_plug(lamp, dimmer)
     }
   }
 }
 
-// The first dimmer in use that can take the load, or else the first of the lowest rating that can.
-fn Patch.best_dimmer(self, load: Load) -> Size? {
+// Between dimmers that are equally good, this is the one with the lowest number.
+fn Patch.best_dimmer(self, load: Load, preference: Preference) -> Size? {
   claim match result {
     some(dimmer) => dimmer < @ratings.size and not is_barred(@ratings, @plugs, dimmer, load)
     none => every dimmer in 0..@ratings.size { is_barred(@ratings, @plugs, dimmer, load) }
   }
 
-  able = List.filled_by(@ratings.size, dimmer => dimmer).filter(dimmer => @can_take(dimmer, load))
-  try able.min_by(dimmer => if @watts(dimmer) > 0 { 0 } else { Int(@ratings[dimmer]) })
+  rack: List<Size> = List.filled_by(@ratings.size, dimmer => dimmer)
+  match preference {
+    :lowest_number => try rack.first_where(dimmer => @can_take(dimmer, load))
+    :in_use_or_smallest => {
+      able = rack.filter(dimmer => @can_take(dimmer, load))
+      try able.min_by(dimmer => if @watts(dimmer) > 0 { 0 } else { Int(@ratings[dimmer]) })
+    }
+  }
 }

@@ -26,6 +26,15 @@ test "there may be no lamps, or no dimmers" {
   expect dimmers_of(shared_out([load(500, [100])], [])) == [none]
 }
 
+test "a leftover lamp takes the lowest number after a search, but not in a held rig" {
+  pair = [load(500, [50]), load(500, [50])]
+  (ratings, wanted): (List<Watts>, List<Size?>) = ([2400, 600, 1200], [each(2, none), none])
+  searched = share_out(pair, ratings, Proposals { whole_rig: wanted, by_groups: none })
+  held = share_held(pair, ratings, [none, none], wanted)
+  expect (dimmers_of(searched), dimmers_of(held))
+    == if wanted[0] is none { ([0, 0], [1, 2]) } else { ([2, 0], [2, 2]) }
+}
+
 // Which of these lamps stay on the one dimmer, where they're all recorded.
 fn kept(loads: [Load], rating: Watts, pinned: Size? = none) -> List<Bool> {
   pins: List<Size?> = List.filled_by(loads.size, lamp => if lamp == pinned { 0 } else { none })
