@@ -8,6 +8,10 @@
 //
 // There are two proposals. One comes from a search of the whole rig. For the other, each group is
 // searched alone, which takes far fewer states, and the rack is then divided among the groups.
+//
+// Careful: the order of equally good states decides which are kept and which plan wins, and so the
+// dimmers of shows that have already been printed. Don't change the order in which lamps are taken,
+// moves are tried or ties are broken. The fingerprints in packing.tests are there to catch that.
 import parallel
 import ./patch { Load }
 import ./units { Watts }
@@ -44,11 +48,11 @@ data Turn { lamp: Size, watts: Watts, lightest_after: Watts? }
 pub type Problem { lamp_count: Size, turns: List<Turn>, ratings: List<Watts> }
 
 pub fn Problem.new(loads: [Load], ratings: [Watts]) -> Problem {
-  Problem { lamp_count: loads.size, turns: turns(loads), ratings }
+  Problem { lamp_count: loads.size, turns: turns_for(loads), ratings }
 }
 
 // Takes the heaviest of a group first, since those are the ones to leave out.
-fn turns(loads: [Load]) -> List<Turn> {
+fn turns_for(loads: [Load]) -> List<Turn> {
   var groups = Map<List<Int>, List<Size>>()
   for lamp, load in loads {
     if load.is_used() {
@@ -56,17 +60,17 @@ fn turns(loads: [Load]) -> List<Turn> {
     }
   }
 
-  var all = List<Turn>()
+  var turns = List<Turn>()
   for group in groups.values() {
     lamps = group.sorted_by(lamp => -loads[lamp].watts)
     lightest = loads[lamps[lamps.size - 1]].watts
     for at, lamp in lamps {
       lightest_after: Watts? = if at + 1 < lamps.size { lightest } else { none }
-      all.push(Turn { lamp, watts: loads[lamp].watts, lightest_after })
+      turns.push(Turn { lamp, watts: loads[lamp].watts, lightest_after })
     }
   }
 
-  all
+  turns
 }
 
 fn Rack.for_each_move(self, sizes: [Watts], watts: Watts, visit: fn(Move)) {
@@ -188,7 +192,12 @@ fn Layer.after(self, turn: Turn, sizes: [Watts]) -> Layer {
 }
 
 // Returns a plan for each set of dimmers that can be left spare.
-fn search(all: [Turn], sizes: [Watts], empty: Rack, keep: fn(Layer) -> List<State>) -> List<Plan> {
+fn search(
+  turns: [Turn],
+  sizes: [Watts],
+  empty: Rack,
+  keep: fn(Layer) -> List<State>,
+) -> List<Plan> {
   first = State {
     start: 0,
     end: sizes.size,
@@ -197,7 +206,7 @@ fn search(all: [Turn], sizes: [Watts], empty: Rack, keep: fn(Layer) -> List<Stat
   }
 
   var layer = Layer { numbers: empty.spare, states: [first] }, steps = List<List<Step>>()
-  for turn in all {
+  for turn in turns {
     layer = layer.after(turn, sizes)
     layer.states = keep(layer)
     steps.push(layer.states.map(state => state.step))
@@ -224,21 +233,21 @@ fn best_of(plans: [Plan]) -> Plan {
   plans.min_by(plan => (-plan.powered, -plan.spare.sum())) else panic("every state has a move")
 }
 
-fn plan_whole_rig(all: [Turn], sizes: [Watts], empty: Rack) -> Plan {
-  width = 1 + effort / (1 + all.size * min(all.size, empty.spare.sum()))
-  best_of(search(all, sizes, empty, layer => layer.best_for_each_count(sizes, width)))
+fn plan_whole_rig(turns: [Turn], sizes: [Watts], empty: Rack) -> Plan {
+  width = 1 + effort / (1 + turns.size * min(turns.size, empty.spare.sum()))
+  best_of(search(turns, sizes, empty, layer => layer.best_for_each_count(sizes, width)))
 }
 
-fn plan_by_groups(all: [Turn], sizes: [Watts], empty: Rack) -> Plan {
+fn plan_by_groups(turns: [Turn], sizes: [Watts], empty: Rack) -> Plan {
   var groups = List<List<Turn>>(), group = List<Turn>()
-  for turn in all {
+  for turn in turns {
     group.push(turn)
     if turn.lightest_after is none { groups.push(replace(edit group, [])) }
   }
 
   each_alone = parallel.map(groups, alone => {
     without_waste(
-      search(alone, sizes, empty, layer => layer.best_for_each_set(sizes, effort / all.size))
+      search(alone, sizes, empty, layer => layer.best_for_each_set(sizes, effort / turns.size))
     )
   })
 
@@ -308,36 +317,52 @@ pub fn Problem.proposals(self) -> Proposals {
   Proposals { whole_rig, by_groups: if powers_all { none } else { @propose(:by_groups) } }
 }
 
-// Returns a dimmer, or none, for each load. A rack with too many parts gets no lamps `by_groups`.
+// Returns a dimmer, or none, for each load.
 fn Problem.propose(self, method: Method) -> List<Size?> {
-  (all, ratings) = (@turns[..], @ratings[..])
-  var sizes = ratings.sorted()
+  sizes = @sizes()
+  @replay(@moves(method, sizes), sizes)
+}
+
+// The distinct ratings, in rising order. A search only tells dimmers apart by these.
+fn Problem.sizes(self) -> List<Watts> {
+  var sizes = @ratings.sorted()
   sizes.dedup()
-  spare: List<Int> = sizes.map(size => ratings.count(rating => rating == size))
+  sizes
+}
+
+// A move for each turn. A rack with too many parts gets none `by_groups`.
+fn Problem.moves(self, method: Method, sizes: [Watts]) -> List<Move> {
+  spare: List<Int> = sizes.map(size => @ratings.count(rating => rating == size))
   empty = Rack { spare, open: [] }
-  moves: List<Move> = match method {
-    :whole_rig => plan_whole_rig(all, sizes, empty).moves
-    :by_groups if empty.has_few_parts() => plan_by_groups(all, sizes, empty).moves
+  match method {
+    :whole_rig => plan_whole_rig(@turns, sizes, empty).moves
+    :by_groups if empty.has_few_parts() => plan_by_groups(@turns, sizes, empty).moves
     :by_groups => []
   }
+}
 
+// A dimmer of the current group, and the watts that are left on it.
+data OpenDimmer { dimmer: Size, room: Int }
+
+// Makes the moves on the real rack, to find each lamp's dimmer.
+fn Problem.replay(self, moves: [Move], sizes: [Watts]) -> List<Size?> {
   var dimmers = List<Size?>.filled(@lamp_count, none)
-  var is_taken = List.filled(ratings.size, false), open = List<(Size, Int)>()
+  var is_taken = List.filled(@ratings.size, false), open = List<OpenDimmer>()
   for at, move in moves {
-    turn = all[at]
+    turn = @turns[at]
     match move {
       :leave_out => {}
       :start(size) => {
-        dimmer = first_spare(ratings, is_taken, sizes[size])
+        dimmer = first_spare(@ratings, is_taken, sizes[size])
         is_taken[dimmer] = true
-        open.push((dimmer, sizes[size] - turn.watts))
+        open.push(OpenDimmer { dimmer, room: sizes[size] - turn.watts })
         dimmers[turn.lamp] = dimmer
       }
       :join(room) => {
         edit joined =
-          open.first_where(((_, left)) => left == room) else panic("a move joins an open dimmer")
-        joined.1 -= turn.watts
-        dimmers[turn.lamp] = joined.0
+          open.first_where(other => other.room == room) else panic("a move joins an open dimmer")
+        joined.room -= turn.watts
+        dimmers[turn.lamp] = joined.dimmer
       }
     }
 
