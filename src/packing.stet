@@ -96,20 +96,19 @@ fn Rack.write_after(self, move: Move, sizes: [Watts], turn: Turn, edit numbers: 
   // Forgetting the room that no lamp can use lets more states merge.
   lightest = turn.lightest_after else return
 
-  // The room that goes from the list, and the one that comes into it. Each is 0 once that's done.
-  var joined = 0, left = 0
-  match move {
-    :leave_out => {}
-    :start(size) => left = sizes[size] - turn.watts
-    :join(room) => (joined, left) = (room, room - turn.watts)
+  (joined, new_room): (Size?, Int) = match move {
+    :leave_out => return numbers.extend(@open)
+    :start(size) => (none, sizes[size] - turn.watts)
+    :join(room) => (@open.find(room), room - turn.watts)
   }
 
-  for room in @open {
-    if lightest <= left <= room { numbers.push(replace(edit left, 0)) }
-    if room == joined { joined = 0 } else { numbers.push(room) }
+  // The rooms stay in rising order. The one that's joined is larger than the one that replaces it.
+  smaller = @open.count(room => room < new_room)
+  for at in 0..smaller { numbers.push(@open[at]) }
+  if new_room >= lightest { numbers.push(new_room) }
+  for at in smaller..@open.size {
+    if at != joined { numbers.push(@open[at]) }
   }
-
-  if lightest <= left { numbers.push(left) }
 }
 
 fn Rack.free_watts(self, sizes: [Watts]) -> Int {
@@ -123,12 +122,15 @@ fn Layer.rack(self, state: State, sizes: [Watts]) -> Rack {
   Rack { spare: numbers[..sizes.size], open: numbers[sizes.size..] }
 }
 
-// The states' indexes, by the most lamps and then the most free watts.
+// The states' indexes, by the most lamps, then the most free watts, and then the first found.
 fn Layer.best_first(self, sizes: [Watts]) -> List<Size> {
   free_watts = @states.map(state => @rack(state, sizes).free_watts(sizes))
+
+  // One more lamp outweighs any number of free watts. An Int sorts faster than a pair would.
+  lamp_worth = 1 + (free_watts.max() else 0)
+  scores = List.filled_by(@states.size, at => @states[at].powered * lamp_worth + free_watts[at])
   var order: List<Size> = List.filled_by(@states.size, at => at)
-  order.sort_by_int(at => -free_watts[at])
-  order.sort_by_int(at => -@states[at].powered)
+  order.sort_by_int(at => -scores[at])
   order
 }
 
@@ -158,25 +160,35 @@ fn Layer.best_for_each_set(self, sizes: [Watts], total: Size) -> List<State> {
   placed.first_items(max(total, counts.size)).map(((_, at)) => @states[at])
 }
 
-// Adds a state whose rack has just been written. If an earlier one has that rack, the better of the
-// two takes its place. `indexes` has each state under its rack's hash, or the next key that's free.
-fn Layer.add(edit self, state: State, edit indexes: Map<Int, Size>) {
-  var key = 0
-  for number in @numbers[state.start..] { key = key *% 1_000_003 +% number }
-  loop {
-    at = indexes.get_or_insert(key, @states.size)
-    edit rival = @states.get(at) else return @states.push(state)
-    if @numbers[rival.start..rival.end] == @numbers[state.start..] {
-      if state.powered > rival.powered { (rival.powered, rival.step) = (state.powered, state.step) }
-      return @numbers.truncate(state.start)
-    }
+// Finds a layer's states by their racks. A Map with the racks as its keys would need a list for
+// each, which makes a search take half as long again. So `states` has each state's index under its
+// rack's hash or, if another rack has taken that key, under the next one that's free.
+data RackIndex { states: Map<Int, Size> = Map() }
 
+// The index of the layer's state with this rack. If there's none, the rack is entered under the
+// index that the layer's next state will have.
+fn RackIndex.find_or_enter(edit self, layer: Layer, rack: [Int]) -> Size? {
+  var key = 0
+  for number in rack { key = key *% 1_000_003 +% number }
+  loop {
+    at = @states.get_or_insert(key, layer.states.size)
+    state = try layer.states.get(at)
+    if layer.numbers[state.start..state.end] == rack { return at }
     key = key +% 1
   }
 }
 
+// Adds a state whose rack has just been written. If an earlier one has that rack, the better of the
+// two takes its place, or the earlier in a tie.
+fn Layer.add(edit self, state: State, edit index: RackIndex) {
+  at = index.find_or_enter(self, @numbers[state.start..]) else return @states.push(state)
+  edit rival = @states[at]
+  if state.powered > rival.powered { (rival.powered, rival.step) = (state.powered, state.step) }
+  @numbers.truncate(state.start)
+}
+
 fn Layer.after(self, turn: Turn, sizes: [Watts]) -> Layer {
-  var next = Layer { numbers: [], states: [] }, indexes = Map<Int, Size>()
+  var next = Layer { numbers: [], states: [] }, index = RackIndex {}
   for parent, state in @states {
     rack = @rack(state, sizes)
     rack.for_each_move(sizes, turn.watts, move => {
@@ -184,7 +196,7 @@ fn Layer.after(self, turn: Turn, sizes: [Watts]) -> Layer {
       rack.write_after(move, sizes, turn, edit next.numbers)
       powered = if move is :leave_out { state.powered } else { state.powered + 1 }
       step = Step { parent, move }
-      next.add(State { start, end: next.numbers.size, powered, step }, edit indexes)
+      next.add(State { start, end: next.numbers.size, powered, step }, edit index)
     })
   }
 
