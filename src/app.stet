@@ -6,14 +6,7 @@ import ./form { Form, Subject }
 import ./plot { Plot, Refusal }
 
 pub type Kind = lamp | bar | area
-
-pub table Screen | key: Char | title: Str {
-  plan           | '1'       | "Plan"
-  levels         | '2'       | "Levels"
-  hanging        | '3'       | "Hanging"
-  filters        | '4'       | "Filters"
-  dimmers        | '5'       | "Dimmers"
-}
+pub type Screen = plan | levels | hanging | filters | dimmers
 
 pub data App {
   design: Frozen<Design>,

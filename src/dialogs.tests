@@ -89,10 +89,11 @@ test "around a dialog, each number is whole or gone, and all else is as it was" 
 }
 
 test "the screen behind a dialog follows a resize, and a save that fails" {
-  var desk = after(sample(), "{each(1..=5)}s"), fresh = Desk.new(sample(), (100, 30))
+  keys = "{each(1..=5)}s"
+  var desk = after(sample(), keys), fresh = Desk.new(sample(), (100, 30))
   desk.session.resize((100, 30))
   desk.press("")
-  fresh.press("{desk.app.screen.key}s")
+  fresh.press(keys)
   expect desk.screen == fresh.screen
   desk.app.save_problem = "Not saved"
   desk.press("")

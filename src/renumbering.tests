@@ -5,6 +5,7 @@ import ./helpers { Desk, after, right }
 import ./paper { Paper }
 import ./plot { Bar, Lamp }
 import ./sample { sample }
+import ./screens { tab_for }
 import ./shows { held_show, random_show }
 import ./typing { fill }
 import ./units { Point }
@@ -84,7 +85,7 @@ test "r only renumbers on the hanging plan, which lists it, and not under a dial
   desk = after(sample(), "{each("1", "2", "4", "5", "3?", "3s")}r")
   expect desk.app.plot() == sample() and desk.app.notice.is_empty()
   for screen in Screen.all {
-    expect after(sample(), "{screen.key}").shows("r\u{a0}renumber") == (screen is :hanging)
+    expect after(sample(), "{tab_for(screen).0}").shows("r\u{a0}renumber") == (screen is :hanging)
   }
 }
 
