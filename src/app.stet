@@ -1,5 +1,4 @@
-// The state of the interface. This module knows nothing about keys or the screen.
-import extra/tui { Frame }
+// The state of the interface, and undo. The screens draw it, and decide what each key does to it.
 import ./design { Design }
 import ./dragging { Drag }
 import ./form { Form, Subject }
@@ -24,8 +23,6 @@ pub data App {
   form: Form? = none,
   shows_floor: Bool = false,
   shows_help: Bool = false,
-  // The screen as it is behind the open form or the help, once that's been drawn.
-  behind_dialog: Frozen<Frame>? = none,
   has_color: Bool = true,
   // Shown until the next key.
   notice: Text = "",

@@ -1,7 +1,5 @@
 // These tests compare the screen around a form or the help with what was there before it opened.
 import random
-import extra/tui
-import ./cut_numbers
 import ./helpers { Desk, Glyph, after, down }
 import ./plot { Lamp, Plot }
 import ./sample { sample }
@@ -104,6 +102,6 @@ test "a number is found after wide letters, and the rest of the row stays in its
   var screen = tui.Frame.new((16, 1)), dialog = tui.Frame.new((16, 1))
   screen.put(0, 0, "舞台 125 4.50 7.", tui.Style {})
   dialog.put(7, 0, "│  │", tui.Style {})
-  cut_numbers.erase(edit screen, dialog)
+  erase_cut_numbers(edit screen, dialog)
   expect screen.text().trim_end() == "舞台          7."
 }

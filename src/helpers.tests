@@ -2,6 +2,7 @@
 import extra/term_ui as ui
 import extra/tui { Color, Frame, Style }
 import ./app { App }
+import ./dialogs { Backdrop }
 import ./plot { Plot }
 import ./sharing { dimmers_of }
 import ./view
@@ -11,7 +12,14 @@ pub const down = "\x1b[B"
 pub const right = "\x1b[C"
 pub const left = "\x1b[D"
 
-pub data Desk { app: App, session: ui.Session, frame: Frame, screen: Text = "" }
+pub data Desk {
+  app: App,
+  session: ui.Session,
+  frame: Frame,
+  backdrop: Backdrop = Backdrop.new(),
+  screen: Text = "",
+}
+
 pub data Glyph { char: Char, style: Style }
 
 pub fn Desk.new(plot: Plot, size: (Int, Int) = (80, 24)) -> Desk {
@@ -22,7 +30,10 @@ pub fn Desk.new(plot: Plot, size: (Int, Int) = (80, 24)) -> Desk {
 
 pub fn Desk.press(edit self, keys: Str) {
   @session.send_keys(keys, uses_alt: false)
-  @frame = @session.render((edit provider) => with ui.View = edit provider { view.show(edit @app) })
+  @frame = @session.render((edit provider) => with ui.View = edit provider {
+    view.show(edit @app, edit @backdrop)
+  })
+
   @screen = @frame.text()
 }
 

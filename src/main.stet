@@ -8,6 +8,7 @@ import screen_io { ScreenIo }
 import terminal
 import extra/term_ui as ui
 import ./app { App }
+import ./dialogs { Backdrop }
 import ./plot { Plot }
 import ./printout
 import ./sample { sample }
@@ -29,7 +30,7 @@ const save_delay = 500ms
 type Failure { message: LogLine }
 
 // `saved` is the plot that was last read from the file, or saved in it.
-type State { app: App, saved: Plot? }
+type State { app: App, backdrop: Backdrop, saved: Plot? }
 
 // Nothing is written until the folder has been locked, and its plot has been read or found missing.
 // A file is only ever replaced whole, by `save`. The folder is held open and never looked up again,
@@ -115,7 +116,7 @@ fn run_on_screen(folder: io.Folder, edit state: State) -> ui.Ending {
       edit state,
       ui.Options { uses_alt: false },
       (edit draft, edit provider) => with ui.View = edit provider {
-        view.show(edit draft.app)
+        view.show(edit draft.app, edit draft.backdrop)
         if is_typed('p') { print_paperwork(folder, edit draft.app) }
         autosave(folder, edit draft)
       },
@@ -149,7 +150,7 @@ fn run(path: Path, wants_sample: Bool) -> ui.Ending {
   }
 
   plot = saved else if wants_sample { sample() } else { Plot.new() }
-  var state = State { app: App.new(plot), saved }
+  var state = State { app: App.new(plot), backdrop: Backdrop.new(), saved }
   var ending = ui.Ending.interrupted, terminal_failure: Failure? = none
   {
     ending = run_on_screen(folder, edit state)
