@@ -7,11 +7,14 @@ import ./plot { Plot, Refusal }
 pub type Kind = lamp | bar | area
 pub type Screen = plan | levels | hanging | filters | dimmers
 
+// Where undo or redo leads. A renumbering reorders the lamps, so the selection has to follow it.
+pub data Step { design: Frozen<Design>, is_renumbering: Bool = false }
+
 pub data App {
   design: Frozen<Design>,
-  // The designs that undo and redo lead to, with the nearest last.
-  past: List<Frozen<Design>> = [],
-  future: List<Frozen<Design>> = [],
+  // The steps for undo and for redo, with the nearest last.
+  past: List<Step> = [],
+  future: List<Step> = [],
   screen: Screen = :plan,
   // The scene whose light the plan shows, or none for all of the lamps.
   scene: Size? = none,
@@ -83,11 +86,10 @@ pub fn App.show_next_scene(edit self, step: Int) {
 pub fn App.open_form(edit self, subject: Subject) { @form = Form.new(@plot(), subject) }
 
 // Makes this the current plot, as one step for undo.
-pub fn App.commit(edit self, take plot: Plot) {
+pub fn App.commit(edit self, take plot: Plot, is_renumbering: Bool = false) {
   if plot == @plot() { return }
-  @past.push(@design)
   @future.clear()
-  @switch_to(Frozen.of(@design.revised(plot)))
+  @step_forward(Step { design: Frozen.of(@design.revised(plot)), is_renumbering })
 }
 
 // A change that's refused leaves the plot as it was, and says why.
@@ -110,32 +112,47 @@ pub fn App.renumber(edit self) {
   if count == 0 {
     @notice = "Nothing to renumber."
   } else {
-    @commit(@plot().renumbered())
+    @commit(@plot().renumbered(), is_renumbering: true)
     @notice = "Renumbered {count.with_noun("lamp", "lamps")}."
   }
 }
 
 pub fn App.undo(edit self) {
   earlier = @past.pop() else return @notice.add("There's nothing to undo.")
-  @future.push(@design)
-  @switch_to(earlier)
+  @step_back(earlier)
 }
 
 // Undoes the last change as if it had never been made. `future` is what redo led to before it.
-pub fn App.take_back(edit self, take future: List<Frozen<Design>>) {
+pub fn App.take_back(edit self, take future: List<Step>) {
   @undo()
   @future = future
 }
 
 pub fn App.redo(edit self) {
   later = @future.pop() else return @notice.add("There's nothing to redo.")
-  @past.push(@design)
-  @switch_to(later)
+  @step_forward(later)
+}
+
+fn App.step_forward(edit self, step: Step) {
+  if step.is_renumbering and @selection(:lamp) is some(index) {
+    @selected[Int(Kind.lamp)] = @plot().hanging_order().find(index) else panic("it has every lamp")
+  }
+
+  @past.push(Step { ..step, design: @design })
+  @switch_to(step.design)
+}
+
+fn App.step_back(edit self, step: Step) {
+  if step.is_renumbering and @selection(:lamp) is some(index) {
+    @selected[Int(Kind.lamp)] = step.design.plot.hanging_order()[index]
+  }
+
+  @future.push(Step { ..step, design: @design })
+  @switch_to(step.design)
 }
 
 // The new design may not have what was selected or shown.
 fn App.switch_to(edit self, take design: Frozen<Design>) {
-  @follow_renumbering(design.plot)
   @design = design
   for kind in Kind.all {
     @selected[Int(kind)] = min(@selected[Int(kind)], max(@count(kind) - 1, 0))
@@ -143,14 +160,4 @@ fn App.switch_to(edit self, take design: Frozen<Design>) {
 
   @follow_lamp()
   if @scene is some(scene) { @scene = min(scene, @plot().scenes.size - 1) }
-}
-
-// Renumbering reorders the lamps, and so does undoing it. This keeps the same one selected.
-fn App.follow_renumbering(edit self, next: Plot) {
-  index = @selection(:lamp) else return
-  if next == @plot().renumbered() {
-    @selected[Int(Kind.lamp)] = @plot().hanging_order().find(index) else panic("it has every lamp")
-  } else if next.renumbered() == @plot() {
-    @selected[Int(Kind.lamp)] = next.hanging_order()[index]
-  }
 }

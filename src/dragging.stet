@@ -1,7 +1,7 @@
 // Picks things up from the plan with the mouse. A whole drag is one step for undo, and one that
 // changes nothing is none.
 import extra/tui { MouseEvent }
-import ./app { App, Kind }
+import ./app { App, Kind, Step }
 import ./design { Design }
 import ./edits
 import ./marks
@@ -22,7 +22,7 @@ pub type Drag {
   handle: Handle,
   index: Size,
   original: Frozen<Design>,
-  future: List<Frozen<Design>>,
+  future: List<Step>,
 }
 
 fn is_within(pointer: Cell, viewport: Viewport, outline: Rectangle) -> Bool {

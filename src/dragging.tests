@@ -167,9 +167,9 @@ test "any drag is one step for undo, or none at all if it changes nothing" (seed
     expect plots(desk.app.past) == plots(before.past)
       and plots(desk.app.future) == plots(before.future)
   } else {
-    expect plots(desk.app.past) == plots(before.past + [before.design])
+    expect plots(desk.app.past) == plots(before.past) + [before.plot()]
       and desk.app.future.is_empty()
   }
 }
 
-fn plots(designs: [Frozen<Design>]) -> List<Plot> { designs.map(design => design.plot) }
+fn plots(steps: [Step]) -> List<Plot> { steps.map(step => step.design.plot) }

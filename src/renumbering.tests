@@ -81,6 +81,14 @@ test "the same lamp stays selected through renumbering, undo and redo" (seed: u6
   }
 }
 
+test "the same lamp stays selected when a renumbering is undone and redone among other changes" {
+  var desk = after(sample(), "\tc3r1+")
+  for (key, number) in [("u", 3), ("u", 2), ("u", 2), ("U", 2), ("U", 3), ("U", 3)] {
+    desk.press(key)
+    expect desk.shows("Lamp {number}, on Front") and desk.shows("At 1.00 right")
+  }
+}
+
 test "r only renumbers on the hanging plan, which lists it, and not under a dialog" {
   desk = after(sample(), "{each("1", "2", "4", "5", "3?", "3s")}r")
   expect desk.app.plot() == sample() and desk.app.notice.is_empty()
