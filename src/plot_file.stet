@@ -50,11 +50,10 @@ fn Hold.upgraded(self, lamps: [Lamp]) -> Hold {
   claim if (every number, _ in @record { is_hung(lamps, number) }) { result.removed == @removed }
 
   hung = Set.of(lamps.map(lamp => lamp.number))
-  var hold = Hold { ..self, record: Map() }
+  var hold = copy self
+  hold.record.retain((number, _) => hung.has(number))
   for number, dimmer in @record {
-    if hung.has(number) {
-      hold.record[number] = dimmer
-    } else {
+    if not hung.has(number) {
       hold.removed.push(Removed { name: "Unknown lamp", dimmer, number })
     }
   }
