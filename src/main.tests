@@ -2,6 +2,7 @@
 import sim
 import extra/tui
 import server/scenarios { HostProcess, becomes_true, read_file, run_command, start_command }
+import ./helpers { down }
 import ./shows { older_sample }
 import ./typing { fill_stage }
 
@@ -31,6 +32,24 @@ fn saved_plot() -> Plot? {
 }
 
 fn saved_lamp_count() -> Size? { saved_plot()?.lamps.size }
+
+test "the example in README.md goes as it says" with scenarios {
+  with_machine(() => {
+    process = open_sample()
+    expect screen(process).contains("No dimmer for 1 lamp")
+    expect screen(process).contains("Door             100%   10%")
+    press(
+      process,
+      "2{down.repeat(6)}",
+      "It could share lamp 6's, at 90% in Sunset, 0% in Midnight.",
+    )
+    press(process, "m5", "2       2400 W  2000 W  6, 7")
+    press(process, "p", "Open show/paperwork.html in a browser to print the three sheets.")
+    process.type_text("q")
+    expect process.wait_for_exit(10s) == 0
+    expect read_file("show/paperwork.html") is some(html) and html.contains("Door is 100% lit")
+  })
+}
 
 test "the last change is saved at q, Ctrl-C or a signal, and --sample doesn't replace it"
     with scenarios {
