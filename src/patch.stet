@@ -193,6 +193,8 @@ pub fn share_held(loads: [Load], ratings: [Watts], pins: [Size?], record: [Size?
   patch.plug_each(record)
   spec kept = patch
   patch.plug_the_rest(:in_use_or_smallest)
+
+  // A lamp that its recorded dimmer turned away can't fit there now that more have been placed.
   proof stays_barred(ratings, kept.plugs, patch.plugs)
   proof record_comes_back(pinned, kept, patch, record)
   patch

@@ -52,6 +52,7 @@ pub type Plot {
   pub readonly lamps: List<Lamp>,
   pub readonly held: Hold? = none,
 }
+  // A file is checked against these five, by SavedPlot.
   claim @scenes.size > 0
   claim every lamp in @lamps { lamp.levels.size == @scenes.size }
   claim every lamp in @lamps { lamp.bar < @bars.size and @bars[lamp.bar].has(lamp.offset) }
